@@ -1,0 +1,115 @@
+// Mappings, and the check that a set of them is free of conflicts.
+import ./prefixes { ends_at_boundary, matches }
+
+pub data Mapping { prefix: Text, replacement: Text }
+
+pub spec fn rewritten(mapping: Mapping, path: [u8]) -> [u8] {
+  if not ends_at_boundary(mapping.prefix.bytes, path) { return path }
+  mapping.replacement.bytes + path[mapping.prefix.size..]
+}
+
+// Whether applying `first` to this path changes whether or how `second` matches it. Either it
+// rewrites a path that `second` would have matched, or it makes one that `second` matches.
+pub spec fn disturbs(first: Mapping, second: Mapping, path: [u8]) -> Bool {
+  ends_at_boundary(first.prefix.bytes, path)
+    and (ends_at_boundary(second.prefix.bytes, path)
+      or ends_at_boundary(second.prefix.bytes, rewritten(first, path)))
+}
+
+// Returns a path on which `first` disturbs `second`, or none if there can be no such path.
+fn disturbed_path(first: Mapping, second: Mapping) -> Text? {
+  claim if result is some(path) { disturbs(first, second, path.bytes) }
+  claim if result is none {
+    every path: List<u8> { not disturbs(first, second, path) }
+  }
+
+  if matches(first.prefix, second.prefix) { return second.prefix }
+  if matches(second.prefix, first.prefix) { return first.prefix }
+  if matches(second.prefix, first.replacement) { return first.prefix }
+
+  // The replacement can also make just the start of the other prefix, and the path the rest.
+  if matches(first.replacement, second.prefix) {
+    return first.prefix + second.prefix[first.replacement.size..]
+  }
+
+  none
+}
+
+// `first` disturbs `second` on the path `example`.
+pub data Conflict { first: Mapping, second: Mapping, example: Text }
+
+fn find_conflict(one: Mapping, other: Mapping) -> Conflict? {
+  if disturbed_path(one, other) is some(example) {
+    return Conflict { first: one, second: other, example }
+  }
+
+  Conflict { first: other, second: one, example: try disturbed_path(other, one) }
+}
+
+pub spec fn are_independent(one: Mapping, other: Mapping) -> Bool {
+  every path: List<u8> {
+    not disturbs(one, other, path) and not disturbs(other, one, path)
+  }
+}
+
+pub spec fn is_about(conflict: Conflict, one: Mapping, other: Mapping) -> Bool {
+  (conflict.first == one and conflict.second == other)
+    or (conflict.first == other and conflict.second == one)
+}
+
+// Returns one conflict for each pair of mappings that has any.
+pub fn conflicts(set: [Mapping]) -> List<Conflict> {
+  // Every conflict that's reported is real, and is between two of the set's mappings.
+  claim every conflict in result {
+    disturbs(conflict.first, conflict.second, conflict.example.bytes)
+  }
+
+  claim every conflict in result {
+    any later in 0..set.size {
+      any earlier in 0..later { is_about(conflict, set[earlier], set[later]) }
+    }
+  }
+
+  // No pair is missed.
+  claim every later in 0..set.size {
+    every earlier in 0..later {
+      are_independent(set[earlier], set[later])
+        or any conflict in result { is_about(conflict, set[earlier], set[later]) }
+    }
+  }
+
+  var found = List<Conflict>()
+  for later in 0..set.size {
+    for earlier in 0..later {
+      if find_conflict(set[earlier], set[later]) is some(conflict) { found.push(conflict) }
+    }
+  }
+
+  found
+}
+
+// A set that has passed the check. Only `check` can make one.
+pub type CheckedSet { pub readonly mappings: List<Mapping> }
+  claim every later in 0..@mappings.size {
+    every earlier in 0..later { are_independent(@mappings[earlier], @mappings[later]) }
+  }
+
+pub data Rejected { conflicts: List<Conflict> }
+
+pub fn check(set: [Mapping]) -> CheckedSet {
+  claim succeeds == every later in 0..set.size {
+    every earlier in 0..later { are_independent(set[earlier], set[later]) }
+  }
+
+  claim if succeeds { result.mappings == set }
+
+  found = conflicts(set)
+  if not found.is_empty() { fail Rejected { conflicts: found } }
+  CheckedSet { mappings: copy set }
+}
+
+// The harm that the check is there to prevent: a result that depends on the order of the rewrites.
+pub proof fn order_is_irrelevant(one: Mapping, other: Mapping, path: List<u8>) {
+  require are_independent(one, other)
+  claim rewritten(other, rewritten(one, path)) == rewritten(one, rewritten(other, path))
+}
