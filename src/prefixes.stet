@@ -26,3 +26,14 @@ pub fn parse(typed: Str) -> Str? {
 
 expect parse("/tmp/build//") == "/tmp/build"
 expect parse(each("", "/", "tmp/build", "~/build")) is none
+
+// Guesses from a path's last name whether it's a file, since an output doesn't say. The extension
+// has to be short and begin with a letter, because folders have names like zlib-1.3 and tmp.Xy12ab.
+pub fn looks_like_file(path: [u8]) -> Bool {
+  name = path.cut_last('/').1 else path
+  (stem, some(extension)) = name.cut_last('.') else return false
+  not stem.is_empty() and 1 <= extension.size <= 5 and extension[0].is_letter()
+}
+
+expect looks_like_file(each("/a/main.c", "/a/lib.tar.gz", "Main.class").bytes)
+expect not looks_like_file(each("/a.c/b", "/a/.cargo", "/a/zlib-1.3", "/tmp/tmp.Xy12ab").bytes)

@@ -1,0 +1,136 @@
+// Finds absolute paths in bytes of any kind.
+//
+// Nothing marks a path in a binary, so there are two ways to recognize one. It can start a word and
+// have a path's shape. Or it can start with a known prefix, which also finds a path that's joined
+// to the text before it, as strings are in Rust and Go programs and after a length byte.
+import extra/multi_search
+import ./prefixes
+
+const usual_prefixes: List<Text> = ["/home", "/Users", "/root", "/tmp"]
+
+// Shorter paths are mostly machine code or compressed data that happens to spell one.
+const min_path_bytes = 6
+
+const ascii_name_bytes = ascii_set_where(
+  byte => byte is 'a'..='z' | 'A'..='Z' | '0'..='9' | '.' | '_' | '-' | '+' | '@' | '~' | '%'
+)
+
+pub type Finder { known: multi_search.Searcher }
+
+pub fn Finder.new(extra_prefixes: [Text]) -> Finder {
+  all = usual_prefixes + extra_prefixes
+  known = multi_search.compile(all.map(prefix => prefix.bytes), :overlapping, ignore_case: false)
+  Finder { known: known else panic("prefixes aren't empty, and fit on a command line") }
+}
+
+// Returns the size of the character at this offset, or none if it can't be part of a name.
+fn name_char_size(bytes: [u8], at: Int) -> Size? {
+  byte = try bytes.get(at)
+  if byte < 0x80 {
+    return if ascii_name_bytes.has(byte) { 1 } else { none }
+  }
+
+  (char, size) = try bytes.decode_char(at)
+  if char.is_unsafe_to_print() or char.is_space() { none } else { size }
+}
+
+fn name_end(bytes: [u8], from: Int) -> Int {
+  var end = from
+  while name_char_size(bytes, end) is some(size) { end += size }
+  end
+}
+
+// Returns the name that ends at this offset, which may be empty.
+fn name_before(bytes: [u8], end: Int) -> [u8] {
+  var start = end
+  while [1, 2, 3, 4].first_where(size => name_char_size(bytes, start - size) == size)
+      is some(size) {
+    start -= size
+  }
+
+  bytes[start..end]
+}
+
+// Maps each offset at which a known prefix starts to the end of the longest one there.
+fn Finder.known_spans(self, bytes: [u8]) -> Map<Int, Int> {
+  var spans = Map<Int, Int>()
+  @known.each_end(bytes, (end, index) => {
+    // Matches come in order of their ends, so a longer one replaces a shorter one.
+    if name_char_size(bytes, end) is none { spans[end - @known.needle_size(index)] = end }
+  })
+
+  spans
+}
+
+// Returns where the path that continues at `from` ends. A known prefix that follows a file's name
+// is the start of the next path.
+fn path_end(bytes: [u8], from: Int, known_spans: Map<Int, Int>) -> Int {
+  var end = from
+  while bytes.get(end) == '/' {
+    name_start = end + 1
+    end = name_end(bytes, name_start)
+    if prefixes.looks_like_file(bytes[name_start..end]) and known_spans.has(end) { break }
+  }
+
+  end
+}
+
+// What a slash is, judging by the text around it.
+type Slash =
+  | root      // It starts a word, or follows an option such as -I.
+  | relative  // It follows . or .., as in a path that has been mapped already.
+  | url_host  // It's the first of the two in https://.
+  | unclear   // It's inside a word, or follows a variable, a glob or the start of a tag.
+
+fn classify(bytes: [u8], at: Int) -> Slash {
+  before = bytes[..at]
+  if before.ends_with("file://") { return :root }
+  if before.ends_with(":") and bytes[at..].starts_with("//") {
+    return if bytes[at..].starts_with("///") { :unclear } else { :url_host }
+  }
+
+  name = name_before(bytes, at)
+  if name.trim_start_chars(".").is_empty() and 1 <= name.size <= 2 { return :relative }
+  if bytes.get(at - name.size - 1) is some('/' | ')' | '}' | '*' | '<') { return :unclear }
+  is_option = name.strip_prefix("-") is some(letters) and letters.all(byte => byte.is_letter())
+  if name.is_empty() or is_option { :root } else { :unclear }
+}
+
+// Whether the text from `start` to `end` has enough of a path's shape to count as one.
+fn has_path_shape(bytes: [u8], start: Int, end: Int) -> Bool {
+  if end - start < 2 or not (bytes[start + 1].is_letter() or bytes[start + 1] == '_') {
+    return false
+  }
+
+  if bytes[start + 1..end].has('/') { return end - start >= min_path_bytes }
+
+  // A lone folder such as /src counts only as a whole C string, which is how a compiler records
+  // the folder that it ran in.
+  end - start >= 4 and bytes.get(start - 1) == 0 and bytes.get(end) == 0
+}
+
+const path_trailers = ascii_set("./")
+
+// Calls `found` with each path in order, without any slashes or full stops at its end.
+pub fn Finder.each_path(self, bytes: [u8], found: fn(Str)) {
+  known_spans = @known_spans(bytes)
+  var at = 0
+  while bytes[at..].find('/') is some(offset) {
+    start = at + offset
+    at = start + 1
+    match classify(bytes, start) {
+      :relative => at = path_end(bytes, start, known_spans)
+      :url_host => at = path_end(bytes, name_end(bytes, start + 2), known_spans)
+      :unclear if not known_spans.has(start) => {}
+      :root | :unclear => {
+        known_end = known_spans.get(start) else start
+        rest = bytes[known_end..path_end(bytes, known_end, known_spans)]
+        end = known_end + rest.trim_end_chars(path_trailers).size
+        if known_end > start or has_path_shape(bytes, start, end) {
+          found(bytes[start..end].utf8() else panic("prefixes and names are whole characters"))
+          at = end
+        }
+      }
+    }
+  }
+}

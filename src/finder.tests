@@ -1,0 +1,82 @@
+fn paths_in(bytes: [u8], known: [Text] = []) -> List<Text> {
+  var paths = List<Text>()
+  Finder.new(known).each_path(bytes, path => paths.push(path))
+  paths
+}
+
+test "a path that starts a word is found" {
+  expect paths_in("\0/opt/app/main.c\0/opt/app\0") == ["/opt/app/main.c", "/opt/app"]
+  expect paths_in("PATH=/opt/bin:/usr/bin") == ["/opt/bin", "/usr/bin"]
+  expect paths_in("cc -I/opt/include -isystem/opt/sys") == ["/opt/include", "/opt/sys"]
+  expect paths_in("at /opt/app/main.rs:3:1") == ["/opt/app/main.rs"]
+  expect paths_in("#!/opt/venv/python3\n") == ["/opt/venv/python3"]
+  expect paths_in("\"file:///opt/app/a.js\"") == ["/opt/app/a.js"]
+  expect paths_in("Built in /opt/app/.") == ["/opt/app"]
+}
+
+test "names can be in any script, and end at a byte that isn't text" {
+  expect paths_in("/opt/zoë/源.c") == ["/opt/zoë/源.c"]
+  expect paths_in(concat([[u8(0xc3)], "/opt/app", [u8(0xda), 8]])) == ["/opt/app"]
+  expect paths_in("/opt/app\u{1b}[2J /opt/a\u{202e}b") == ["/opt/app", "/opt/a"]
+}
+
+test "other text with slashes isn't a path" {
+  text = each(
+    "src/app/main.c",
+    "zoë/app/main.c",
+    "./tmp/main.c",
+    "../home/main.c",
+    "~/app/main.c",
+    "$(ROOT)/app/main.c",
+    "https://example.com/home/ann",
+    "</title> // a/b /* c */ 1/2/2027",
+    "a /x/y b",
+    "use /verbose here",
+    "my/homework/main.c",
+  )
+  expect paths_in(text).is_empty()
+}
+
+test "a lone folder counts as a C string, or if it's known" {
+  expect paths_in("\0/src\0") == ["/src"]
+  expect paths_in("cd /src", ["/src"]) == ["/src"]
+}
+
+test "a known prefix is found when it's joined to other text" {
+  expect paths_in("called unwrap/home/ann/a.rs") == ["/home/ann/a.rs"]
+  expect paths_in("/opt/a.rs/home/ann/b.rs") == ["/opt/a.rs", "/home/ann/b.rs"]
+  expect paths_in("/var/tmp/build") == ["/var/tmp/build"]
+  expect paths_in("Z/srv/ci/a.py Z/srv/city/b.py", ["/srv/ci"]) == ["/srv/ci/a.py"]
+}
+
+test "a known prefix can hold spaces" {
+  known: List<Text> = ["/Users/Ann Lee"]
+  expect paths_in("/Users/Ann Lee/a.c /Users/Ann Leeds", known)
+    == ["/Users/Ann Lee/a.c", "/Users/Ann"]
+}
+
+test "a path is found whatever bytes are around it" (before: List<u8>, after: List<u8>) {
+  expect paths_in(concat([before, "\0/opt/app/main.c\0", after])).has("/opt/app/main.c")
+}
+
+table Piece | text: Str {
+  slash     | "/"
+  home      | "/home"
+  name      | "opt"
+  file      | "a.c"
+  accent    | "é"
+  dot       | "."
+  option    | "-I"
+  scheme    | "file:"
+  space     | " "
+  nul       | "\0"
+}
+
+test "what's found is absolute, and is in the input in that order" (pieces: List<Piece>) {
+  text = pieces.map(piece => piece.text).join("")
+  var rest = text[..]
+  for path in paths_in(text) {
+    expect prefixes.parse(path) == path
+    rest = rest.cut_text(path).1 else panic("{path} isn't in the rest of the input")
+  }
+}
