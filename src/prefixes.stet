@@ -37,3 +37,47 @@ pub fn looks_like_file(path: [u8]) -> Bool {
 
 expect looks_like_file(each("/a/main.c", "/a/lib.tar.gz", "Main.class").bytes)
 expect not looks_like_file(each("/a.c/b", "/a/.cargo", "/a/zlib-1.3", "/tmp/tmp.Xy12ab").bytes)
+
+// Returns the folder that holds a path. That's empty for the root, as a prefix has no final slash.
+pub fn parent(path: Str) -> Str {
+  require path.starts_with("/")
+  claim path.bytes.starts_with(result.bytes + ['/'])
+
+  var end = path.bytes.find_last('/') else panic("the path is absolute")
+  while end > 0 and path[end - 1] == '/' {
+    invariant 0 <= end < path.size and path[end] == '/'
+
+    end -= 1
+  }
+
+  path[..end]
+}
+
+expect parent(each("/a/b/c", "/a/b//c")) == "/a/b"
+expect parent("/a") == ""
+
+// Returns the longest prefix that matches both absolute paths.
+pub fn shared(one: Str, other: Str) -> Str {
+  claim ends_at_boundary(result.bytes, one.bytes) and ends_at_boundary(result.bytes, other.bytes)
+
+  common = one.common_prefix(other)
+  if matches(common, one) and matches(common, other) { common } else { parent(common) }
+}
+
+expect shared("/a/b/c", each("/a/b", "/a/b/d", "/a/b/cd", "/a/b//c")) == "/a/b"
+
+// Returns a path's first `depth` names, or all of it if it has no more than that.
+pub fn leading(path: Str, depth: Int) -> Str {
+  var names = 0
+  for at in 1..path.size {
+    if path[at] == '/' and path[at - 1] != '/' {
+      names += 1
+      if names == depth { return path[..at] }
+    }
+  }
+
+  path
+}
+
+expect leading(each("/a/b", "/a/b/c", "/a/b//c/d"), 2) == "/a/b"
+expect leading("/a//b/c", 2) == "/a//b"
