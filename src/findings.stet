@@ -20,3 +20,13 @@ pub fn Findings.search(edit self, file: Str, bytes: [u8]) {
 }
 
 pub fn Findings.add_gap(edit self, file: Str, reason: Str) { @gaps.push(Gap { file, reason }) }
+
+// Returns how many times the paths that pass the test appear in all.
+pub fn Findings.count_where(self, is_counted: fn(Str) -> Bool) -> Int {
+  var total = 0
+  for path, by_file in @counts {
+    if is_counted(path) { total += by_file.values().sum() }
+  }
+
+  total
+}

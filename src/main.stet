@@ -1,26 +1,33 @@
 // pathtriage OUTPUT...
 //
-// Searches a build's outputs for absolute paths, and lists them in groups.
+// Searches a build's outputs for absolute paths, lists them in groups, and turns the prefixes that
+// the user picks into compiler flags.
 import cli
 import io
 import system
+import ./dialog
 import ./findings { Findings }
 import ./groups
 import ./listing
 import ./outputs
 import ./prefixes
+import ./session { Session }
 
+const exit_rejected: u8 = 1
 const exit_failed: u8 = 2
 const exit_incomplete: u8 = 3
 
 type Outputs = List<cli.File> where it.size > 0
-type KnownPrefix = Text where prefixes.parse(it) is not none, "has to be an absolute folder"
+
+type KnownPrefix = Text
+  where prefixes.parse(it) is not none, "has to be an absolute folder with no ="
 
 // Finds absolute paths that leaked into a build's outputs, and helps you to map them away.
 data Options {
   outputs: Outputs,                            // a file, or a folder to search all of
   known: List<KnownPrefix>,                    // a folder to find even inside other text
   depth: groups.Depth = groups.default_depth,  // how many leading folders a group's paths share
+  list: Bool,                                  // print the groups, and don't ask for commands
 }
 
 Options is cli.Cli {
@@ -53,11 +60,20 @@ fn run(options: Options) -> u8 {
     Log.line("pathtriage: {gap.file} wasn't fully searched: {system.unquoted_line(gap.reason)}")
   }
 
-  for entry in listing.entries(findings, options.depth) {
-    io.write_stdout(entry.lines().join("\n") + "\n")
+  exit_finished: u8 = if findings.gaps.is_empty() { 0 } else { exit_incomplete }
+  if options.list {
+    for entry in listing.entries(findings, options.depth) {
+      io.write_stdout(entry.lines().join("\n") + "\n")
+    }
+
+    return exit_finished
   }
 
-  if findings.gaps.is_empty() { 0 } else { exit_incomplete }
+  match dialog.run(Session.new(findings, options.depth)) {
+    :finished => exit_finished
+    :rejected => exit_rejected
+    :mistake => exit_failed
+  }
 }
 
 fn main() -> u8 {

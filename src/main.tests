@@ -23,26 +23,28 @@ const all_groups = """
 
 test "each group is listed with its count and its files" with scenarios {
   with_build(() => {
-    expect run_command("out") == CommandResult { stdout: all_groups }
-    expect run_command("out/lib/ out/app") == CommandResult { stdout: all_groups }
-    expect run_command("out/notes") == CommandResult {}
-    expect run_command("--depth 1 out/notes out/lib").stdout.contains("/tmp/build-7  (2 leaks")
+    expect run_command("--list out") == CommandResult { stdout: all_groups }
+    expect run_command("--list out/lib/ out/app") == CommandResult { stdout: all_groups }
+    expect run_command("--list out/notes") == CommandResult {}
+    expect run_command("--list --depth 1 out/notes out/lib").stdout
+      .contains("/tmp/build-7  (2 leaks")
   })
 }
 
 test "known prefixes come from options and from the environment" with scenarios {
   with_build(() => {
     write_file("joined", "text/srv/ci/a.rs text/src/b.rs")
-    expect run_command("joined").stdout == ""
-    expect run_command("joined --known /src/").stdout.starts_with("  1. /src  (1 leak")
-    expect run_command("{each("HOME", "TMPDIR", "PWD")}=/srv/ci joined").stdout.contains("/srv/ci")
-    expect run_command("PWD=/src joined").stdout == ""
+    expect run_command("--list joined").stdout == ""
+    expect run_command("--list joined --known /src/").stdout.starts_with("  1. /src  (1 leak")
+    expect run_command("{each("HOME", "TMPDIR", "PWD")}=/srv/ci --list joined").stdout
+      .contains("/srv/ci")
+    expect run_command("PWD=/src --list joined").stdout == ""
   })
 }
 
 test "a wrong command line exits with 2" with scenarios {
   with_build(() => {
-    expect run_command("out gone")
+    expect run_command("--list out gone")
       == CommandResult { exit_code: 2, stderr: "pathtriage: \"gone\": no such file or folder\n" }
     expect run_command(each("", "out --depth 0", "out --known src")).exit_code == 2
   })
@@ -52,16 +54,92 @@ test "what can't be read is reported, and the rest is still searched" with scena
   with_build(() => {
     denied = each("out/lib", "out/lib/util.o")
     main_host().edit_disk(disk => { disk.denied = [denied] })
-    result = run_command("out")
+    result = run_command("--list out")
     expect result.exit_code == 3
     expect result.stderr.contains(denied) and result.stderr.contains("wasn't fully searched")
     expect result.stdout.contains("/home/ann/app  (3 leaks in 1 file)")
+    expect run_command("out", input: "map 1 .").exit_code == 3
   })
 }
 
 test "a file's name can't act on the terminal" with scenarios {
   with_build(() => {
     write_file("out/a\u{1b}[2J\nb", "/opt/app/a.c")
-    expect run_command("out").stdout.contains("1  out/a\u{fffd}[2J\u{fffd}b\n")
+    expect run_command("--list out").stdout.contains("1  out/a\u{fffd}[2J\u{fffd}b\n")
+  })
+}
+
+// Runs these commands on the build, and leaves out the list that every session begins with.
+fn triage(commands: [Str]) -> CommandResult {
+  result = run_command("out", input: commands.join("\n"))
+  replies = result.stderr.strip_prefix(all_groups) else panic("the groups aren't listed first")
+  CommandResult { ..result, stderr: replies }
+}
+
+test "a set with no conflict is printed as flags, at done or at the end of input" with scenarios {
+  with_build(() => {
+    expect triage(["map 2 /build", "map /home/ann/ .", each("", "done\nignored")])
+      == CommandResult {
+        stdout: "-ffile-prefix-map=/home/ann=. -ffile-prefix-map=/tmp/build-7=/build\n",
+        stderr: """
+          /tmp/build-7 -> /build  (matches 2 leaks)
+          /home/ann -> .  (matches 4 leaks)
+          These flags match 6 of 7 leaks.
+
+          """,
+      }
+  })
+}
+
+test "a set with conflicts is rejected, and each pair is named" with scenarios {
+  with_build(() => {
+    result = triage(["map 1 /tmp", "map 2 .", "map /home ."])
+    expect result.exit_code == 1 and result.stdout == ""
+    expect result.stderr.lines().last_items(3) == [
+      "Conflict between /home/ann/app and /tmp/build-7: /home/ann/app/build-7 becomes /tmp/build-7, which /tmp/build-7 matches.",
+      "Conflict between /home/ann/app and /home: both match /home/ann/app.",
+      "The mappings are rejected.",
+    ]
+  })
+}
+
+test "a conflict is shown at once, and can be mended after a rejection" with scenarios {
+  with_build(() => {
+    conflict = "Conflict between /home/ann/app and /usr/include"
+    expect triage(["map 1 /usr", "map 3 x", "quit"]).stderr.count(conflict) == 1
+    expect triage(["map 1 /usr", "map 3 x", "maps", "quit"]).stderr.count(conflict) == 2
+
+    changed = triage(["map 1 /usr", "map 3 x", "done", "map 1 y"])
+    expect changed.stdout == "-ffile-prefix-map=/home/ann/app=y -ffile-prefix-map=/usr/include=x\n"
+    dropped = triage(["map 1 /usr", "map 3 x", "done", "unmap 1"])
+    expect dropped.stdout == "-ffile-prefix-map=/usr/include=x\n" and dropped.exit_code == 0
+  })
+}
+
+test "a prefix that ends inside a name matches nothing" with scenarios {
+  with_build(() => {
+    result = triage(["map /tmp/build ."])
+    expect result.stderr.starts_with("/tmp/build -> .  (matches 0 leaks)\n/tmp/build-7 gets a flag")
+  })
+}
+
+test "no flags are printed after quit, or if nothing is mapped" with scenarios {
+  with_build(() => {
+    expect triage(["map 1 .", "quit"]).stdout == ""
+    expect triage([]) == CommandResult { stderr: "Nothing is mapped.\n" }
+  })
+}
+
+test "a script with a line that's refused exits with 2" with scenarios {
+  with_build(() => {
+    expect triage(["map 4 .", "unmap 1", "\u{1b}[2J", "quit"]) == CommandResult {
+      exit_code: 2,
+      stderr: """
+        Error: there's no group 4.
+        Error: /home/ann/app isn't mapped.
+        Error: there's no command called \u{fffd}[2J; type help for a list.
+
+        """,
+    }
   })
 }

@@ -18,14 +18,21 @@ expect not matches("/home/ann", "/home/anna/main.c")
 expect not matches("/home/ann", "/home")
 expect not matches("/build", "/home/ann/build")
 
-// Reads a prefix as a user types it. Returns none unless it's an absolute path below the root.
+// Whether text can be either side of a flag. GCC splits a flag at its last = and Clang at its
+// first.
+pub fn fits_in_flag(text: Str) -> Bool {
+  not text.has('=') and not text.chars.any(char => char.is_unsafe_to_print())
+}
+
+// Reads a prefix as a user types it. Returns none unless it's an absolute path below the root, and
+// fits in a flag.
 pub fn parse(typed: Str) -> Str? {
   prefix = typed.trim_end_chars("/")
-  if prefix.starts_with("/") { prefix } else { none }
+  if prefix.starts_with("/") and fits_in_flag(prefix) { prefix } else { none }
 }
 
 expect parse("/tmp/build//") == "/tmp/build"
-expect parse(each("", "/", "tmp/build", "~/build")) is none
+expect parse(each("", "/", "tmp/build", "~/build", "/a=b", "/a\nb")) is none
 
 // Guesses from a path's last name whether it's a file, since an output doesn't say. The extension
 // has to be short and begin with a letter, because folders have names like zlib-1.3 and tmp.Xy12ab.

@@ -9,7 +9,7 @@ ln -s /opt/app/lib.so out/absolute
 ln -s ../elsewhere out/outside
 mkfifo out/pipe
 
-"$PROGRAM" out > listed
+"$PROGRAM" --list out > listed
 diff - listed <<END
   1. /opt/app  (2 leaks in 2 files)
           1  out/absolute

@@ -1,0 +1,47 @@
+// Reads commands from standard input until the user is done. Everything but the flags goes to
+// standard error, so that the flags can be captured.
+import io
+import printf
+import system
+import unix { Terminal }
+import ./commands
+import ./session { Reply, Session }
+
+// `mistake` means that a script had a line that was refused, so its flags may lack a mapping.
+pub type Ending = finished | rejected | mistake
+
+pub fn run(take session: Session) -> Ending {
+  is_terminal = Terminal.is_terminal(:input)
+  show(session.list())
+  if is_terminal {
+    show(["Type map GROUP NEW for each prefix to replace, and then done. Or type help."])
+  }
+
+  var ending = Ending.finished
+  loop {
+    if is_terminal { _ = Stderr.write("> ") }
+    line = io.read_stdin_line(system.no_limit)
+    if is_terminal and line is none { show([""]) }
+    reply = session.run(
+      if line is some(typed) { commands.parse(typed) } else { :done }
+    ) catch refused {
+      if not is_terminal { ending = :mistake }
+      Reply { lines: ["Error: {refused.reason}."] }
+    }
+
+    show(reply.lines)
+    match reply.next {
+      :ask_again => {}
+      :rejected => if line is none { return :rejected }
+      :print_flags(flags) => {
+        io.write_stdout(flags + "\n")
+        return ending
+      }
+      :leave => return ending
+    }
+  }
+}
+
+fn show(lines: [Text]) {
+  for line in lines { io.print_error(printf.replace_control_chars(line)) }
+}

@@ -1,0 +1,63 @@
+fn line_for(pairs: [(Str, Str)], leaked_paths: [Text]) -> Text {
+  set = mappings.check(pairs.map(((prefix, replacement)) => Mapping { prefix, replacement }))
+  line(set, lookalikes(set, leaked_paths))
+}
+
+test "each mapping is one word for a shell" {
+  expect line_for([("/a", "")], []) == "-ffile-prefix-map=/a="
+  expect line_for([("/a", "~/b")], []) == "-ffile-prefix-map=/a='~/b'"
+  expect line_for([("/b", "."), ("/a b", "$(x)")], [])
+    == "-ffile-prefix-map='/a b'='$(x)' -ffile-prefix-map=/b=."
+}
+
+test "a leaked folder whose name only starts with a prefix is protected" {
+  expect line_for([("/home/ann", ".")], ["/home/ann/a.c", "/home/anna/b.c", "/home/anna/c.c"])
+    == "-ffile-prefix-map=/home/ann=. -ffile-prefix-map=/home/anna=/home/anna"
+}
+
+// What GCC does: it uses the last flag whose prefix the path starts with, wherever that ends.
+fn compiled(flags: Str, path: Str) -> Text {
+  words = shlex.split(flags) else panic("a quote is open")
+  for _, word in reverse words {
+    [_, prefix, replacement] = word.split('=').list() else panic("a flag has three parts")
+    if path.strip_prefix(prefix) is some(rest) { return replacement + rest }
+  }
+
+  path
+}
+
+table Name | text: Str {
+  short    | "/a"
+  longer   | "/ab"
+  longest  | "/ab-c"
+}
+
+type Names = List<Name> where 1 <= it.size <= 3
+type Chosen = List<Names> where it.size <= 4
+
+fn path_of(names: [Name]) -> Text { names.map(name => name.text).join("") }
+
+test "a compiler rewrites leaked paths only at folder boundaries" (
+  chosen: Chosen,
+  leaked: List<Names>,
+) {
+  // The replacements are relative, so only prefixes that contain each other can conflict.
+  var pairs = List<(Text, Text)>()
+  for index, names in chosen {
+    prefix = path_of(names) + "/"
+    if not pairs.any(((had, _)) => prefix.starts_with(had + "/") or had.starts_with(prefix)) {
+      pairs.push((path_of(names), "to{index}"))
+    }
+  }
+
+  paths = leaked.map(names => path_of(names))
+  flags = line_for(pairs.map(((prefix, to)) => (prefix[..], to[..])), paths)
+  for path in paths {
+    var expected = path
+    for (prefix, to) in pairs {
+      if (path + "/").starts_with(prefix + "/") { expected = to + path[prefix.size..] }
+    }
+
+    expect compiled(flags, path) == expected
+  }
+}

@@ -1,0 +1,113 @@
+// The user's choices, and what each command does to them. It uses no ports.
+import shlex
+import ./commands { Command, Refused, Target }
+import ./findings { Findings }
+import ./flags
+import ./groups { Depth }
+import ./listing { Entry }
+import ./mappings { Conflict, Mapping }
+import ./prefixes
+
+pub type Session { findings: Findings, entries: List<Entry>, chosen: List<Mapping> = [] }
+
+// What happens after a reply's lines have been shown.
+pub type Next = ask_again | rejected | print_flags(Text) | leave
+
+pub data Reply { lines: List<Text>, next: Next = :ask_again }
+
+pub fn Session.new(take findings: Findings, depth: Depth) -> Session {
+  entries = listing.entries(findings, depth)
+  Session { findings, entries }
+}
+
+pub fn Session.run(edit self, command: Command) -> Reply {
+  match command {
+    :nothing => Reply { lines: [] }
+    :help => Reply { lines: commands.help.lines().map(line => "{line}") }
+    :list => Reply { lines: @list() }
+    :map(target, replacement) => {
+      Reply { lines: @map(Mapping { prefix: @prefix_of(target), replacement }) }
+    }
+    :unmap(target) => Reply { lines: [@unmap(@prefix_of(target))] }
+    :maps => Reply { lines: @maps() }
+    :done => @finish()
+    :quit => Reply { lines: [], next: :leave }
+  }
+}
+
+pub fn Session.list(self) -> List<Text> {
+  if @entries.is_empty() { return ["No absolute paths were found."] }
+  @entries.flat_map(entry => entry.lines())
+}
+
+fn Session.entry(self, number: Int) -> read Entry {
+  @entries.first_where(entry => entry.number == number)
+    else fail Refused { reason: "there's no group {number}" }
+}
+
+fn Session.prefix_of(self, target: Target) -> Text {
+  match target {
+    :group(number) => @entry(number).prefix
+    :prefix(prefix) => prefix
+  }
+}
+
+// A mapping that conflicts is kept, since the user may want to drop the other one.
+fn Session.map(edit self, mapping: Mapping) -> List<Text> {
+  @chosen.retain(other => other.prefix != mapping.prefix)
+  @chosen.push(mapping)
+  involved = mappings.conflicts(@chosen)
+    .filter(conflict => conflict.first == mapping or conflict.second == mapping)
+  [@describe(mapping)] + involved.map(conflict => describe_conflict(conflict))
+}
+
+fn Session.unmap(edit self, prefix: Text) -> Text {
+  index = @chosen.find_where(mapping => mapping.prefix == prefix)
+    else fail Refused { reason: "{prefix} isn't mapped" }
+  _ = @chosen.remove(index)
+  "{prefix} is no longer mapped."
+}
+
+fn Session.maps(self) -> List<Text> {
+  if @chosen.is_empty() { return ["Nothing is mapped."] }
+  @chosen.map(mapping => @describe(mapping))
+    + mappings.conflicts(@chosen).map(conflict => describe_conflict(conflict))
+}
+
+fn Session.finish(self) -> Reply {
+  if @chosen.is_empty() { return Reply { lines: ["Nothing is mapped."], next: :leave } }
+  set = mappings.check(@chosen) catch rejected {
+    conflicts = rejected.conflicts.map(conflict => describe_conflict(conflict))
+    return Reply { lines: conflicts + ["The mappings are rejected."], next: :rejected }
+  }
+
+  lookalikes = flags.lookalikes(set, @findings.counts.keys())
+  var lines = lookalikes.map(
+    folder => "{folder} gets a flag that keeps it as it is, since compilers ignore folder boundaries."
+  )
+  total = @findings.count_where(_ => true)
+  lines.push(
+    "These flags match {@count_matched(@chosen).with_commas()} of {total.with_noun("leak")}."
+  )
+  Reply { lines, next: :print_flags(flags.line(set, lookalikes)) }
+}
+
+fn Session.count_matched(self, set: [Mapping]) -> Int {
+  @findings.count_where(path => set.any(mapping => prefixes.matches(mapping.prefix, path)))
+}
+
+fn Session.describe(self, mapping: Mapping) -> Text {
+  count = @count_matched([mapping])
+  "{mapping.prefix} -> {shlex.quote(mapping.replacement)}  (matches {count.with_noun("leak")})"
+}
+
+fn describe_conflict(conflict: Conflict) -> Text {
+  Conflict { first, second, example } = conflict
+  reason = if prefixes.matches(second.prefix, example) {
+    "both match {example}"
+  } else {
+    "{example} becomes {first.replacement}{example[first.prefix.size..]}, which {second.prefix} matches"
+  }
+
+  "Conflict between {first.prefix} and {second.prefix}: {reason}."
+}
