@@ -17,7 +17,7 @@ pub fn run(take session: Session) -> Ending {
     show(["Type map GROUP NEW for each prefix to replace, and then done. Or type help."])
   }
 
-  var ending = Ending.finished
+  var ending = Ending.finished, was_rejected = false
   loop {
     if is_terminal { _ = Stderr.write("> ") }
     line = io.read_stdin_line(system.no_limit)
@@ -32,12 +32,13 @@ pub fn run(take session: Session) -> Ending {
     show(reply.lines)
     match reply.next {
       :ask_again => {}
-      :rejected => if line is none { return :rejected }
+      :rejected if line is none => return :rejected
+      :rejected => was_rejected = true
       :print_flags(flags) => {
         io.write_stdout(flags + "\n")
         return ending
       }
-      :leave => return ending
+      :leave => return if was_rejected { :rejected } else { ending }
     }
   }
 }

@@ -103,6 +103,12 @@ test "a set with conflicts is rejected, and each pair is named" with scenarios {
   })
 }
 
+test "leaving after a rejection isn't a success" with scenarios {
+  with_build(() => {
+    expect triage(["map 1 .", "map /home .", "done", "quit"]).exit_code == 1
+  })
+}
+
 test "a conflict is shown at once, and can be mended after a rejection" with scenarios {
   with_build(() => {
     conflict = "Conflict between /home/ann/app and /usr/include"
