@@ -1,5 +1,6 @@
 // Reads the commands that the user types.
 import shlex
+import ./groups { Depth }
 import ./prefixes
 
 // A command that can't be carried out, and changes nothing.
@@ -7,10 +8,24 @@ pub data Refused { reason: Text }
 
 pub type Target = group(Int) | prefix(Text)
 
-pub type Command = nothing | help | list | map(Target, Text) | unmap(Target) | maps | done | quit
+pub type Command =
+  | nothing
+  | help
+  | list
+  | filter(Text)
+  | show(Int)
+  | depth(Depth)
+  | map(Target, Text)
+  | unmap(Target)
+  | maps
+  | done
+  | quit
 
 pub const help = """
   list             list all the groups
+  filter TEXT      list the groups that match part of a path
+  show NUMBER      list all of a group's files and paths
+  depth N          regroup by the first N folders; a higher N splits groups
   map GROUP NEW    replace a prefix with NEW; GROUP is a group's number, or any prefix
   unmap GROUP      drop a mapping
   maps             show the mappings, and any conflicts between them
@@ -20,11 +35,16 @@ pub const help = """
 
 pub fn parse(line: [u8]) -> Command {
   text = line.utf8() else fail Refused { reason: "that line isn't UTF-8" }
+
+  // A filter's text is taken as it's typed, with no quoting.
+  if text.words_n(2) is ["filter", typed] { return :filter(typed.trim()) }
   words = shlex.split(text) else fail Refused { reason: "a quote is left open" }
   match words {
     [] => :nothing
     ["help"] => :help
     ["list"] => :list
+    ["show", word] if word.to_int() is some(number) => :show(number)
+    ["depth", word] if word.to_int() is some(n) and Depth.of(n) is some(depth) => :depth(depth)
     ["map", target, replacement] => :map(parse_target(target), parse_replacement(replacement))
     ["unmap", target] => :unmap(parse_target(target))
     ["maps"] => :maps
@@ -60,6 +80,8 @@ pub fn parse_replacement(typed: Str) -> Text {
 
 expect parse("  map 2   ./ ") == :map(:group(2), ".")
 expect parse("map '/a b/' /") == :map(:prefix("/a b"), "")
+expect parse(" filter ann's  app ") == :filter("ann's  app")
+expect parse(each("filter", "show x", "depth 0")) fails Refused { .. }
 expect parse("map 2") fails Refused { reason: "usage: map GROUP NEW" }
 expect parse(each("map a b", "map / b", "map 1 a=b", "map 1 'a", "mop")) fails Refused { .. }
 expect parse([0xff]) fails Refused { .. }

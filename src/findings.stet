@@ -30,3 +30,8 @@ pub fn Findings.count_where(self, is_counted: fn(Str) -> Bool) -> Int {
 
   total
 }
+
+// Returns each file that a leaked path appears in, and its count there.
+pub fn Findings.files_with(self, path: Str) -> read Map<Text, Int> {
+  @counts.get(path) else panic("the path is one that was found")
+}

@@ -149,3 +149,55 @@ test "a script with a line that's refused exits with 2" with scenarios {
     }
   })
 }
+
+// Returns the number and the prefix of each group that these commands list.
+fn listed(commands: [Str]) -> List<Text> {
+  triage(commands).stderr.lines().filter_map(line => {
+    (heading, some(_)) = line.cut_text("  (") else return none
+    "{heading.trim()}"
+  })
+}
+
+test "a filter matches a prefix loosely or a path exactly, and groups keep their numbers"
+    with scenarios {
+  with_build(() => {
+    expect listed(["filter tmpbld"]) == ["2. /tmp/build-7"]
+    expect listed(["filter lib/util"]) == ["1. /home/ann/app"]
+    expect listed(["filter in"]) == ["3. /usr/include", "1. /home/ann/app"]
+    expect triage(["filter zzz", "quit"]).stderr == "No group matches zzz.\n"
+    expect triage(["filter zzz", "list", "quit"]).stderr.ends_with(all_groups)
+    expect triage(["filter usr", "map 3 x"]).stdout == "-ffile-prefix-map=/usr/include=x\n"
+  })
+}
+
+test "show lists a group's files and paths" with scenarios {
+  with_build(() => {
+    expect triage(["show 1", "quit"]).stderr == """
+        1. /home/ann/app  (4 leaks in 2 files)
+                3  out/app
+                1  out/lib/util.o
+           Paths:
+                1  /home/ann/app
+                1  /home/ann/app/lib/util.c
+                2  /home/ann/app/main.c
+
+      """
+  })
+}
+
+test "a long list of files is cut short, except by show and --list" with scenarios {
+  with_build(() => {
+    for n in 1..=7 { write_file("out/lib/{n}.o", "/opt/app/a.c") }
+    expect run_command("out").stderr.contains("5.o\n             and 2 more, which show 1 lists\n")
+    expect run_command("out", input: "show 1").stderr.contains("out/lib/7.o")
+    expect run_command("--list out").stdout.contains("out/lib/7.o")
+  })
+}
+
+test "depth regroups, and keeps the filter and the mappings" with scenarios {
+  with_build(() => {
+    expect listed(["filter ann", "depth 4"])
+      == ["1. /home/ann/app", "1. /home/ann/app", "3. /home/ann/app/lib"]
+    expect triage(["map 3 x", "depth 4"]).stdout == "-ffile-prefix-map=/usr/include=x\n"
+  })
+}

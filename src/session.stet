@@ -8,7 +8,12 @@ import ./listing { Entry }
 import ./mappings { Conflict, Mapping }
 import ./prefixes
 
-pub type Session { findings: Findings, entries: List<Entry>, chosen: List<Mapping> = [] }
+pub type Session {
+  findings: Findings,
+  entries: List<Entry>,
+  filter: Text = "",
+  chosen: List<Mapping> = [],
+}
 
 // What happens after a reply's lines have been shown.
 pub type Next = ask_again | rejected | print_flags(Text) | leave
@@ -24,7 +29,13 @@ pub fn Session.run(edit self, command: Command) -> Reply {
   match command {
     :nothing => Reply { lines: [] }
     :help => Reply { lines: commands.help.lines().map(line => "{line}") }
-    :list => Reply { lines: @list() }
+    :list => @set_filter("")
+    :filter(typed) => @set_filter(typed)
+    :show(number) => Reply { lines: @entry(number).detailed_lines(@findings) }
+    :depth(depth) => {
+      @entries = listing.entries(@findings, depth)
+      Reply { lines: @list() }
+    }
     :map(target, replacement) => {
       Reply { lines: @map(Mapping { prefix: @prefix_of(target), replacement }) }
     }
@@ -37,7 +48,14 @@ pub fn Session.run(edit self, command: Command) -> Reply {
 
 pub fn Session.list(self) -> List<Text> {
   if @entries.is_empty() { return ["No absolute paths were found."] }
-  @entries.flat_map(entry => entry.lines())
+  shown = listing.matching(@entries, @filter)
+  if shown.is_empty() { return ["No group matches {@filter}."] }
+  shown.flat_map(index => @entries[index].brief_lines())
+}
+
+fn Session.set_filter(edit self, typed: Str) -> Reply {
+  @filter = typed
+  Reply { lines: @list() }
 }
 
 fn Session.entry(self, number: Int) -> read Entry {
