@@ -6,6 +6,8 @@ import ./prefixes
 // A command that can't be carried out, and changes nothing.
 pub data Refused { reason: Text }
 
+pub fn Refused.message(self) -> Text { "Error: {@reason}." }
+
 pub type Target = group(Int) | prefix(Text)
 
 pub type Command =
@@ -15,6 +17,7 @@ pub type Command =
   | filter(Text)
   | show(Int)
   | depth(Depth)
+  | pick
   | map(Target, Text)
   | unmap(Target)
   | maps
@@ -26,6 +29,7 @@ pub const help = """
   filter TEXT      list the groups that match part of a path
   show NUMBER      list all of a group's files and paths
   depth N          regroup by the first N folders; a higher N splits groups
+  pick             choose prefixes from a menu of the listed groups
   map GROUP NEW    replace a prefix with NEW; GROUP is a group's number, or any prefix
   unmap GROUP      drop a mapping
   maps             show the mappings, and any conflicts between them
@@ -45,6 +49,7 @@ pub fn parse(line: [u8]) -> Command {
     ["list"] => :list
     ["show", word] if word.to_int() is some(number) => :show(number)
     ["depth", word] if word.to_int() is some(n) and Depth.of(n) is some(depth) => :depth(depth)
+    ["pick"] => :pick
     ["map", target, replacement] => :map(parse_target(target), parse_replacement(replacement))
     ["unmap", target] => :unmap(parse_target(target))
     ["maps"] => :maps

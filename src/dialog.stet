@@ -4,7 +4,8 @@ import io
 import printf
 import system
 import unix { Terminal }
-import ./commands
+import ./commands { Refused }
+import ./picker
 import ./session { Reply, Session }
 
 // `mistake` means that a script had a line that was refused, so its flags may lack a mapping.
@@ -14,7 +15,7 @@ pub fn run(take session: Session) -> Ending {
   is_terminal = Terminal.is_terminal(:input)
   show(session.list())
   if is_terminal {
-    show(["Type map GROUP NEW for each prefix to replace, and then done. Or type help."])
+    show(["Type pick to choose prefixes, done to print the flags, or help for more."])
   }
 
   var ending = Ending.finished, was_rejected = false
@@ -23,10 +24,11 @@ pub fn run(take session: Session) -> Ending {
     line = io.read_stdin_line(system.no_limit)
     if is_terminal and line is none { show([""]) }
     reply = session.run(
-      if line is some(typed) { commands.parse(typed) } else { :done }
-    ) catch refused {
+      if line is some(typed) { commands.parse(typed) } else { :done },
+      picker.pick,
+    ) catch Refused(refused) {
       if not is_terminal { ending = :mistake }
-      Reply { lines: ["Error: {refused.reason}."] }
+      Reply { lines: [refused.message()] }
     }
 
     show(reply.lines)

@@ -25,7 +25,12 @@ pub fn Session.new(take findings: Findings, depth: Depth) -> Session {
   Session { findings, entries }
 }
 
-pub fn Session.run(edit self, command: Command) -> Reply {
+// `pick` asks the user for mappings for some of the entries that it's given.
+pub fn Session.run<E>(
+  edit self,
+  command: Command,
+  pick: fn([Entry]) -> List<Mapping> fails E | Refused,
+) -> Reply {
   match command {
     :nothing => Reply { lines: [] }
     :help => Reply { lines: commands.help.lines().map(line => "{line}") }
@@ -35,6 +40,12 @@ pub fn Session.run(edit self, command: Command) -> Reply {
     :depth(depth) => {
       @entries = listing.entries(@findings, depth)
       Reply { lines: @list() }
+    }
+    :pick => {
+      shown = listing.matching(@entries, @filter).map(index => @entries[index])
+      if shown.is_empty() { fail Refused { reason: "no groups are listed" } }
+      for mapping in pick(shown) { @choose(mapping) }
+      Reply { lines: @maps() }
     }
     :map(target, replacement) => {
       Reply { lines: @map(Mapping { prefix: @prefix_of(target), replacement }) }
@@ -71,9 +82,13 @@ fn Session.prefix_of(self, target: Target) -> Text {
 }
 
 // A mapping that conflicts is kept, since the user may want to drop the other one.
-fn Session.map(edit self, mapping: Mapping) -> List<Text> {
+fn Session.choose(edit self, mapping: Mapping) {
   @chosen.retain(other => other.prefix != mapping.prefix)
   @chosen.push(mapping)
+}
+
+fn Session.map(edit self, mapping: Mapping) -> List<Text> {
+  @choose(mapping)
   involved = mappings.conflicts(@chosen)
     .filter(conflict => conflict.first == mapping or conflict.second == mapping)
   [@describe(mapping)] + involved.map(conflict => describe_conflict(conflict))
