@@ -1,5 +1,10 @@
 // What has been found in the outputs so far.
 import ./finder { Finder }
+import ./formats
+import ./packing { Part }
+
+// An archive can be made to contain itself, so unpacking has to stop somewhere.
+const max_nesting = 32
 
 // Something that couldn't be searched in full.
 pub data Gap { file: Text, reason: Text }
@@ -15,7 +20,49 @@ pub fn Findings.new(known_prefixes: [Text]) -> Findings {
   Findings { finder: Finder.new(known_prefixes) }
 }
 
-pub fn Findings.search(edit self, file: Str, bytes: [u8]) {
+// Searches a file, and whatever is packed inside it.
+pub fn Findings.search(edit self, file: Str, bytes: [u8]) { @search_nested(file, bytes, 0) }
+
+fn Findings.search_nested(edit self, file: Str, bytes: [u8], nesting: Int) {
+  if nesting > max_nesting {
+    @add_gap(file, "it's packed more than {max_nesting} levels deep")
+    return
+  }
+
+  parts = formats.parts(bytes) catch damaged {
+    @add_gap(file, "it can't be read as {damaged.format}")
+    []
+  }
+
+  // What's between the parts, such as an archive's headers, belongs to the file itself.
+  var searched_to = 0
+  for part in parts.sorted_by(part => part.start) {
+    if part.start > searched_to { @search_plain(file, bytes[searched_to..part.start]) }
+    @search_part(file, bytes, part, nesting + 1)
+    searched_to = max(searched_to, part.start + part.size)
+  }
+
+  @search_plain(file, bytes[searched_to..])
+}
+
+fn Findings.search_part(edit self, holder: Str, bytes: [u8], part: Part, nesting: Int) {
+  file = if part.name is some(name) { "{holder}({name})" } else { "{holder}" }
+  packed = bytes[part.start..part.start + part.size]
+  match packing.unpack(packed, part.packing) {
+    :as_is => @search_nested(file, packed, nesting)
+    :whole(unpacked) => @search_nested(file, unpacked, nesting)
+    :cut_short(unpacked) => {
+      @add_gap(file, "its compressed data can't be read to the end")
+      @search_nested(file, unpacked, nesting)
+    }
+    :unsupported(format) => {
+      @add_gap(file, "{format} can't be unpacked")
+      @search_plain(file, packed)
+    }
+  }
+}
+
+fn Findings.search_plain(edit self, file: Str, bytes: [u8]) {
   @finder.each_path(bytes, path => @counts.get_or_insert(path, Map()).increment(file))
 }
 

@@ -1,0 +1,44 @@
+// Recognizes the files that hold other data, by their contents and not their names.
+import ./packing { Damaged, Packing, Part }
+
+// Formats that hide what's in them, and that this program has no decoder for.
+table Opaque | title: Str | magic: [u8] {
+  xz         | "xz"       | [0xfd, '7', 'z', 'X', 'Z', 0]
+  lz4        | "LZ4"      | [0x04, 0x22, 0x4d, 0x18]
+  lzip       | "lzip"     | ['L', 'Z', 'I', 'P', 1]
+  seven      | "7z"       | ['7', 'z', 0xbc, 0xaf, 0x27, 0x1c]
+  rpm        | "RPM"      | [0xed, 0xab, 0xee, 0xdb]
+  squashfs   | "SquashFS" | ['h', 's', 'q', 's']
+}
+
+// Returns the parts of a file that have to be searched on their own. Most files have none.
+pub fn parts(bytes: [u8]) -> List<Part> fails Damaged {
+  if bytes.starts_with([0x1f, 0x8b, 8]) { return [whole(bytes, :gzip), gzip_name(bytes)] }
+  if bytes.starts_with([0x28, 0xb5, 0x2f, 0xfd]) { return [whole(bytes, :zstd)] }
+  if opaque_format(bytes) is some(title) { return [whole(bytes, :unsupported(title))] }
+  []
+}
+
+fn whole(bytes: [u8], packing: Packing) -> Part {
+  Part { name: none, start: 0, size: bytes.size, packing }
+}
+
+fn opaque_format(bytes: [u8]) -> Str? {
+  if bytes.starts_with("BZh") and bytes.slice(4, 10) == "1AY&SY".bytes { return "bzip2" }
+  Opaque.all.first_where(format => bytes.starts_with(format.magic))?.title
+}
+
+// Returns the part of a gzip header that has the original file's name, which may be empty.
+fn gzip_name(bytes: [u8]) -> Part {
+  flags = bytes.get(3) else fail Damaged { format: "gzip" }
+  has_extra = (flags & 4) != 0
+  has_name = (flags & 8) != 0
+  start = if has_extra {
+    12 + Int(bytes.le16(10) else fail Damaged { format: "gzip" })
+  } else {
+    10
+  }
+
+  rest = bytes.slice(start, bytes.size) else fail Damaged { format: "gzip" }
+  Part { name: none, start, size: if has_name { rest.find_or_end(0) } else { 0 } }
+}
