@@ -44,3 +44,91 @@ test "unpacking stops at the limit, and says so" {
   expect found_in(packed) == ["/opt/app/a.c 4 out"]
   expect found_in(zstd.compress(packed)) == ["out: it's packed more than 32 levels deep"]
 }
+
+fn tar_member(name: Str, kind: Str, contents: [u8], link: Str = "") -> List<u8> {
+  size = contents.size.to_radix(8, 11)
+  header =
+    name.pad_end(124, '\0') + size.pad_end(32, '\0') + kind + link.pad_end(100, '\0') + "ustar"
+  padding = "\0".repeat(contents.size.round_up(512) - contents.size)
+  concat([header.pad_end(512, '\0'), contents, padding])
+}
+
+const tar_end = [u8(0); 1024]
+
+fn ar_member(label: Str, contents: [u8]) -> List<u8> {
+  size = "{contents.size}"
+  concat([label.pad_end(48), size.pad_end(10), "`\n", contents, "\n".repeat(contents.size % 2)])
+}
+
+fn sample_ar() -> List<u8> {
+  concat([
+    "!<arch>\n",
+    ar_member("/", "symbols"),
+    ar_member("//", "a_rather_long_name.o/\n"),
+    ar_member("a.o/", "/opt/app/a.c"),
+    ar_member("/0", "/opt/app/b.c"),
+    ar_member("#1/8", "bsd.o\0\0\0/opt/app/c.c"),
+  ])
+}
+
+fn sample_tar() -> List<u8> {
+  concat([
+    tar_member("link", "2", "", link: "/opt/app/target"),
+    tar_member("././@LongLink", "L", "long/name\0"),
+    tar_member("long", "0", "/opt/app/a.c"),
+    tar_member("pax", "x", "17 path=pax/name\n"),
+    tar_member("pax", "0", "/opt/app/b.c"),
+    tar_member("doc.gz", "0", gzip.compress("/opt/app/c.c")),
+    tar_end,
+  ])
+}
+
+test "a leak in an archive is put down to its member" {
+  expect found_in(sample_ar()) == [
+    "/opt/app/a.c 1 out(a.o)",
+    "/opt/app/b.c 1 out(a_rather_long_name.o)",
+    "/opt/app/c.c 1 out(bsd.o)",
+  ]
+  expect found_in(gzip.compress(sample_tar())) == [
+    "/opt/app/target 1 out(link)",
+    "/opt/app/a.c 1 out(long/name)",
+    "/opt/app/b.c 1 out(pax/name)",
+    "/opt/app/c.c 1 out(doc.gz)",
+  ]
+  expect found_in(concat([tar_member("lib.a", "0", sample_ar()), tar_end]))
+    .has("/opt/app/a.c 1 out(lib.a)(a.o)")
+}
+
+test "an archive's own headers are searched" {
+  expect found_in(concat([tar_member("/opt/app/a.o", "0", ""), tar_end])) == ["/opt/app/a.o 1 out"]
+}
+
+test "a damaged archive is a gap, and is searched as plain bytes" {
+  expect found_in(tar_member("a", "0", "/opt/app/a.c tail")[..each(525, 1024)])
+    == ["/opt/app/a.c 1 out", "out: it can't be read as tar"]
+  expect found_in("!<arch>\n/opt/app/a.c") == ["/opt/app/a.c 1 out", "out: it can't be read as ar"]
+}
+
+fn expect_nothing_hidden(bytes: [u8]) {
+  _ = found_in(bytes)
+  var findings = Findings.new([])
+
+  // There are two copies because a member that was cut may now end in the middle of one.
+  findings.search("out", concat([bytes, "\0/opt/after/a.c\0".repeat(2)]))
+  expect findings.counts.has("/opt/after/a.c") or not findings.gaps.is_empty()
+}
+
+test "whatever byte is damaged or cut at, what follows is searched or a gap is reported" {
+  for sample in [sample_ar(), sample_tar(), gzip.compress(leaky)] {
+    var bytes = copy sample
+    for at in 0..sample.size {
+      expect_nothing_hidden(sample[..at])
+      for byte in [u8(0), '7', 0xff] {
+        bytes[at] = byte
+        expect_nothing_hidden(bytes)
+      }
+
+      bytes[at] = sample[at]
+    }
+  }
+}

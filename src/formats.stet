@@ -1,4 +1,6 @@
 // Recognizes the files that hold other data, by their contents and not their names.
+import ./formats/ar
+import ./formats/tar
 import ./packing { Damaged, Packing, Part }
 
 // Formats that hide what's in them, and that this program has no decoder for.
@@ -13,6 +15,8 @@ table Opaque | title: Str | magic: [u8] {
 
 // Returns the parts of a file that have to be searched on their own. Most files have none.
 pub fn parts(bytes: [u8]) -> List<Part> fails Damaged {
+  if tar.is_tar(bytes) { return tar.parts(bytes) }
+  if ar.is_ar(bytes) { return ar.parts(bytes) }
   if bytes.starts_with([0x1f, 0x8b, 8]) { return [whole(bytes, :gzip), gzip_name(bytes)] }
   if bytes.starts_with([0x28, 0xb5, 0x2f, 0xfd]) { return [whole(bytes, :zstd)] }
   if opaque_format(bytes) is some(title) { return [whole(bytes, :unsupported(title))] }

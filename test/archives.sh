@@ -1,0 +1,23 @@
+#!/bin/sh
+# Searches archives that real tools made.
+set -eu
+
+# expect_found OUTPUT FILE: the one leak in OUTPUT is put down to FILE.
+expect_found() {
+  "$PROGRAM" --list "$1" > listed
+  printf '  1. /opt/app  (1 leak in 1 file)\n          1  %s\n' "$2" | diff - listed
+}
+
+long=a_folder_whose_name_is_long_enough/to_need_more_than_the_first_field/of_a_tar_header_can_hold
+object=$long/an_object_file.o
+mkdir -p $long
+{ printf '\0/opt/app/main.c\0'; head -c 5000 /dev/zero; } > $object
+
+for format in ustar gnu pax; do
+  tar --format=$format -czf $format.tgz a_folder_*
+  expect_found $format.tgz "$format.tgz($object)"
+done
+
+ar rc lib.a $object
+tar -czf nested.tgz lib.a
+expect_found nested.tgz 'nested.tgz(lib.a)(an_object_file.o)'
