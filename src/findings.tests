@@ -83,6 +83,41 @@ fn sample_tar() -> List<u8> {
   ])
 }
 
+// Returns a zip of one member, a.o. `method` is 0 for stored and 8 for deflate.
+fn zip_of(packed: [u8], method: u16, flags: u16 = 0) -> List<u8> {
+  var local = concat(["PK\u{3}\u{4}", [u8(0); 26], "a.o", packed])
+  local.store_le16(26, 3)
+
+  var entry = concat(["PK\u{1}\u{2}", [u8(0); 42], "a.o"])
+  entry.store_le16(8, flags)
+  entry.store_le16(10, method)
+  entry.store_le32(20, u32(packed.size))
+  entry.store_le16(28, 3)
+
+  var end = concat(["PK\u{5}\u{6}", [u8(0); 18]])
+  end.store_le32(12, u32(entry.size))
+  end.store_le32(16, u32(local.size))
+  local + entry + end
+}
+
+fn sample_zip() -> List<u8> {
+  packed = gzip.compress(leaky)
+  zip_of(packed[10..packed.size - 8], 8)  // Between gzip's header and its trailer is plain deflate.
+}
+
+test "a zip's members are unpacked, even if it follows other data" {
+  expect found_in(sample_zip()) == ["/opt/app/a.c 4 out(a.o)"]
+  expect found_in(zip_of(leaky, 0)) == ["/opt/app/a.c 4 out(a.o)"]
+  expect found_in(concat(["#!/opt/python\n", sample_zip()]))
+    == ["/opt/python 1 out", "/opt/app/a.c 4 out(a.o)"]
+}
+
+test "a zip or a member that can't be read is a gap" {
+  expect found_in(zip_of("?", 12)) == ["out(a.o): zip's method 12 can't be unpacked"]
+  expect found_in(zip_of("?", 8, flags: 1)) == ["out(a.o): an encrypted member can't be unpacked"]
+  expect found_in(zip_of("?", 0)[..40]) == ["out: it can't be read as zip"]
+}
+
 test "a leak in an archive is put down to its member" {
   expect found_in(sample_ar()) == [
     "/opt/app/a.c 1 out(a.o)",
@@ -119,7 +154,7 @@ fn expect_nothing_hidden(bytes: [u8]) {
 }
 
 test "whatever byte is damaged or cut at, what follows is searched or a gap is reported" {
-  for sample in [sample_ar(), sample_tar(), gzip.compress(leaky)] {
+  for sample in [sample_ar(), sample_tar(), sample_zip(), gzip.compress(leaky)] {
     var bytes = copy sample
     for at in 0..sample.size {
       expect_nothing_hidden(sample[..at])

@@ -1,6 +1,7 @@
 // Recognizes the files that hold other data, by their contents and not their names.
 import ./formats/ar
 import ./formats/tar
+import ./formats/zip
 import ./packing { Damaged, Packing, Part }
 
 // Formats that hide what's in them, and that this program has no decoder for.
@@ -20,6 +21,9 @@ pub fn parts(bytes: [u8]) -> List<Part> fails Damaged {
   if bytes.starts_with([0x1f, 0x8b, 8]) { return [whole(bytes, :gzip), gzip_name(bytes)] }
   if bytes.starts_with([0x28, 0xb5, 0x2f, 0xfd]) { return [whole(bytes, :zstd)] }
   if opaque_format(bytes) is some(title) { return [whole(bytes, :unsupported(title))] }
+
+  // This follows the others because any of them can end with a zip that it holds.
+  if zip.is_zip(bytes) { return zip.parts(bytes) }
   []
 }
 

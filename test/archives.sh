@@ -21,3 +21,10 @@ done
 ar rc lib.a $object
 tar -czf nested.tgz lib.a
 expect_found nested.tgz 'nested.tgz(lib.a)(an_object_file.o)'
+
+command -v zip > /dev/null || { echo "zip isn't installed" > "$SKIP_FILE"; exit 0; }
+zip -q plain.zip $object
+zip -q -fz zip64.zip $object
+zip -q - $object | cat > streamed.zip
+{ echo 'a launcher'; cat plain.zip; } > appended.zip
+for zip in plain zip64 streamed appended; do expect_found $zip.zip "$zip.zip($object)"; done
