@@ -118,6 +118,27 @@ test "a zip or a member that can't be read is a gap" {
   expect found_in(zip_of("?", 0)[..40]) == ["out: it can't be read as zip"]
 }
 
+// Returns a 32-bit, big-endian binary with one section, which is compressed by zstd.
+fn sample_elf() -> List<u8> {
+  section = concat([u32(2).be_bytes(), [u8(0); 8], zstd.compress(leaky)])
+  var header = concat(["\u{7f}ELF\u{1}\u{2}", [u8(0); 46]])
+  header.store_be32(32, u32(header.size + section.size))
+  header.store_be16(46, 40)
+  header.store_be16(48, 2)
+
+  var entry = List.filled(40, u8(0))
+  entry.store_be32(8, 0x800)
+  entry.store_be32(16, u32(header.size))
+  entry.store_be32(20, u32(section.size))
+  concat([header, section, [u8(0); 40], entry])
+}
+
+test "a binary's compressed sections are unpacked" {
+  expect found_in(sample_elf()) == ["/opt/app/a.c 4 out"]
+  expect found_in(sample_elf() + sample_zip()) == ["/opt/app/a.c 4 out", "/opt/app/a.c 4 out(a.o)"]
+  expect found_in(sample_elf()[..60]) == ["out: it can't be read as ELF"]
+}
+
 test "a leak in an archive is put down to its member" {
   expect found_in(sample_ar()) == [
     "/opt/app/a.c 1 out(a.o)",
@@ -154,7 +175,7 @@ fn expect_nothing_hidden(bytes: [u8]) {
 }
 
 test "whatever byte is damaged or cut at, what follows is searched or a gap is reported" {
-  for sample in [sample_ar(), sample_tar(), sample_zip(), gzip.compress(leaky)] {
+  for sample in [sample_ar(), sample_tar(), sample_zip(), sample_elf(), gzip.compress(leaky)] {
     var bytes = copy sample
     for at in 0..sample.size {
       expect_nothing_hidden(sample[..at])

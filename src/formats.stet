@@ -1,5 +1,6 @@
 // Recognizes the files that hold other data, by their contents and not their names.
 import ./formats/ar
+import ./formats/elf
 import ./formats/tar
 import ./formats/zip
 import ./packing { Damaged, Packing, Part }
@@ -22,9 +23,9 @@ pub fn parts(bytes: [u8]) -> List<Part> fails Damaged {
   if bytes.starts_with([0x28, 0xb5, 0x2f, 0xfd]) { return [whole(bytes, :zstd)] }
   if opaque_format(bytes) is some(title) { return [whole(bytes, :unsupported(title))] }
 
-  // This follows the others because any of them can end with a zip that it holds.
-  if zip.is_zip(bytes) { return zip.parts(bytes) }
-  []
+  // This follows the other archives because any of them can end with a zip that it holds.
+  appended = if zip.is_zip(bytes) { zip.parts(bytes) } else { [] }
+  if elf.is_elf(bytes) { elf.parts(bytes) + appended } else { appended }
 }
 
 fn whole(bytes: [u8], packing: Packing) -> Part {

@@ -1,0 +1,40 @@
+#!/bin/sh
+# Builds with GCC, maps what leaked, and builds again with the flags that were printed.
+set -eu
+
+command -v gcc > /dev/null || { echo "gcc isn't installed" > "$SKIP_FILE"; exit 0; }
+
+top=$(pwd -P)
+mkdir app apple out
+echo 'const char *header = __FILE__;' > apple/name.h
+printf '#include "name.h"\nconst char *source = __FILE__;\n' > app/main.c
+
+# Prints the paths below this folder that leaked into the object, with the folder left out.
+leaks() {
+  printf 'show 1\nquit\n' | "$PROGRAM" --known "$top" --depth 1 out/main.o 2>&1 |
+    sed -n "/Paths:/,\$s|^ *[0-9]*  $top||p" | tr '\n' ' '
+}
+
+build() {
+  (cd app && gcc -g "$@" -I"$top/apple" -c "$top/app/main.c" -o ../out/main.o)
+}
+
+expect_leaks() {
+  [ "$(leaks)" = "$1" ] || { echo "expected the leaks '$1', but got '$(leaks)'"; exit 1; }
+}
+
+build
+expect_leaks '/app /app/main.c /apple /apple/name.h '
+
+# Compressing the debug information hides nothing, and changes no count.
+"$PROGRAM" --list out > plain
+for form in zlib zlib-gnu; do
+  build -gz=$form
+  "$PROGRAM" --list out | diff plain -
+done
+
+# The mapping for app mustn't reach apple, though GCC itself ignores folder boundaries.
+flags=$(echo "map '$top/app' ." | "$PROGRAM" --known "$top" out)
+eval "build $flags"
+expect_leaks '/apple /apple/name.h '
+grep -qF ./main.c out/main.o
