@@ -11,6 +11,7 @@ pub data Gap { file: Text, reason: Text }
 
 pub type Findings {
   finder: Finder,
+  searched: Set<Text> = Set(),
   // For each leaked path, how many times it appears in each file.
   pub readonly counts: Map<Text, Map<Text, Int>> = Map(),
   pub readonly gaps: List<Gap> = [],
@@ -20,8 +21,12 @@ pub fn Findings.new(known_prefixes: [Text]) -> Findings {
   Findings { finder: Finder.new(known_prefixes) }
 }
 
-// Searches a file, and whatever is packed inside it.
-pub fn Findings.search(edit self, file: Str, bytes: [u8]) { @search_nested(file, bytes, 0) }
+// Searches a file, and whatever is packed inside it, unless one of that name has been searched.
+pub fn Findings.search(edit self, file: Str, bytes: [u8]) {
+  if @searched.has(file) { return }
+  @searched.add(file)
+  @search_nested(file, bytes, 0)
+}
 
 fn Findings.search_nested(edit self, file: Str, bytes: [u8], nesting: Int) {
   if nesting > max_nesting {

@@ -28,6 +28,7 @@ test "each group is listed with its count and its files" with scenarios {
   with_build(() => {
     expect run_command("--list out") == CommandResult { stdout: all_groups }
     expect run_command("--list out/lib/ out/app") == CommandResult { stdout: all_groups }
+    expect run_command("--list out out/app") == CommandResult { stdout: all_groups }
     expect run_command("--list out/notes") == CommandResult {}
     expect run_command("--list --depth 1 out/notes out/lib").stdout
       .contains("/tmp/build-7  (2 leaks")
