@@ -62,7 +62,9 @@ test "what can't be read is reported, and the rest is still searched" with scena
     expect result.exit_code == 3
     expect result.stderr.contains(denied) and result.stderr.contains("wasn't fully searched")
     expect result.stdout.contains("/home/ann/app  (3 leaks in 1 file)")
-    expect run_command("out", input: "map 1 .").exit_code == 3
+
+    mapped = run_command("out", input: "map 1 .")
+    expect mapped.exit_code == 3 and mapped.stderr.contains("There may be more")
   })
 }
 

@@ -122,6 +122,10 @@ fn Session.finish(self) -> Reply {
   lines.push(
     "These flags match {@count_matched(@chosen).with_commas()} of {total.with_noun("leak")}."
   )
+  if not @findings.gaps.is_empty() {
+    lines.push("There may be more in what wasn't fully searched.")
+  }
+
   Reply { lines, next: :print_flags(flags.line(set, lookalikes)) }
 }
 
