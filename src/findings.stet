@@ -29,14 +29,14 @@ pub fn Findings.search(edit self, file: Str, bytes: [u8]) {
 }
 
 fn Findings.search_nested(edit self, file: Str, bytes: [u8], nesting: Int) {
-  if nesting > max_nesting {
-    @add_gap(file, "it's packed more than {max_nesting} levels deep")
-    return
-  }
-
   parts = formats.parts(bytes) catch damaged {
     @add_gap(file, "it can't be read as {damaged.format}")
     []
+  }
+
+  if nesting == max_nesting and not parts.is_empty() {
+    @add_gap(file, "it's packed more than {max_nesting} levels deep")
+    return
   }
 
   // What's between the parts, such as an archive's headers, belongs to the file itself.

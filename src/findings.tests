@@ -1,5 +1,4 @@
 import gzip
-import zstd
 
 // Returns a line for each path in each file, and then one for each gap.
 fn found_in(bytes: [u8]) -> List<Text> {
@@ -17,7 +16,7 @@ const leaky = "/opt/app/a.c /opt/app/a.c /opt/app/a.c /opt/app/a.c"
 
 test "compressed files are unpacked, and nothing is counted twice" {
   expect found_in(gzip.compress(leaky)) == ["/opt/app/a.c 4 out"]
-  expect found_in(zstd.compress(gzip.compress(leaky))) == ["/opt/app/a.c 4 out"]
+  expect found_in(gzip.compress(gzip.compress(leaky))) == ["/opt/app/a.c 4 out"]
   expect found_in(gzip.compress(leaky + " ") + gzip.compress(leaky)) == ["/opt/app/a.c 8 out"]
 }
 
@@ -34,15 +33,16 @@ test "what comes before damage is still searched" {
 }
 
 test "a format with no decoder is a gap" {
+  expect found_in([0x28, 0xb5, 0x2f, 0xfd]) == ["out: zstd can't be unpacked"]
   expect found_in("BZh91AY&SY") == ["out: bzip2 can't be unpacked"]
   expect found_in(concat([[u8(0xfd)], "7zXZ\0"])) == ["out: xz can't be unpacked"]
 }
 
 test "unpacking stops at the limit, and says so" {
   var packed = copy leaky.bytes
-  for _ in 0..32 { packed = zstd.compress(packed) }
+  for _ in 0..32 { packed = gzip.compress(packed) }
   expect found_in(packed) == ["/opt/app/a.c 4 out"]
-  expect found_in(zstd.compress(packed)) == ["out: it's packed more than 32 levels deep"]
+  expect found_in(gzip.compress(packed)) == ["out: it's packed more than 32 levels deep"]
 }
 
 fn tar_member(name: Str, kind: Str, contents: [u8], link: Str = "") -> List<u8> {
@@ -118,9 +118,9 @@ test "a zip or a member that can't be read is a gap" {
   expect found_in(zip_of("?", 0)[..40]) == ["out: it can't be read as zip"]
 }
 
-// Returns a 32-bit, big-endian binary with one section, which is compressed by zstd.
-fn sample_elf() -> List<u8> {
-  section = concat([u32(2).be_bytes(), [u8(0); 8], zstd.compress(leaky)])
+// Returns a 32-bit, big-endian binary with one section. `method` is 1 for zlib and 2 for zstd.
+fn sample_elf(method: u32 = 1) -> List<u8> {
+  section = concat([method.be_bytes(), [u8(0); 8], gzip.compress(leaky, format: :zlib)])
   var header = concat(["\u{7f}ELF\u{1}\u{2}", [u8(0); 46]])
   header.store_be32(32, u32(header.size + section.size))
   header.store_be16(46, 40)
@@ -136,6 +136,7 @@ fn sample_elf() -> List<u8> {
 test "a binary's compressed sections are unpacked" {
   expect found_in(sample_elf()) == ["/opt/app/a.c 4 out"]
   expect found_in(sample_elf() + sample_zip()) == ["/opt/app/a.c 4 out", "/opt/app/a.c 4 out(a.o)"]
+  expect found_in(sample_elf(2)).has("out: zstd can't be unpacked")
   expect found_in(sample_elf()[..60]) == ["out: it can't be read as ELF"]
 }
 

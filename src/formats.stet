@@ -8,6 +8,7 @@ import ./packing { Damaged, Packing, Part }
 // Formats that hide what's in them, and that this program has no decoder for.
 table Opaque | title: Str | magic: [u8] {
   xz         | "xz"       | [0xfd, '7', 'z', 'X', 'Z', 0]
+  zstd       | "zstd"     | [0x28, 0xb5, 0x2f, 0xfd]
   lz4        | "LZ4"      | [0x04, 0x22, 0x4d, 0x18]
   lzip       | "lzip"     | ['L', 'Z', 'I', 'P', 1]
   seven      | "7z"       | ['7', 'z', 0xbc, 0xaf, 0x27, 0x1c]
@@ -20,7 +21,6 @@ pub fn parts(bytes: [u8]) -> List<Part> fails Damaged {
   if tar.is_tar(bytes) { return tar.parts(bytes) }
   if ar.is_ar(bytes) { return ar.parts(bytes) }
   if bytes.starts_with([0x1f, 0x8b, 8]) { return [whole(bytes, :gzip), gzip_name(bytes)] }
-  if bytes.starts_with([0x28, 0xb5, 0x2f, 0xfd]) { return [whole(bytes, :zstd)] }
   if opaque_format(bytes) is some(title) { return [whole(bytes, :unsupported(title))] }
 
   // This follows the other archives because any of them can end with a zip that it holds.

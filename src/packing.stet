@@ -1,9 +1,8 @@
 // How an archive or a compressed file holds other data, and how to get that data out.
 import gzip
 import streams
-import zstd
 
-pub type Packing = stored | deflate | zlib | gzip | zstd | unsupported(Text)
+pub type Packing = stored | deflate | zlib | gzip | unsupported(Text)
 
 // A stretch of a file that holds other data. `name` is none if it isn't a member of an archive.
 pub data Part { name: Text?, start: Size, size: Size, packing: Packing = :stored }
@@ -20,16 +19,15 @@ pub type Unpacked =
 pub fn unpack(packed: [u8], packing: Packing) -> Unpacked {
   match packing {
     :stored => :as_is
-    :deflate => decompress(gzip.Decompressor.new(:raw), packed)
-    :zlib => decompress(gzip.Decompressor.new(:zlib), packed)
-    :gzip => decompress(gzip.Decompressor.new(:gzip), packed)
-    :zstd => decompress(zstd.Decompressor.new(), packed)
+    :deflate => decompress(:raw, packed)
+    :zlib => decompress(:zlib, packed)
+    :gzip => decompress(:gzip, packed)
     :unsupported(format) => :unsupported(format)
   }
 }
 
-fn decompress<D: streams.Decompresses>(take decompressor: D, packed: [u8]) -> Unpacked {
-  var bytes = List<u8>(), at: Size = 0
+fn decompress(format: gzip.Format, packed: [u8]) -> Unpacked {
+  var decompressor = gzip.Decompressor.new(format), bytes = List<u8>(), at: Size = 0
   {
     while decompressor.next(() => streams.next_from(packed, edit at)) is some(chunk) {
       bytes.extend(chunk)

@@ -69,7 +69,7 @@ fn Layout.compressed_part(self, bytes: [u8], section: Section) -> Part? {
   if (section.flags & is_compressed) != 0 {
     packing = match contents.u32(@order) {
       1 => :zlib
-      2 => :zstd
+      2 => :unsupported("zstd")
       method => :unsupported("ELF's compression {method}")
     }
 

@@ -74,7 +74,6 @@ fn packing_of(entry: [u8]) -> Packing {
   match entry.load_le16(10) {
     0 => :stored
     8 => :deflate
-    93 => :zstd
     method => :unsupported("zip's method {method}")
   }
 }
