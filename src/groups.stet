@@ -59,6 +59,7 @@ pub fn group(paths: [Text], depth: Depth) -> List<Group> {
 
   sorted_paths = paths.sorted()
   by_folder = paths.group_by(path => "{prefixes.leading(folder_of(path, sorted_paths), depth)}")
-  by_folder.values()
-    .map(members => Group { prefix: shared_prefix(members, sorted_paths), paths: members })
+  lists = by_folder.values()
+  prove every path in paths { any members in lists { members.has(path) } }
+  lists.map(members => Group { prefix: shared_prefix(members, sorted_paths), paths: members })
 }
