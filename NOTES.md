@@ -13,3 +13,29 @@
 4. Each leaked path is in exactly one group, and that group's prefix matches it.
 5. If some of my outputs couldn't be searched, I'm told which, and the run doesn't end as a success.
 6. My outputs are only read, and nothing in them can act on my terminal or my shell.
+
+## Other rules
+- Paths are Unix paths in UTF-8, compared as they're spelled. `..` and links aren't resolved.
+- A name is made of letters, digits, `. _ - + @ ~ %` and printable characters outside ASCII. Slashes
+  and full stops at a path's end are dropped.
+- The known prefixes are `/home`, `/Users`, `/root`, `/tmp`, each `--known`, and `$HOME`, `$TMPDIR`
+  and `$PWD` if they're at least two folders deep. They don't count in a URL or after `./` or `../`,
+  unless a file's name comes just before them.
+- Any other path has to start a word or follow an option such as `-I`, begin with an ASCII letter or
+  `_`, and have two names and six bytes. A lone folder such as `/src` counts as a whole C string.
+- A count is of occurrences, and groups are numbered from the highest count. A filter keeps the
+  numbers, and `depth` changes them.
+- A group's prefix is the longest folder that its paths share. If groups nest, as `/src` and
+  `/src/lib` do, a path is in the one with the longer prefix.
+- A filter matches prefixes loosely, and the paths in a group exactly. It lasts until `list`.
+- A session lists five files for each group. `show` and `--list` give them all.
+- A member of an archive is named as in `lib.a(main.o)`. Unpacking stops 32 levels deep, and says so.
+- A link below an output isn't followed, but its target's text is searched. Pipes and devices there
+  are passed over.
+- Mapping a prefix again replaces its mapping. One that conflicts is reported at once, but kept.
+- A mapping can't conflict with itself, and two can have the same replacement.
+- Slashes at the end of a prefix or a replacement are dropped. Neither can hold `=` or a control
+  character, and `/` can't be a prefix.
+- Compilers ignore folder boundaries. So if `/home/ann` is mapped and `/home/anna` leaked, a later
+  flag maps `/home/anna` to itself. The flags' order matters, and a folder that didn't leak into the
+  searched outputs gets no such flag.
