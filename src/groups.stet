@@ -26,9 +26,7 @@ fn shared_prefix(members: [Text], sorted_paths: [Text]) -> Text {
   claim every path in members { ends_at_boundary(result.bytes, path.bytes) }
 
   var prefix: Text = folder_of(members[0], sorted_paths)
-  for at, path in members {
-    invariant every done in members[..at] { ends_at_boundary(prefix.bytes, done.bytes) }
-
+  for path in members {
     prefix = prefixes.shared(prefix, folder_of(path, sorted_paths))
   }
 
@@ -60,6 +58,9 @@ pub fn group(paths: [Text], depth: Depth) -> List<Group> {
   sorted_paths = paths.sorted()
   by_folder = paths.group_by(path => "{prefixes.leading(folder_of(path, sorted_paths), depth)}")
   lists = by_folder.values()
-  prove every path in paths { any members in lists { members.has(path) } }
+  prove every path in paths {
+    any members in lists { members.has(path) }
+  }
+
   lists.map(members => Group { prefix: shared_prefix(members, sorted_paths), paths: members })
 }

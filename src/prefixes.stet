@@ -51,11 +51,7 @@ pub fn parent(path: Str) -> Str {
   claim path.bytes.starts_with(result.bytes + ['/'])
 
   var end = path.bytes.find_last('/') else panic("the path is absolute")
-  while end > 0 and path[end - 1] == '/' {
-    invariant 0 <= end < path.size and path[end] == '/'
-
-    end -= 1
-  }
+  while end > 0 and path[end - 1] == '/' { end -= 1 }
 
   path[..end]
 }
