@@ -3,6 +3,7 @@ import extra/tui
 import server/scenarios {
   CommandResult, HostProcess, becomes_true, main_host, run_command, start_command, write_file,
 }
+import ./samples { Section, ar_member, elf_of, section }
 
 fn with_build(scene: fn()) {
   files: List<(Str, [u8])> = [
@@ -65,6 +66,69 @@ test "what can't be read is reported, and the rest is still searched" with scena
 
     mapped = run_command("out", input: "map 1 .")
     expect mapped.exit_code == 3 and mapped.stderr.contains("There may be more")
+  })
+}
+
+fn lto_sections() -> List<Section> {
+  [section(".gnu.lto_.decls.1f", "opaque"), section(".gnu.lto_name.0.1f", "opaque")]
+}
+
+fn leaky_section() -> Section { section(".rodata", "\0/home/ann/app/a.c\0") }
+
+fn lto_warning(file: Str) -> Text {
+  "pathtriage: {file} wasn't fully searched: it holds link-time optimization data, "
+    + "so search the linked result or build without -flto\n"
+}
+
+fn one_leak_in(file: Str) -> Text {
+  "  1. /home/ann/app  (1 leak in 1 file)\n          1  {file}\n"
+}
+
+test "an object built with -flto is named once, and its paths are still listed" with scenarios {
+  with_build(() => {
+    write_file("a.o", elf_of(lto_sections()))
+    expect run_command("--list a.o") == CommandResult { exit_code: 3, stderr: lto_warning("a.o") }
+    expect run_command("a.o").exit_code == 3
+
+    write_file("a.o", elf_of([leaky_section()] + lto_sections()))
+    expect run_command("--list a.o")
+      == CommandResult { exit_code: 3, stdout: one_leak_in("a.o"), stderr: lto_warning("a.o") }
+  })
+}
+
+test "in an archive, just the member that was built with -flto is named" with scenarios {
+  with_build(() => {
+    members =
+      ar_member("a.o/", elf_of(lto_sections())) + ar_member("b.o/", elf_of([leaky_section()]))
+    write_file("liba.a", concat(["!<arch>\n", members]))
+    expect run_command("--list liba.a") == CommandResult {
+      exit_code: 3,
+      stdout: one_leak_in("liba.a(b.o)"),
+      stderr: lto_warning("\"liba.a(a.o)\""),
+    }
+  })
+}
+
+test "a session with an -flto object ends as it does for any other gap" with scenarios {
+  with_build(() => {
+    write_file("out/a.o", elf_of([leaky_section()] + lto_sections()))
+    mapped = run_command("out", input: "map 1 .\n")
+    expect mapped.exit_code == 3 and mapped.stdout == "-ffile-prefix-map=/home/ann/app=.\n"
+    expect mapped.stderr.starts_with(lto_warning("out/a.o"))
+    expect mapped.stderr.ends_with("There may be more in what wasn't fully searched.\n")
+
+    rejected = run_command("out/a.o", input: "map 1 .\nmap /home/ann x\n")
+    expect rejected.exit_code == 1 and rejected.stdout == ""
+    expect rejected.stderr.starts_with(lto_warning("out/a.o"))
+  })
+}
+
+test "a linker, which has those sections' names among its data, isn't reported" with scenarios {
+  with_build(() => {
+    write_file("ld", elf_of([
+      section(".rodata", "\0.gnu.lto_\0.gnu.lto_.decls\0/home/ann/app/a.c\0"),
+    ]))
+    expect run_command("--list ld") == CommandResult { stdout: one_leak_in("ld") }
   })
 }
 

@@ -1,4 +1,5 @@
 // Builds files in the formats that the program looks inside.
+import cursor { ByteOrder }
 
 pub fn tar_member(name: Str, kind: Str, contents: [u8], link: Str = "") -> List<u8> {
   size = contents.size.to_radix(8, 11)
@@ -30,4 +31,53 @@ pub fn zip_of(packed: [u8], method: u16, flags: u16 = 0) -> List<u8> {
   end.store_le32(12, u32(entry.size))
   end.store_le32(16, u32(local.size))
   local + entry + end
+}
+
+pub data Section { name: Text, contents: List<u8> = [], kind: Int = 1, flags: Int = 0 }
+
+pub fn section(name: Str, contents: [u8]) -> Section { Section { name, contents } }
+
+pub data ElfForm {
+  is_64_bit: Bool = false,
+  order: ByteOrder = :little,
+  // The first section has the count and the index of the names, as it does if they're too large.
+  is_extended: Bool = false,
+}
+
+// Returns these numbers in a row. Each comes with its size in bytes.
+fn ElfForm.fields(self, numbers: [(Int, Int)]) -> List<u8> {
+  numbers.flat_map(((number, size)) => {
+    low_first = copy u64(number).le_bytes()[..size]
+    if @order is :little { low_first } else { low_first.reversed() }
+  })
+}
+
+// Returns an object with these sections, between the empty first one and the one of names.
+pub fn elf_of(sections: [Section], form: ElfForm = ElfForm {}) -> List<u8> {
+  (word, header_size, entry_size) = if form.is_64_bit { (8, 64, 64) } else { (4, 52, 40) }
+  count = sections.size + 2
+  var names = "\0", body = List<u8>(), entries = List.filled(entry_size, u8(0))
+  if form.is_extended {
+    entries = form.fields([(0, 8), (0, word), (0, word), (0, word), (count, word), (count - 1, 4)])
+    entries.grow_to(entry_size, 0)
+  }
+
+  for index, Section { name, contents, kind, flags } in sections
+      + [Section { name: ".shstrtab", kind: 3 }] {
+    name_at = names.size
+    names.add("{name}\0")
+    bytes = if index == sections.size { names.bytes } else { contents[..] }
+    entries += form.fields([(name_at, 4), (kind, 4), (flags, word), (0, word)])
+    entries += form.fields([(header_size + body.size, word), (bytes.size, word)])
+    entries.grow_to((index + 2) * entry_size, 0)
+    body.extend(bytes)
+  }
+
+  var header = concat(["\u{7f}ELF", [u8(word / 4), if form.order is :little { 1 } else { 2 }]])
+  header.grow_to(24 + 2 * word, 0)
+  header += form.fields([(header_size + body.size, word), (0, 8), (0, 2), (entry_size, 2)])
+  header += form.fields(
+    if form.is_extended { [(0, 2), (0xffff, 2)] } else { [(count, 2), (count - 1, 2)] }
+  )
+  header + body + entries
 }
