@@ -52,6 +52,13 @@ fn ElfForm.fields(self, numbers: [(Int, Int)]) -> List<u8> {
   })
 }
 
+// `method` is 1 for zlib and 2 for zstd.
+pub fn ElfForm.compressed_section(self, method: Int, packed: [u8]) -> Section {
+  var contents = @fields([(method, 4)])
+  contents.grow_to(if @is_64_bit { 24 } else { 12 }, 0)
+  Section { name: ".debug_str", contents: contents + packed, flags: 0x800 }
+}
+
 // Returns an object with these sections, between the empty first one and the one of names.
 pub fn elf_of(sections: [Section], form: ElfForm = ElfForm {}) -> List<u8> {
   (word, header_size, entry_size) = if form.is_64_bit { (8, 64, 64) } else { (4, 52, 40) }

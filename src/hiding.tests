@@ -1,0 +1,106 @@
+// Draws outputs with a different path planted in each piece of their data, stored as real tools
+// store it. The files that are reported have to be just those in which a path was missed.
+import gzip
+import ./findings { Findings }
+import ./samples { ElfForm, Section, ar_member, elf_of, section, tar_end, tar_member, zip_of }
+
+type SectionKind =
+  | data_with_names  // As in a linker.
+  | lto_debug        // GCC's -flto -g writes this in the usual way.
+  | lookalike_name
+  | zlib
+  | old_zlib
+  | zstd
+  | lto_code
+  | lto_declarations
+
+type Output =
+  | text
+  | xz
+  | object(List<SectionKind>, ElfForm)
+  | gzip(Output)
+  | zip(Output)
+  | ar(Output, Output)
+  | tar(Output, Output)
+
+data Planted { path: Text, file: Text, is_readable: Bool }
+
+type Builder { planted: List<Planted> = [] }
+
+fn Builder.plant(edit self, file: Str, is_readable: Bool) -> List<u8> {
+  path = "/opt/app/{@planted.size}.c"
+  @planted.push(Planted { path, file, is_readable })
+  concat(["\0", path, "\0"])
+}
+
+fn Builder.plain(edit self, file: Str) -> List<u8> { @plant(file, true) }
+
+// This stands for any encoding that the program has no decoder for.
+fn Builder.encoded(edit self, file: Str) -> List<u8> { @plant(file, false).map(byte => ~byte) }
+
+fn Builder.section(edit self, file: Str, kind: SectionKind, form: ElfForm) -> Section {
+  match kind {
+    :data_with_names => section(".rodata", concat(["\0.gnu.lto_.decls\0", @plain(file)]))
+    :lto_debug => section(".gnu.debuglto_.debug_str", @plain(file))
+    :lookalike_name => section(".text.gnu.lto_", @plain(file))
+    :zlib => form.compressed_section(1, gzip.compress(@plain(file), format: :zlib))
+    :old_zlib => {
+      section(".zdebug_str", concat([
+        "ZLIB",
+        [u8(0); 8],
+        gzip.compress(@plain(file), format: :zlib),
+      ]))
+    }
+    :zstd => form.compressed_section(2, @encoded(file))
+    :lto_code => section(".gnu.lto_main.0.1f", @encoded(file))
+    :lto_declarations => section(".gnu.lto_.decls.1f", @encoded(file))
+  }
+}
+
+fn Builder.build(edit self, file: Str, output: Output) -> List<u8> {
+  match output {
+    :text => @plain(file)
+    :xz => concat([[u8(0xfd)], "7zXZ\0", @encoded(file)])
+    :object(kinds, form) => elf_of(kinds.map(kind => @section(file, kind, form)), form)
+    :gzip(inner) => gzip.compress(@build(file, inner))
+    :zip(inner) => zip_of(@build("{file}(a.o)", inner), 0)
+    :ar(a, b) => {
+      first = ar_member("a/", @build("{file}(a)", a))
+      concat(["!<arch>\n", first, ar_member("b/", @build("{file}(b)", b))])
+    }
+    :tar(a, b) => {
+      first = tar_member("a", "0", @build("{file}(a)", a))
+      concat([first, tar_member("b", "0", @build("{file}(b)", b)), tar_end])
+    }
+  }
+}
+
+fn expect_honest_search(output: Output) {
+  var builder = Builder {}, findings = Findings.new([]), missed = Set<Text>()
+  findings.search("out", builder.build("out", output))
+  for Planted { path, file, is_readable } in builder.planted {
+    if is_readable {
+      expect findings.counts.get(path) == Map.of_pairs([(file, 1)])
+    }
+
+    if not findings.counts.has(path) { missed.add(file) }
+  }
+
+  expect Set.of(findings.gaps.map(gap => gap.file)) == missed
+}
+
+test "a file is reported exactly when a path in it was missed" (output: Output) {
+  expect_honest_search(output)
+}
+
+test "that holds for each two kinds of section, in each form of ELF" {
+  form = ElfForm {
+    is_64_bit: each(false, true),
+    order: each(:little, :big),
+    is_extended: each(false, true),
+  }
+
+  for first in SectionKind.all {
+    for second in SectionKind.all { expect_honest_search(:object([first, second], form)) }
+  }
+}
