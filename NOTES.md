@@ -1,10 +1,7 @@
 # Notes
 
 ## Open questions
-- **Does "one prefix can't contain another" include the middle of a path?** Here a prefix matches
-  only at a path's start, as it does in a compiler. So `/home/ann` conflicts with `/home/ann/build`,
-  but `/build` doesn't.
-- **Which compiler are the flags for?** They are `-ffile-prefix-map`, which GCC and Clang take.
+None.
 
 ## Rules that must always hold
 1. I'm never given flags in which one rewrite changes whether or how another matches, on any path.
@@ -12,9 +9,13 @@
 3. A prefix matches only up to a folder boundary, so mapping `/home/ann` leaves `/home/anna` alone.
 4. Each leaked path is in exactly one group, and that group's prefix matches it.
 5. If some of my outputs couldn't be searched, I'm told which, and the run doesn't end as a success.
-6. My outputs are only read, and nothing in them can act on my terminal or my shell.
+   That includes any data that can't be searched inside a format that the program looks inside.
+6. An output that was searched in full is never reported as unsearched.
+7. My outputs are only read, and nothing in them can act on my terminal or my shell.
 
 ## Other rules
+- A prefix matches only from a path's start. So `/home/ann` conflicts with `/home/ann/build`, but
+  `/build` doesn't.
 - Paths are Unix paths in UTF-8, compared as they're spelled. `..` and links aren't resolved.
 - A name is made of letters, digits, `. _ - + @ ~ %` and printable characters outside ASCII. Slashes
   and full stops at a path's end are dropped.
@@ -30,6 +31,8 @@
 - A filter matches prefixes loosely, and the paths in a group exactly. It lasts until `list`.
 - A session lists five files for each group. `show` and `--list` give them all.
 - A member of an archive is named as in `lib.a(main.o)`. Unpacking stops 32 levels deep, and says so.
+- An ELF file is reported once for all of its `.gnu.lto_` sections, and again for any other reason.
+  If its sections' names are damaged, it's reported if such a name is anywhere in its bytes.
 - A link below an output isn't followed, but its target's text is searched. Pipes and devices there
   are passed over.
 - Mapping a prefix again replaces its mapping. One that conflicts is reported at once, but kept.

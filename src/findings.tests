@@ -1,5 +1,5 @@
 import gzip
-import ./samples { ar_member, tar_end, tar_member, zip_of }
+import ./samples { ElfForm, Section, ar_member, elf_of, section, tar_end, tar_member, zip_of }
 
 // Returns a line for each path in each file, and then one for each gap.
 fn found_in(bytes: [u8]) -> List<Text> {
@@ -109,6 +109,46 @@ test "a binary's compressed sections are unpacked" {
   expect found_in(sample_elf()[..60]) == ["out: it can't be read as ELF"]
 }
 
+const lto_gap =
+  "out: it holds link-time optimization data, so search the linked result or build without -flto"
+
+test "any section of link-time optimization data is a gap, even one with nothing in it" {
+  expect found_in(elf_of([Section { name: ".gnu.lto_", kind: each(1, 8) }])) == [lto_gap]
+  expect found_in(elf_of([section(each(".gnu.lto", ".rela.gnu.lto_a"), "_")])) == []
+}
+
+test "what's readable in such a section is still counted, at any depth" {
+  var packed = elf_of([section(".comment", "\0"), section(".gnu.lto_.opts", "/src\0")])
+  for _ in 0..each(0, 32) { packed = gzip.compress(packed) }
+  expect found_in(packed) == ["/src 1 out", lto_gap]
+}
+
+test "such a section is noticed after more sections than the header can count" {
+  sections = List.filled(70_000, section(".text", "")) + [section(".gnu.lto_a", "")]
+  expect found_in(elf_of(sections, ElfForm { is_extended: true })) == [lto_gap]
+}
+
+test "such a section is noticed though another one's name is damaged" {
+  var bytes = elf_of([section(".gnu.lto_a", "")])
+  bytes[bytes.size - 40] = 0xff
+  expect found_in(bytes) == [lto_gap]
+}
+
+test "damaged names are a gap only if they could hide such a section" {
+  (name, gaps) =
+    each((".text", List<Text>()), (".gnu.lto_a", ["out: its sections' names can't be read"]))
+  packed = ElfForm {}.compressed_section(1, gzip.compress(leaky, format: :zlib))
+  var bytes = elf_of([packed, section(name, "")])
+
+  // These hold the number of the names' section, and where a name starts.
+  bytes[each(50, bytes.size - 80)] = 0xff
+  expect found_in(bytes) == ["/opt/app/a.c 4 out"] + gaps
+
+  // If that section also runs past the end, the whole binary counts as damaged.
+  bytes[bytes.size - 17] = 0xff
+  expect found_in(bytes) == ["out: it can't be read as ELF"] + gaps
+}
+
 test "a leak in an archive is put down to its member" {
   expect found_in(sample_ar()) == [
     "/opt/app/a.c 1 out(a.o)",
@@ -145,7 +185,15 @@ fn expect_nothing_hidden(bytes: [u8]) {
 }
 
 test "whatever byte is damaged or cut at, what follows is searched or a gap is reported" {
-  for sample in [sample_ar(), sample_tar(), sample_zip(), sample_elf(), gzip.compress(leaky)] {
+  named_elf = elf_of([section(".text", "")], ElfForm { is_64_bit: true, is_extended: true })
+  for sample in [
+    sample_ar(),
+    sample_tar(),
+    sample_zip(),
+    sample_elf(),
+    named_elf,
+    gzip.compress(leaky),
+  ] {
     var bytes = copy sample
     for at in 0..sample.size {
       expect_nothing_hidden(sample[..at])

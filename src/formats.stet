@@ -28,6 +28,11 @@ pub fn parts(bytes: [u8]) -> List<Part> fails Damaged {
   if elf.is_elf(bytes) { elf.parts(bytes) + appended } else { appended }
 }
 
+// Returns a reason for each kind of data in a file that can't be searched, apart from its parts.
+pub fn unsearchable(bytes: [u8]) -> List<Text> {
+  if elf.is_elf(bytes) { elf.unsearchable(bytes) } else { [] }
+}
+
 fn whole(bytes: [u8], packing: Packing) -> Part {
   Part { name: none, start: 0, size: bytes.size, packing }
 }

@@ -1,13 +1,26 @@
 // Lists the compressed sections of an ELF binary. That's where Go, and GCC with -gz, keep debug
-// information, which is the commonest place for a leak.
+// information, which is the commonest place for a leak. It also recognizes the sections that can't
+// be searched at all.
 import cursor
 import ../packing { Damaged, Packing, Part }
 
 const takes_no_space = 8     // SHT_NOBITS
 const is_compressed = 0x800  // SHF_COMPRESSED
+const see_first = 0xffff     // SHN_XINDEX
+
+const lto_reason =
+  "it holds link-time optimization data, so search the linked result or build without -flto"
+
+// Sections that hide what's in them, and that only their names mark.
+table Opaque | name_start: Str | reason: Str {
+  gcc_lto    | ".gnu.lto_"     | lto_reason
+}
 
 type Layout { order: cursor.ByteOrder, is_64_bit: Bool }
-data Section { kind: u32, flags: u64, offset: u64, size: u64 }
+data Section { name_at: u32, kind: u32, flags: u64, offset: u64, size: u64, link: u32 }
+
+// Sections are numbered from 1. `names_number` is that of the one with their names, or 0 for none.
+type SectionTable { layout: Layout, sections: List<Section> = [], names_number: Int = 0 }
 
 pub fn is_elf(bytes: [u8]) -> Bool { bytes.starts_with("\u{7f}ELF") }
 
@@ -15,9 +28,28 @@ pub fn parts(bytes: [u8]) -> List<Part> fails Damaged {
   compressed_sections(bytes) catch _ { fail damaged() }
 }
 
+// Returns a reason for each kind of section in the binary that can't be searched.
+pub fn unsearchable(bytes: [u8]) -> List<Text> {
+  table = section_table(bytes) catch _ { return [] }  // `parts` fails too, which is reported.
+  names = table.sections.map(section => table.name(bytes, section))
+  named =
+    Opaque.all.filter(opaque => names.any(name => name?.starts_with(opaque.name_start) == true))
+  if not named.is_empty() { return named.map(opaque => "{opaque.reason}") }
+
+  // If a name is damaged, only the absence of the text rules out such a section.
+  is_suspect =
+    names.any(name => name is none) and Opaque.all.any(opaque => bytes.contains(opaque.name_start))
+  if is_suspect { ["its sections' names can't be read"] } else { [] }
+}
+
 fn damaged() -> Damaged { Damaged { format: "ELF" } }
 
 fn compressed_sections(bytes: [u8]) -> List<Part> {
+  table = section_table(bytes)
+  table.sections.filter_map(section => table.layout.compressed_part(bytes, section))
+}
+
+fn section_table(bytes: [u8]) -> SectionTable {
   var header = cursor.new(bytes)
   identity = header.bytes(24)
   layout = Layout {
@@ -28,23 +60,38 @@ fn compressed_sections(bytes: [u8]) -> List<Part> {
   _entry_point = layout.word(edit header)
   _segments_at = layout.word(edit header)
   sections_at = layout.word(edit header)
-  if sections_at == 0 { return [] }
+  if sections_at == 0 { return SectionTable { layout } }
   _ = header.bytes(10)
   entry_size = header.u16(layout.order)
   short_count = header.u16(layout.order)
+  short_names_number = header.u16(layout.order)
 
-  var table = cursor.new(bytes), found = List<Part>()
+  var table = cursor.new(bytes), sections = List<Section>()
   _ = table.bytes(to_size(sections_at))
 
-  // The first section is never a real one. If there are too many to count above, it has the count.
+  // The first section is never a real one. It has the numbers that are too large for the header.
   first = layout.section(table.bytes(entry_size))
   count = if short_count == 0 { to_size(first.size) } else { Int(short_count) }
-  for _ in 1..count {
-    section = layout.section(table.bytes(entry_size))
-    if layout.compressed_part(bytes, section) is some(part) { found.push(part) }
+  names_number = if short_names_number == see_first {
+    Int(first.link)
+  } else {
+    Int(short_names_number)
   }
 
-  found
+  for _ in 1..count { sections.push(layout.section(table.bytes(entry_size))) }
+  SectionTable { layout, sections, names_number }
+}
+
+// Returns the bytes from the start of a section's name on, or none if they can't be found.
+fn SectionTable.name(self, bytes: [u8], section: Section) -> [u8]? {
+  if @names_number == 0 { return bytes[..0] }
+  names = try @sections.get(@names_number - 1)?.contents(bytes)
+  names.slice(section.name_at, names.size)
+}
+
+fn Section.contents(self, bytes: [u8]) -> [u8]? {
+  offset = try Size.of(@offset)
+  bytes.slice(offset, offset + (try Size.of(@size)))
 }
 
 fn Layout.word(self, edit from: cursor.Cursor) -> u64 {
@@ -53,18 +100,18 @@ fn Layout.word(self, edit from: cursor.Cursor) -> u64 {
 
 fn Layout.section(self, entry: [u8]) -> Section {
   var fields = cursor.new(entry)
-  _name = fields.u32(@order)
+  name_at = fields.u32(@order)
   kind = fields.u32(@order)
   flags = @word(edit fields)
   _address = @word(edit fields)
   offset = @word(edit fields)
-  Section { kind, flags, offset, size: @word(edit fields) }
+  size = @word(edit fields)
+  Section { name_at, kind, flags, offset, size, link: fields.u32(@order) }
 }
 
 fn Layout.compressed_part(self, bytes: [u8], section: Section) -> Part? {
   if section.kind == takes_no_space { return none }
-  offset = to_size(section.offset)
-  var contents = cursor.new(bytes.slice(offset, offset + to_size(section.size)) else fail damaged())
+  var contents = cursor.new(section.contents(bytes) else fail damaged())
   var packing = Packing.zlib
   if (section.flags & is_compressed) != 0 {
     packing = match contents.u32(@order) {
@@ -80,7 +127,8 @@ fn Layout.compressed_part(self, bytes: [u8], section: Section) -> Part? {
     return none
   }
 
-  Part { name: none, start: offset + contents.position(), size: contents.remaining(), packing }
+  start = to_size(section.offset) + contents.position()
+  Part { name: none, start, size: contents.remaining(), packing }
 }
 
 fn to_size(number: u64) -> Size { Size.of(number) else fail damaged() }
