@@ -37,6 +37,7 @@ test "a format with no decoder is a gap" {
   expect found_in([0x28, 0xb5, 0x2f, 0xfd]) == ["out: zstd can't be unpacked"]
   expect found_in("BZh91AY&SY") == ["out: bzip2 can't be unpacked"]
   expect found_in(concat([[u8(0xfd)], "7zXZ\0"])) == ["out: xz can't be unpacked"]
+  expect found_in(['B', 'C', 0xc0, 0xde]) == ["out: LLVM bitcode can't be unpacked"]
 }
 
 test "unpacking stops at the limit, and says so" {
@@ -115,6 +116,12 @@ const lto_gap =
 test "any section of link-time optimization data is a gap, even one with nothing in it" {
   expect found_in(elf_of([Section { name: ".gnu.lto_", kind: each(1, 8) }])) == [lto_gap]
   expect found_in(elf_of([section(each(".gnu.lto", ".rela.gnu.lto_a"), "_")])) == []
+}
+
+test "so is a section of LLVM's bitcode, or of debug information in xz" {
+  expect found_in(elf_of([section(".llvm.lto", "?")])) == [lto_gap]
+  expect found_in(elf_of([section(".llvmbc", "?")])) == ["out: LLVM bitcode can't be unpacked"]
+  expect found_in(elf_of([section(".gnu_debugdata", "?")])) == ["out: xz can't be unpacked"]
 }
 
 test "what's readable in such a section is still counted, at any depth" {

@@ -13,10 +13,14 @@ type SectionKind =
   | zstd
   | lto_code
   | lto_declarations
+  | clang_lto
+  | embedded_bitcode
+  | mini_debug_info
 
 type Output =
   | text
   | xz
+  | bitcode
   | object(List<SectionKind>, ElfForm)
   | gzip(Output)
   | zip(Output)
@@ -54,6 +58,9 @@ fn Builder.section(edit self, file: Str, kind: SectionKind, form: ElfForm) -> Se
     :zstd => form.compressed_section(2, @encoded(file))
     :lto_code => section(".gnu.lto_main.0.1f", @encoded(file))
     :lto_declarations => section(".gnu.lto_.decls.1f", @encoded(file))
+    :clang_lto => section(".llvm.lto", @build(file, :bitcode))
+    :embedded_bitcode => section(".llvmbc", @build(file, :bitcode))
+    :mini_debug_info => section(".gnu_debugdata", @build(file, :xz))
   }
 }
 
@@ -61,6 +68,7 @@ fn Builder.build(edit self, file: Str, output: Output) -> List<u8> {
   match output {
     :text => @plain(file)
     :xz => concat([[u8(0xfd)], "7zXZ\0", @encoded(file)])
+    :bitcode => concat(["BC", [u8(0xc0), 0xde], @encoded(file)])
     :object(kinds, form) => elf_of(kinds.map(kind => @section(file, kind, form)), form)
     :gzip(inner) => gzip.compress(@build(file, inner))
     :zip(inner) => zip_of(@build("{file}(a.o)", inner), 0)
