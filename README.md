@@ -48,13 +48,15 @@ refused, and with 3 if some of the outputs couldn't be searched.
 
 ## What it finds
 It looks inside gzip, zip, tar and ar files, and compressed ELF sections. It names any xz, zstd,
-bzip2, LZ4, lzip, 7z, RPM or SquashFS data as not searched, so unpack those first. Other formats are
-searched as plain bytes. Each file is held in memory, with what it unpacks to.
+bzip2, LZ4, lzip, 7z, RPM or SquashFS file or member as not searched, so unpack those first. Other
+formats are searched as plain bytes, and so is a program's own data, even if there's a compressed
+file in it. Each file is held in memory, with what it unpacks to.
 
 It can't search the link-time optimization data that GCC writes with `-flto`, even with
 `-ffat-lto-objects`. An ELF file with a section whose name begins `.gnu.lto_` is named as not fully
 searched, in an archive too, and the paths in the rest of it are still listed. Search the linked
-result, or build without `-flto`.
+result, or build without `-flto`. LLVM bitcode, which Clang's `-flto` and Rust write, is named too,
+whether it's a whole file or a `.llvm.lto` or `.llvmbc` section. So is the xz in `.gnu_debugdata`.
 
 Nothing marks a path in a binary, so it goes by shape, and may list text that only looks like one.
 A path ends at a space, and is missed if it's joined to the text before it, unless it starts with a

@@ -120,6 +120,7 @@ test "any section of link-time optimization data is a gap, even one with nothing
 
 test "so is a section of LLVM's bitcode, or of debug information in xz" {
   expect found_in(elf_of([section(".llvm.lto", "?")])) == [lto_gap]
+  expect found_in(elf_of([section(".llvm.lto", "?"), section(".gnu.lto_a", "?")])) == [lto_gap]
   expect found_in(elf_of([section(".llvmbc", "?")])) == ["out: LLVM bitcode can't be unpacked"]
   expect found_in(elf_of([section(".gnu_debugdata", "?")])) == ["out: xz can't be unpacked"]
 }

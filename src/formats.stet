@@ -6,14 +6,15 @@ import ./formats/zip
 import ./packing { Damaged, Packing, Part }
 
 // Formats that hide what's in them, and that this program has no decoder for.
-table Opaque | title: Str | magic: [u8] {
-  xz         | "xz"       | [0xfd, '7', 'z', 'X', 'Z', 0]
-  zstd       | "zstd"     | [0x28, 0xb5, 0x2f, 0xfd]
-  lz4        | "LZ4"      | [0x04, 0x22, 0x4d, 0x18]
-  lzip       | "lzip"     | ['L', 'Z', 'I', 'P', 1]
-  seven      | "7z"       | ['7', 'z', 0xbc, 0xaf, 0x27, 0x1c]
-  rpm        | "RPM"      | [0xed, 0xab, 0xee, 0xdb]
-  squashfs   | "SquashFS" | ['h', 's', 'q', 's']
+table Opaque | title: Str     | magic: [u8] {
+  xz         | "xz"           | [0xfd, '7', 'z', 'X', 'Z', 0]
+  zstd       | "zstd"         | [0x28, 0xb5, 0x2f, 0xfd]
+  lz4        | "LZ4"          | [0x04, 0x22, 0x4d, 0x18]
+  lzip       | "lzip"         | ['L', 'Z', 'I', 'P', 1]
+  seven      | "7z"           | ['7', 'z', 0xbc, 0xaf, 0x27, 0x1c]
+  rpm        | "RPM"          | [0xed, 0xab, 0xee, 0xdb]
+  squashfs   | "SquashFS"     | ['h', 's', 'q', 's']
+  bitcode    | "LLVM bitcode" | ['B', 'C', 0xc0, 0xde]
 }
 
 // Returns the parts of a file that have to be searched on their own. Most files have none.

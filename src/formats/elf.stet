@@ -12,8 +12,11 @@ const lto_reason =
   "it holds link-time optimization data, so search the linked result or build without -flto"
 
 // Sections that hide what's in them, and that only their names mark.
-table Opaque | name_start: Str | reason: Str {
-  gcc_lto    | ".gnu.lto_"     | lto_reason
+table Opaque | name_start: Str  | reason: Str {
+  gcc_lto    | ".gnu.lto_"      | lto_reason
+  clang_lto  | ".llvm.lto"      | lto_reason
+  bitcode    | ".llvmbc"        | "LLVM bitcode can't be unpacked"
+  mini_debug | ".gnu_debugdata" | "xz can't be unpacked"
 }
 
 type Layout { order: cursor.ByteOrder, is_64_bit: Bool }
@@ -34,7 +37,7 @@ pub fn unsearchable(bytes: [u8]) -> List<Text> {
   names = table.sections.map(section => table.name(bytes, section))
   named =
     Opaque.all.filter(opaque => names.any(name => name?.starts_with(opaque.name_start) == true))
-  if not named.is_empty() { return named.map(opaque => "{opaque.reason}") }
+  if not named.is_empty() { return Set.of(named.map(opaque => "{opaque.reason}")).keys() }
 
   // If a name is damaged, only the absence of the text rules out such a section.
   is_suspect =
