@@ -1,5 +1,7 @@
 import gzip
-import ./samples { ElfForm, Section, ar_member, elf_of, section, tar_end, tar_member, zip_of }
+import ./samples {
+  ElfForm, Section, ar_member, elf_of, gzip_of, section, tar_end, tar_member, v7_tar_member, zip_of,
+}
 
 // Returns a line for each path in each file, and then one for each gap.
 fn found_in(bytes: [u8]) -> List<Text> {
@@ -25,6 +27,12 @@ test "the name in a gzip header is searched" {
   packed = gzip.compress("")
   named = concat([packed[..3], [u8(8)], packed[4..10], "/opt/app/log\0", packed[10..]])
   expect found_in(named) == ["/opt/app/log 1 out"]
+}
+
+test "so are its extra field and its comment" {
+  expect found_in(gzip_of("", comment: "/opt/app/c")) == ["/opt/app/c 1 out"]
+  expect found_in(gzip_of("", "/opt/app/a", "/opt/app/b", "/opt/app/c"))
+    == ["/opt/app/a 1 out", "/opt/app/b 1 out", "/opt/app/c 1 out"]
 }
 
 test "what comes before damage is still searched" {
@@ -171,6 +179,12 @@ test "a leak in an archive is put down to its member" {
   ]
   expect found_in(concat([tar_member("lib.a", "0", sample_ar()), tar_end]))
     .has("/opt/app/a.c 1 out(lib.a)(a.o)")
+}
+
+test "a tar in V7's form is looked inside too" {
+  object = elf_of([section(".gnu.lto_a", "?")])
+  expect found_in(concat([v7_tar_member("a.o", object), tar_end]))
+    == [lto_gap.replace("out:", "out(a.o):")]
 }
 
 test "an archive's own headers are searched" {

@@ -2,7 +2,9 @@
 // store it. The files that are reported have to be just those in which a path was missed.
 import gzip
 import ./findings { Findings }
-import ./samples { ElfForm, Section, ar_member, elf_of, section, tar_end, tar_member, zip_of }
+import ./samples {
+  ElfForm, Section, ar_member, elf_of, gzip_of, section, tar_end, tar_member, v7_tar_member, zip_of,
+}
 
 type SectionKind =
   | data_with_names  // As in a linker.
@@ -17,15 +19,18 @@ type SectionKind =
   | embedded_bitcode
   | mini_debug_info
 
+data GzipFields { has_extra: Bool, has_name: Bool, has_comment: Bool }
+
 type Output =
   | text
   | xz
   | bitcode
   | object(List<SectionKind>, ElfForm)
-  | gzip(Output)
+  | gzip(Output, GzipFields)
   | zip(Output)
   | ar(Output, Output)
   | tar(Output, Output)
+  | v7_tar(Output)
 
 data Planted { path: Text, file: Text, is_readable: Bool }
 
@@ -70,7 +75,15 @@ fn Builder.build(edit self, file: Str, output: Output) -> List<u8> {
     :xz => concat([[u8(0xfd)], "7zXZ\0", @encoded(file)])
     :bitcode => concat(["BC", [u8(0xc0), 0xde], @encoded(file)])
     :object(kinds, form) => elf_of(kinds.map(kind => @section(file, kind, form)), form)
-    :gzip(inner) => gzip.compress(@build(file, inner))
+    :gzip(inner, GzipFields { has_extra, has_name, has_comment }) => {
+      fields = [has_extra, has_name, has_comment].map(has => if has {
+        @plain(file).replace("\0", "")
+      } else {
+        []
+      })
+
+      gzip_of(@build(file, inner), fields[0], fields[1], fields[2])
+    }
     :zip(inner) => zip_of(@build("{file}(a.o)", inner), 0)
     :ar(a, b) => {
       first = ar_member("a/", @build("{file}(a)", a))
@@ -80,6 +93,7 @@ fn Builder.build(edit self, file: Str, output: Output) -> List<u8> {
       first = tar_member("a", "0", @build("{file}(a)", a))
       concat([first, tar_member("b", "0", @build("{file}(b)", b)), tar_end])
     }
+    :v7_tar(inner) => concat([v7_tar_member("a", @build("{file}(a)", inner)), tar_end])
   }
 }
 

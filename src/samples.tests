@@ -1,5 +1,6 @@
 // Builds files in the formats that the program looks inside.
 import cursor { ByteOrder }
+import gzip
 
 pub fn tar_member(name: Str, kind: Str, contents: [u8], link: Str = "") -> List<u8> {
   size = contents.size.to_radix(8, 11)
@@ -9,11 +10,38 @@ pub fn tar_member(name: Str, kind: Str, contents: [u8], link: Str = "") -> List<
   concat([header.pad_end(512, '\0'), contents, padding])
 }
 
+// In V7's form, a header has no magic, and only its checksum marks it.
+pub fn v7_tar_member(name: Str, contents: [u8]) -> List<u8> {
+  member = tar_member(name, "0", contents)
+  (before, after) = (member[..148], concat([member[156..257], [u8(0); 255]]))
+  checksum = concat([before, " ".repeat(8), after]).sum(byte => Int(byte))
+  concat([before, checksum.to_radix(8, 6), "\0 ", after, member[512..]])
+}
+
 pub const tar_end = [u8(0); 1024]
 
 pub fn ar_member(label: Str, contents: [u8]) -> List<u8> {
   size = "{contents.size}"
   concat([label.pad_end(48), size.pad_end(10), "`\n", contents, "\n".repeat(contents.size % 2)])
+}
+
+// The header has each of these fields that isn't empty.
+pub fn gzip_of(contents: [u8], extra: [u8] = [], name: [u8] = [], comment: [u8] = []) -> List<u8> {
+  packed = gzip.compress(contents)
+  var header = copy packed[..10]
+  if not extra.is_empty() {
+    header[3] |= 4
+    header.put_le16(u16(extra.size))
+    header.extend(extra)
+  }
+
+  for (flag, text) in [(u8(8), name), (u8(16), comment)] {
+    if text.is_empty() { continue }
+    header[3] |= flag
+    header += concat([text, "\0"])
+  }
+
+  concat([header, packed[10..]])
 }
 
 // Returns a zip of one member, a.o. `method` is 0 for stored and 8 for deflate.

@@ -19,6 +19,8 @@ for format in ustar gnu pax; do
 done
 
 ar rc lib.a $object
+tar --format=v7 -cf v7.tar lib.a
+expect_found v7.tar 'v7.tar(lib.a)(an_object_file.o)'
 tar -czf nested.tgz lib.a
 expect_found nested.tgz 'nested.tgz(lib.a)(an_object_file.o)'
 
