@@ -36,6 +36,7 @@
 - A member of an archive is named as in `lib.a(main.o)`. Unpacking stops 32 levels deep, and says so.
 - An ELF file is reported once for all of its `.gnu.lto_` sections, and again for any other reason.
   If its sections' names are damaged, it's reported if such a name is anywhere in its bytes.
+- If gzip files are joined into one, all of their data is searched, but only the first one's header.
 - A link below an output isn't followed, but its target's text is searched. Pipes and devices there
   are passed over.
 - Mapping a prefix again replaces its mapping. One that conflicts is reported at once, but kept.

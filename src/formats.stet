@@ -21,7 +21,7 @@ table Opaque | title: Str     | magic: [u8] {
 pub fn parts(bytes: [u8]) -> List<Part> fails Damaged {
   if tar.is_tar(bytes) { return tar.parts(bytes) }
   if ar.is_ar(bytes) { return ar.parts(bytes) }
-  if bytes.starts_with([0x1f, 0x8b, 8]) { return [whole(bytes, :gzip), gzip_name(bytes)] }
+  if bytes.starts_with([0x1f, 0x8b, 8]) { return [whole(bytes, :gzip)] + gzip_fields(bytes) }
   if opaque_format(bytes) is some(title) { return [whole(bytes, :unsupported(title))] }
 
   // This follows the other archives because any of them can end with a zip that it holds.
@@ -43,17 +43,24 @@ fn opaque_format(bytes: [u8]) -> Str? {
   Opaque.all.first_where(format => bytes.starts_with(format.magic))?.title
 }
 
-// Returns the part of a gzip header that has the original file's name, which may be empty.
-fn gzip_name(bytes: [u8]) -> Part {
-  flags = bytes.get(3) else fail Damaged { format: "gzip" }
-  has_extra = (flags & 4) != 0
-  has_name = (flags & 8) != 0
-  start = if has_extra {
-    12 + Int(bytes.le16(10) else fail Damaged { format: "gzip" })
-  } else {
-    10
+// Returns the extra field, the original file's name and the comment, if a gzip header has them.
+fn gzip_fields(bytes: [u8]) -> List<Part> {
+  damaged = Damaged { format: "gzip" }
+  flags = bytes.get(3) else fail damaged
+  var fields = List<Part>(), texts_at = 10
+  if (flags & 4) != 0 {
+    size = Int(bytes.le16(10) else fail damaged)
+    fields.push(Part { name: none, start: 12, size })
+    texts_at = 12 + size
   }
 
-  rest = bytes.slice(start, bytes.size) else fail Damaged { format: "gzip" }
-  Part { name: none, start, size: if has_name { rest.find_or_end(0) } else { 0 } }
+  var rest = bytes.slice(texts_at, bytes.size) else fail damaged
+  for flag in [u8(8), 16] {
+    if (flags & flag) == 0 { continue }
+    (text, after) = rest.cut(0)
+    fields.push(Part { name: none, start: bytes.size - rest.size, size: text.size })
+    rest = after else break
+  }
+
+  fields
 }

@@ -1,11 +1,20 @@
-// Lists the members of a tar archive, in its POSIX, GNU or pax form.
+// Lists the members of a tar archive, in its V7, POSIX, GNU or pax form.
 import ../packing { Damaged, Part }
 
 const block_bytes = 512
 const link_at = 157
 const link_bytes = 100
 
-pub fn is_tar(bytes: [u8]) -> Bool { bytes.slice(257, 262) == "ustar".bytes }
+pub fn is_tar(bytes: [u8]) -> Bool {
+  bytes.slice(257, 262) == "ustar".bytes or has_checksum(bytes)
+}
+
+// V7's form has no magic. The sum is of the header's bytes, with spaces in place of its own eight.
+fn has_checksum(bytes: [u8]) -> Bool {
+  header = bytes.slice(0, block_bytes) else return false
+  stated = field(header[148..156]).trim().parse_digits(8) else return false
+  stated == concat([header[..148], " ".repeat(8), header[156..]]).sum(byte => Int(byte))
+}
 
 pub fn parts(bytes: [u8]) -> List<Part> fails Damaged {
   var found = List<Part>(), at = 0, has_ended = false
