@@ -118,6 +118,11 @@ test "a binary's compressed sections are unpacked" {
   expect found_in(sample_elf()[..60]) == ["out: it can't be read as ELF"]
 }
 
+test "data that only spells a format's mark isn't a gap" {
+  expect found_in(elf_of([Section { name: ".rodata", contents: "ZLIB\0\0\0\0", flags: 2 }])) == []
+  expect found_in("mustard".pad_start(263)) == []
+}
+
 const lto_gap =
   "out: it holds link-time optimization data, so search the linked result or build without -flto"
 

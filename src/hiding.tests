@@ -8,7 +8,8 @@ import ./samples {
 
 type SectionKind =
   | data_with_names  // As in a linker.
-  | lto_debug        // GCC's -flto -g writes this in the usual way.
+  | data_like_zlib
+  | lto_debug  // GCC's -flto -g writes this in the usual way.
   | lookalike_name
   | zlib
   | old_zlib
@@ -23,6 +24,7 @@ data GzipFields { has_extra: Bool, has_name: Bool, has_comment: Bool }
 
 type Output =
   | text
+  | text_like_tar
   | xz
   | bitcode
   | object(List<SectionKind>, ElfForm)
@@ -50,6 +52,11 @@ fn Builder.encoded(edit self, file: Str) -> List<u8> { @plant(file, false).map(b
 fn Builder.section(edit self, file: Str, kind: SectionKind, form: ElfForm) -> Section {
   match kind {
     :data_with_names => section(".rodata", concat(["\0.gnu.lto_.decls\0", @plain(file)]))
+    :data_like_zlib => Section {
+      name: ".rodata",
+      contents: concat(["ZLIB\0", @plain(file)]),
+      flags: 2,
+    }
     :lto_debug => section(".gnu.debuglto_.debug_str", @plain(file))
     :lookalike_name => section(".text.gnu.lto_", @plain(file))
     :zlib => form.compressed_section(1, gzip.compress(@plain(file), format: :zlib))
@@ -72,6 +79,7 @@ fn Builder.section(edit self, file: Str, kind: SectionKind, form: ElfForm) -> Se
 fn Builder.build(edit self, file: Str, output: Output) -> List<u8> {
   match output {
     :text => @plain(file)
+    :text_like_tar => concat(["mustard".pad_start(263), @plain(file)])
     :xz => concat([[u8(0xfd)], "7zXZ\0", @encoded(file)])
     :bitcode => concat(["BC", [u8(0xc0), 0xde], @encoded(file)])
     :object(kinds, form) => elf_of(kinds.map(kind => @section(file, kind, form)), form)
