@@ -5,6 +5,7 @@ import cursor
 import ../packing { Damaged, Packing, Part }
 
 const takes_no_space = 8     // SHT_NOBITS
+const is_loaded = 2          // SHF_ALLOC
 const is_compressed = 0x800  // SHF_COMPRESSED
 const see_first = 0xffff     // SHN_XINDEX
 
@@ -124,7 +125,8 @@ fn Layout.compressed_part(self, bytes: [u8], section: Section) -> Part? {
     }
 
     _ = contents.bytes(if @is_64_bit { 20 } else { 8 })
-  } else if contents.rest.starts_with("ZLIB\0\0") {  // This is the older form, in .zdebug sections.
+  } else if (section.flags & is_loaded) == 0 and contents.rest.starts_with("ZLIB\0\0") {
+    // This is the older form, in .zdebug sections. What a program loads could begin with any text.
     _ = contents.bytes(12)
   } else {
     return none

@@ -6,7 +6,7 @@ const link_at = 157
 const link_bytes = 100
 
 pub fn is_tar(bytes: [u8]) -> Bool {
-  bytes.slice(257, 262) == "ustar".bytes or has_checksum(bytes)
+  ["ustar\0", "ustar "].any(magic => bytes.slice(257, 263) == magic.bytes) or has_checksum(bytes)
 }
 
 // V7's form has no magic. The sum is of the header's bytes, with spaces in place of its own eight.
