@@ -5,6 +5,7 @@
   bitcode and `.gnu_debugdata`, so a Rust library with bitcode in it exits with 3. It doesn't cover
   a compressed file embedded in a program's own data or added to its end, unless that's a zip at the
   end, nor a member in a format that isn't known, such as PNG. Those are searched as plain bytes.
+  Nor does it cover the later headers of joined gzip files, which are skipped with no warning.
 
 ## Rules that must always hold
 1. I'm never given flags in which one rewrite changes whether or how another matches, on any path.
@@ -36,7 +37,6 @@
 - A member of an archive is named as in `lib.a(main.o)`. Unpacking stops 32 levels deep, and says so.
 - An ELF file is reported once for all of its `.gnu.lto_` sections, and again for any other reason.
   If its sections' names are damaged, it's reported if such a name is anywhere in its bytes.
-- If gzip files are joined into one, all of their data is searched, but only the first one's header.
 - A link below an output isn't followed, but its target's text is searched. Pipes and devices there
   are passed over.
 - Mapping a prefix again replaces its mapping. One that conflicts is reported at once, but kept.

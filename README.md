@@ -50,7 +50,8 @@ refused, and with 3 if some of the outputs couldn't be searched.
 It looks inside gzip, zip, tar and ar files, and compressed ELF sections. It names any xz, zstd,
 bzip2, LZ4, lzip, 7z, RPM or SquashFS file or member as not searched, so unpack those first. Other
 formats are searched as plain bytes, and so is a program's own data, even if there's a compressed
-file in it. Each file is held in memory, with what it unpacks to.
+file in it. If gzip files are joined into one, all of their data is searched, but only the first
+one's header. Each file is held in memory, with what it unpacks to.
 
 It can't search the link-time optimization data that GCC writes with `-flto`, even with
 `-ffat-lto-objects`. An ELF file with a section whose name begins `.gnu.lto_` is named as not fully
@@ -76,3 +77,5 @@ The compiler checks that printing flags takes a set that passed, and that no fil
 Only tested: finding paths, reading archives, reporting what wasn't searched, which paths share a
 group, the counts, the filter, the menu and the commands, how conflicts are worded, and the flags'
 text and the extra flags, which a script also tries with GCC. They haven't been tried with Clang.
+Generated outputs, with a path planted in each piece of their data, test that a file is reported
+exactly when a path in it was missed. A script tries that with GCC's `-flto`.
