@@ -5,7 +5,6 @@
   bitcode and `.gnu_debugdata`, so a Rust library with bitcode in it exits with 3. It doesn't cover
   a compressed file embedded in a program's own data or added to its end, unless that's a zip at the
   end, nor a member in a format that isn't known, such as PNG. Those are searched as plain bytes.
-  Nor does it cover the later headers of joined gzip files, which are skipped with no warning.
 
 ## Rules that must always hold
 1. I'm never given flags in which one rewrite changes whether or how another matches, on any path.

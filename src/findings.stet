@@ -56,10 +56,17 @@ fn Findings.search_part(edit self, holder: Str, bytes: [u8], part: Part, nesting
   packed = bytes[part.start..part.start + part.size]
   match packing.unpack(packed, part.packing) {
     :as_is => @search_nested(file, packed, nesting)
-    :whole(unpacked) => @search_nested(file, unpacked, nesting)
-    :cut_short(unpacked) => {
-      @add_gap(file, "its compressed data can't be read to the end")
-      @search_nested(file, unpacked, nesting)
+    :decompressed(found) => {
+      if not found.is_whole {
+        @add_gap(file, "its compressed data can't be read to the end")
+      }
+
+      @search_nested(file, found.bytes, nesting)
+      for at in found.later_headers {
+        // A header that's cut short also stops the decompressor, which has just been reported.
+        fields = formats.gzip_fields(packed, at) catch _ { [] }
+        for field in fields { @search_part(file, packed, field, nesting) }
+      }
     }
     :unsupported(format) => {
       @add_gap(file, "{format} can't be unpacked")

@@ -1,6 +1,7 @@
 import gzip
 import ./samples {
-  ElfForm, Section, ar_member, elf_of, gzip_of, section, tar_end, tar_member, v7_tar_member, zip_of,
+  ElfForm, Section, ar_member, elf_of, gzip_of, section, stored_gzip_of, tar_end, tar_member,
+  v7_tar_member, zip_of,
 }
 
 // Returns a line for each path in each file, and then one for each gap.
@@ -33,6 +34,23 @@ test "so are its extra field and its comment" {
   expect found_in(gzip_of("", comment: "/opt/app/c")) == ["/opt/app/c 1 out"]
   expect found_in(gzip_of("", "/opt/app/a", "/opt/app/b", "/opt/app/c"))
     == ["/opt/app/a 1 out", "/opt/app/b 1 out", "/opt/app/c 1 out"]
+}
+
+test "so is each header of gzip files that are joined into one" {
+  expect found_in(gzip_of("a") + gzip_of("b", name: "/home/ann/app/b")) == ["/home/ann/app/b 1 out"]
+  expect found_in(gzip_of("", "/opt/app/a") + gzip_of("") + gzip_of("", comment: "/opt/app/a"))
+    == ["/opt/app/a 2 out"]
+}
+
+test "a later header is searched even if the file is cut short after it" {
+  joined = gzip_of("a") + gzip_of("b", name: "/opt/app/b")
+  expect found_in(joined[..joined.size - 2])
+    == ["/opt/app/b 1 out", "out: its compressed data can't be read to the end"]
+}
+
+test "data that only looks like a later header isn't counted twice" {
+  inner = gzip_of("", name: " /opt/app/a")
+  expect found_in(stored_gzip_of(concat(["text", inner]))) == ["/opt/app/a 1 out"]
 }
 
 test "what comes before damage is still searched" {
@@ -220,6 +238,7 @@ test "whatever byte is damaged or cut at, what follows is searched or a gap is r
     sample_elf(),
     named_elf,
     gzip.compress(leaky),
+    gzip_of("a", name: "a") + gzip_of("b", "extra", "b", "comment"),
   ] {
     var bytes = copy sample
     for at in 0..sample.size {

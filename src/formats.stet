@@ -21,7 +21,7 @@ table Opaque | title: Str     | magic: [u8] {
 pub fn parts(bytes: [u8]) -> List<Part> fails Damaged {
   if tar.is_tar(bytes) { return tar.parts(bytes) }
   if ar.is_ar(bytes) { return ar.parts(bytes) }
-  if bytes.starts_with([0x1f, 0x8b, 8]) { return [whole(bytes, :gzip)] + gzip_fields(bytes) }
+  if bytes.starts_with(packing.gzip_magic) { return [whole(bytes, :gzip)] + gzip_fields(bytes, 0) }
   if opaque_format(bytes) is some(title) { return [whole(bytes, :unsupported(title))] }
 
   // This follows the other archives because any of them can end with a zip that it holds.
@@ -43,15 +43,16 @@ fn opaque_format(bytes: [u8]) -> Str? {
   Opaque.all.first_where(format => bytes.starts_with(format.magic))?.title
 }
 
-// Returns the extra field, the original file's name and the comment, if a gzip header has them.
-fn gzip_fields(bytes: [u8]) -> List<Part> {
+// Returns the extra field, the original file's name and the comment, if the gzip header at this
+// offset has them.
+pub fn gzip_fields(bytes: [u8], at: Size) -> List<Part> {
   damaged = Damaged { format: "gzip" }
-  flags = bytes.get(3) else fail damaged
-  var fields = List<Part>(), texts_at = 10
+  flags = bytes.get(at + 3) else fail damaged
+  var fields = List<Part>(), texts_at = at + 10
   if (flags & 4) != 0 {
-    size = Int(bytes.le16(10) else fail damaged)
-    fields.push(Part { name: none, start: 12, size })
-    texts_at = 12 + size
+    size = Int(bytes.le16(at + 10) else fail damaged)
+    fields.push(Part { name: none, start: at + 12, size })
+    texts_at = at + 12 + size
   }
 
   var rest = bytes.slice(texts_at, bytes.size) else fail damaged

@@ -29,6 +29,7 @@ type Output =
   | bitcode
   | object(List<SectionKind>, ElfForm)
   | gzip(Output, GzipFields)
+  | joined_gzips(Output, GzipFields, GzipFields)  // Each has half of the data.
   | zip(Output)
   | ar(Output, Output)
   | tar(Output, Output)
@@ -76,6 +77,16 @@ fn Builder.section(edit self, file: Str, kind: SectionKind, form: ElfForm) -> Se
   }
 }
 
+fn Builder.gzip(edit self, file: Str, contents: [u8], fields: GzipFields) -> List<u8> {
+  texts = [fields.has_extra, fields.has_name, fields.has_comment].map(has => if has {
+    @plain(file).replace("\0", "")
+  } else {
+    []
+  })
+
+  gzip_of(contents, texts[0], texts[1], texts[2])
+}
+
 fn Builder.build(edit self, file: Str, output: Output) -> List<u8> {
   match output {
     :text => @plain(file)
@@ -83,14 +94,11 @@ fn Builder.build(edit self, file: Str, output: Output) -> List<u8> {
     :xz => concat([[u8(0xfd)], "7zXZ\0", @encoded(file)])
     :bitcode => concat(["BC", [u8(0xc0), 0xde], @encoded(file)])
     :object(kinds, form) => elf_of(kinds.map(kind => @section(file, kind, form)), form)
-    :gzip(inner, GzipFields { has_extra, has_name, has_comment }) => {
-      fields = [has_extra, has_name, has_comment].map(has => if has {
-        @plain(file).replace("\0", "")
-      } else {
-        []
-      })
-
-      gzip_of(@build(file, inner), fields[0], fields[1], fields[2])
+    :gzip(inner, fields) => @gzip(file, @build(file, inner), fields)
+    :joined_gzips(inner, first, second) => {
+      contents = @build(file, inner)
+      half = contents.size / 2
+      @gzip(file, contents[..half], first) + @gzip(file, contents[half..], second)
     }
     :zip(inner) => zip_of(@build("{file}(a.o)", inner), 0)
     :ar(a, b) => {

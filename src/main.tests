@@ -3,7 +3,7 @@ import extra/tui
 import server/scenarios {
   CommandResult, HostProcess, becomes_true, main_host, run_command, start_command, write_file,
 }
-import ./samples { Section, ar_member, elf_of, section }
+import ./samples { Section, ar_member, elf_of, gzip_of, section }
 
 fn with_build(scene: fn()) {
   files: List<(Str, [u8])> = [
@@ -129,6 +129,14 @@ test "a linker, which has those sections' names among its data, isn't reported" 
       section(".rodata", "\0.gnu.lto_\0.gnu.lto_.decls\0/home/ann/app/a.c\0"),
     ]))
     expect run_command("--list ld") == CommandResult { stdout: one_leak_in("ld") }
+  })
+}
+
+test "a path in the second header of two joined gzip files is listed" with scenarios {
+  with_build(() => {
+    write_file("a.gz", gzip_of("a", name: "a") + gzip_of("b", name: "/home/ann/app/b"))
+    expect run_command("--list a.gz")
+      == CommandResult { stdout: "  1. /home/ann/app/b  (1 leak in 1 file)\n          1  a.gz\n" }
   })
 }
 

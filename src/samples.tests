@@ -1,4 +1,5 @@
 // Builds files in the formats that the program looks inside.
+import crc
 import cursor { ByteOrder }
 import gzip
 
@@ -42,6 +43,13 @@ pub fn gzip_of(contents: [u8], extra: [u8] = [], name: [u8] = [], comment: [u8] 
   }
 
   concat([header, packed[10..]])
+}
+
+// The contents aren't compressed, so they appear in the file as they are.
+pub fn stored_gzip_of(contents: [u8]) -> List<u8> {
+  size = u16(contents.size)
+  block = concat([[u8(1)], size.le_bytes(), (~size).le_bytes(), contents])
+  concat([gzip_of("")[..10], block, crc.crc32(0, contents).le_bytes(), u32(size).le_bytes()])
 }
 
 // Returns a zip of one member, a.o. `method` is 0 for stored and 8 for deflate.

@@ -24,6 +24,10 @@ expect_found v7.tar 'v7.tar(lib.a)(an_object_file.o)'
 tar -czf nested.tgz lib.a
 expect_found nested.tgz 'nested.tgz(lib.a)(an_object_file.o)'
 
+# The halves of a tar are compressed separately, and joined.
+{ head -c 600 v7.tar | gzip; tail -c +601 v7.tar | gzip; } > joined.tgz
+expect_found joined.tgz 'joined.tgz(lib.a)(an_object_file.o)'
+
 command -v zip > /dev/null || { echo "zip isn't installed" > "$SKIP_FILE"; exit 0; }
 zip -q plain.zip $object
 zip -q -fz zip64.zip $object

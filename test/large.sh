@@ -10,3 +10,10 @@ for unit in / /a /-a /tmp ./ :// a.c/tmp/ ' /1/1'; do
   yes "$unit" | head -n 2000000 | tr -d '\n' > repeated
   timeout 60 "$PROGRAM" --list repeated > /dev/null
 done
+
+# Each place where a gzip header could start is tried. Each of these files has two false ones.
+magic='\037\213\010'
+printf "$magic\010\0\0\0\0\0\003/opt/app/a.c$magic$magic\0\003\0\0\0\0\0\0\0\0\0" > joined
+for _ in $(seq 18); do cat joined joined > twice && mv twice joined; done
+timeout 60 "$PROGRAM" --list joined > listed
+grep -qF '(262,144 leaks in 1 file)' listed
