@@ -51,7 +51,8 @@ It looks inside gzip, zip, tar and ar files, and compressed ELF sections. It nam
 bzip2, LZ4, lzip, 7z, RPM or SquashFS file or member as not searched, so unpack those first. Other
 formats are searched as plain bytes, and so is a program's own data, even if there's a compressed
 file in it. If gzip files are joined into one, each header is searched, and their data is searched
-as one file. Each file is held in memory, with what it unpacks to.
+as one file. Of zips that are joined, only the last is unpacked, and the file is named as not fully
+searched. So is a zip with a member that its directory leaves out. Each file is held in memory, with what it unpacks to.
 
 It can't search the link-time optimization data that GCC writes with `-flto`, even with
 `-ffat-lto-objects`. An ELF file with a section whose name begins `.gnu.lto_` is named as not fully

@@ -1,7 +1,7 @@
 import gzip
 import ./samples {
   ElfForm, Section, ar_member, elf_of, gzip_of, section, stored_gzip_of, tar_end, tar_member,
-  v7_tar_member, zip_of,
+  v7_tar_member, zip_member, zip_of,
 }
 
 // Returns a line for each path in each file, and then one for each gap.
@@ -112,6 +112,39 @@ test "a zip or a member that can't be read is a gap" {
   expect found_in(zip_of("?", 12)) == ["out(a.o): zip's method 12 can't be unpacked"]
   expect found_in(zip_of("?", 8, flags: 1)) == ["out(a.o): an encrypted member can't be unpacked"]
   expect found_in(zip_of("?", 0)[..40]) == ["out: it can't be read as zip"]
+}
+
+const unlisted_gap = "out: a member that isn't in the zip's directory can't be unpacked"
+
+test "so is a zip that another is joined to" {
+  expect found_in(concat([each("", "a launcher"), sample_zip(), zip_of("", 0)])) == [unlisted_gap]
+}
+
+test "so is a member that the directory leaves out" {
+  unlisted = zip_member("?")
+  expect found_in(zip_of("", 0, before: unlisted)) == [unlisted_gap]
+  expect found_in(concat(["a launcher", zip_of("", 0, before: unlisted)])) == [unlisted_gap]
+
+  // A member that was streamed ends with its sizes, in one of four forms.
+  sizes = List.filled(each(0, 12, 16, 20, 24), u8(0))
+  expect found_in(zip_of("", 0, after: sizes + unlisted)) == [unlisted_gap]
+  expect found_in(zip_of("", 0, after: sizes)) == []
+}
+
+test "a launcher that only spells a member's mark isn't a gap" {
+  launcher = "looks for PK\u{3}\u{4}"
+  expect found_in(concat([launcher, zip_of("", 0)])) == []
+  expect found_in(zip_of("", 0, before: launcher)) == []
+}
+
+test "data after the end of a compressed stream is a gap" {
+  hidden = gzip.compress(leaky)
+  gap = "its compressed data can't be read to the end"
+  expect found_in(zip_of(gzip.compress("", format: :raw) + hidden, 8)) == ["out(a.o): {gap}"]
+  expect found_in(concat([gzip.compress(""), "?", hidden])) == ["out: {gap}"]
+
+  packed = gzip.compress("", format: :zlib) + gzip.compress(leaky, format: :zlib)
+  expect found_in(elf_of([ElfForm {}.compressed_section(1, packed)])) == ["out: {gap}"]
 }
 
 // Returns a 32-bit, big-endian binary with one section. `method` is 1 for zlib and 2 for zstd.

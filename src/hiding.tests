@@ -3,7 +3,8 @@
 import gzip
 import ./findings { Findings }
 import ./samples {
-  ElfForm, Section, ar_member, elf_of, gzip_of, section, tar_end, tar_member, v7_tar_member, zip_of,
+  ElfForm, Section, ar_member, elf_of, gzip_of, section, tar_end, tar_member, v7_tar_member,
+  zip_member, zip_of,
 }
 
 type SectionKind =
@@ -31,6 +32,8 @@ type Output =
   | gzip(Output, GzipFields)
   | joined_gzips(Output, GzipFields, GzipFields)  // Each has half of the data.
   | zip(Output)
+  | joined_zips(Output)
+  | zip_with_unlisted_member(Output)
   | ar(Output, Output)
   | tar(Output, Output)
   | v7_tar(Output)
@@ -101,6 +104,11 @@ fn Builder.build(edit self, file: Str, output: Output) -> List<u8> {
       @gzip(file, contents[..half], first) + @gzip(file, contents[half..], second)
     }
     :zip(inner) => zip_of(@build("{file}(a.o)", inner), 0)
+    :joined_zips(inner) => zip_of(@encoded(file), 8) + @build(file, :zip(inner))
+    :zip_with_unlisted_member(inner) => {
+      unlisted = zip_member(@encoded(file))
+      zip_of(@build("{file}(a.o)", inner), 0, after: unlisted)
+    }
     :ar(a, b) => {
       first = ar_member("a/", @build("{file}(a)", a))
       concat(["!<arch>\n", first, ar_member("b/", @build("{file}(b)", b))])

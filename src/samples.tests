@@ -52,21 +52,34 @@ pub fn stored_gzip_of(contents: [u8]) -> List<u8> {
   concat([gzip_of("")[..10], block, crc.crc32(0, contents).le_bytes(), u32(size).le_bytes()])
 }
 
-// Returns a zip of one member, a.o. `method` is 0 for stored and 8 for deflate.
-pub fn zip_of(packed: [u8], method: u16, flags: u16 = 0) -> List<u8> {
-  var local = concat(["PK\u{3}\u{4}", [u8(0); 26], "a.o", packed])
-  local.store_le16(26, 3)
+// Returns a zip of one member, a.o. `method` is 0 for stored and 8 for deflate. The directory
+// doesn't cover the bytes `before` and `after` the member.
+pub fn zip_of(
+  packed: [u8],
+  method: u16,
+  flags: u16 = 0,
+  before: [u8] = [],
+  after: [u8] = [],
+) -> List<u8> {
+  members = concat([before, zip_member(packed), after])
 
   var entry = concat(["PK\u{1}\u{2}", [u8(0); 42], "a.o"])
   entry.store_le16(8, flags)
   entry.store_le16(10, method)
   entry.store_le32(20, u32(packed.size))
   entry.store_le16(28, 3)
+  entry.store_le32(42, u32(before.size))
 
   var end = concat(["PK\u{5}\u{6}", [u8(0); 18]])
   end.store_le32(12, u32(entry.size))
-  end.store_le32(16, u32(local.size))
-  local + entry + end
+  end.store_le32(16, u32(members.size))
+  members + entry + end
+}
+
+pub fn zip_member(packed: [u8]) -> List<u8> {
+  var member = concat(["PK\u{3}\u{4}", [u8(0); 26], "a.o", packed])
+  member.store_le16(26, 3)
+  member
 }
 
 pub data Section { name: Text, contents: List<u8> = [], kind: Int = 1, flags: Int = 0 }

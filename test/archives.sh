@@ -34,3 +34,11 @@ zip -q -fz zip64.zip $object
 zip -q - $object | cat > streamed.zip
 { echo 'a launcher'; cat plain.zip; } > appended.zip
 for zip in plain zip64 streamed appended; do expect_found $zip.zip "$zip.zip($object)"; done
+
+# Only the second of two joined zips can be read, so the file mustn't be called clean.
+echo clean | zip -q clean.zip -
+cat plain.zip clean.zip > joined.zip
+code=0
+"$PROGRAM" --list joined.zip 2> reported || code=$?
+[ $code = 3 ]
+grep -qF "joined.zip wasn't fully searched" reported

@@ -10,6 +10,11 @@ const end_bytes = 22
 const end64_bytes = 56 + 20  // The Zip64 record, and the locator that follows it.
 const see_zip64 = 0xffff_ffff
 
+// A member that was streamed is followed by its checksum and sizes, in one of four forms.
+const descriptor_sizes: List<Int> = [0, 12, 16, 20, 24]
+
+data Member { header_at: Int, contents: Part }
+
 // A zip can follow other data, such as a launcher script, so its end is what marks it.
 pub fn is_zip(bytes: [u8]) -> Bool {
   bytes.starts_with(local_magic) or find_end(bytes) is not none
@@ -46,12 +51,33 @@ fn members(bytes: [u8]) -> List<Part> {
   directory_start = directory_end - at_most(size, directory_end)
   origin = directory_start - at_most(offset, directory_start)
 
-  var directory = cursor.new(bytes[directory_start..directory_end]), found = List<Part>()
-  while not directory.is_at_end() { found.push(read_member(edit directory, bytes, origin)) }
+  var directory = cursor.new(bytes[directory_start..directory_end]), listed = List<Member>()
+  while not directory.is_at_end() { listed.push(read_member(edit directory, bytes, origin)) }
+
+  var found = listed.map(member => member.contents)
+  if has_unlisted_member(bytes[..directory_start], origin, listed) {
+    packing = Packing.unsupported("a member that isn't in the zip's directory")
+    found.push(Part { name: none, start: 0, size: 0, packing })
+  }
+
   found
 }
 
-fn read_member(edit directory: cursor.Cursor, bytes: [u8], origin: Int) -> Part {
+// Whether the bytes before the directory hold another zip, or a member that it leaves out. This
+// only looks where a member could start, since a launcher's code may spell the magic anywhere.
+fn has_unlisted_member(bytes: [u8], origin: Int, listed: [Member]) -> Bool {
+  if is_zip(bytes[..origin]) { return true }
+  headers = Set.of(listed.map(member => member.header_at))
+  ends = listed.map(member => member.contents.start + member.contents.size)
+  ([origin] + ends).any(end => {
+    next = descriptor_sizes
+      .map(size => end + size)
+      .first_where(at => bytes.slice(at, at + local_magic.size) == local_magic.bytes)
+    next is some(at) and not headers.has(at)
+  })
+}
+
+fn read_member(edit directory: cursor.Cursor, bytes: [u8], origin: Int) -> Member {
   entry = directory.bytes(46)
   if not entry.starts_with(entry_magic) { fail damaged() }
   name = directory.bytes(entry.load_le16(28)).utf8_lossy()
@@ -66,7 +92,14 @@ fn read_member(edit directory: cursor.Cursor, bytes: [u8], origin: Int) -> Part 
   local = bytes.slice(local_at, local_at + 30) else fail damaged()
   if not local.starts_with(local_magic) { fail damaged() }
   start = local_at + local.size + Int(local.load_le16(26)) + Int(local.load_le16(28))
-  Part { name, start, size: at_most(size, bytes.size - start), packing: packing_of(entry) }
+  contents = Part {
+    name,
+    start,
+    size: at_most(size, bytes.size - start),
+    packing: packing_of(entry),
+  }
+
+  Member { header_at: local_at, contents }
 }
 
 fn packing_of(entry: [u8]) -> Packing {
