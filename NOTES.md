@@ -37,7 +37,7 @@
 - An ELF file is reported once for all of its `.gnu.lto_` sections, and again for any other reason.
   If its sections' names are damaged, it's reported if such a name is anywhere in its bytes.
 - A link below an output isn't followed, but its target's text is searched. Pipes and devices there
-  are passed over.
+  are passed over. A link that's named as an output is followed.
 - Mapping a prefix again replaces its mapping. One that conflicts is reported at once, but kept.
 - A mapping can't conflict with itself, and two can have the same replacement.
 - Slashes at the end of a prefix or a replacement are dropped. Neither can hold `=` or a control

@@ -11,7 +11,8 @@ pub data Gap { file: Text, reason: Text }
 
 pub type Findings {
   finder: Finder,
-  searched: Set<Text> = Set(),
+  searched_files: Set<Text> = Set(),
+  searched_links: Set<Text> = Set(),
   // For each leaked path, how many times it appears in each file.
   pub readonly counts: Map<Text, Map<Text, Int>> = Map(),
   pub readonly gaps: List<Gap> = [],
@@ -23,9 +24,13 @@ pub fn Findings.new(known_prefixes: [Text]) -> Findings {
 
 // Searches a file, and whatever is packed inside it, unless one of that name has been searched.
 pub fn Findings.search(edit self, file: Str, bytes: [u8]) {
-  if @searched.has(file) { return }
-  @searched.add(file)
-  @search_nested(file, bytes, 0)
+  if @searched_files.add(file) { @search_nested(file, bytes, 0) }
+}
+
+// Searches a link's own text. That doesn't count as searching the file that it leads to, which has
+// the same name if the user names the link as an output.
+pub fn Findings.search_link(edit self, link: Str, target: [u8]) {
+  if @searched_links.add(link) { @search_plain(link, target) }
 }
 
 fn Findings.search_nested(edit self, file: Str, bytes: [u8], nesting: Int) {

@@ -29,7 +29,7 @@ fn search_entry(edit findings: Findings, path: Path, name: Str) fails io.Error {
     :file | :unknown => findings.search(name, io.read(path))
     :folder => search_folder(edit findings, path, name)
     // What a link leads to may not be an output, but the link's own text can be a leak.
-    :link => findings.search(name, file_details.link_target(path))
+    :link => findings.search_link(name, file_details.link_target(path))
     :pipe | :socket | :char_device | :block_device => {}
   }
 }

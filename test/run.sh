@@ -15,3 +15,13 @@ diff - listed <<END
           1  out/absolute
           1  out/app
 END
+
+# A link that's named as an output is followed, even if its folder is searched too.
+ln -s ../elsewhere/app out/named
+"$PROGRAM" --list out out/named > listed
+grep -qF '/srv/other  (1 leak in 1 file)' listed
+"$PROGRAM" --list out/named out out | diff listed -
+
+# The text of that link is still searched.
+ln -s "$(pwd -P)/elsewhere/app" out/leaky
+"$PROGRAM" --list --known "$(pwd -P)" out/leaky out | grep -qF "$(pwd -P)/elsewhere/app"
