@@ -37,7 +37,7 @@ pub fn run(take session: Session) -> Ending {
       :rejected if line is none => return :rejected
       :rejected => was_rejected = true
       :print_flags(flags) => {
-        io.write_stdout(flags + "\n")
+        io.write_stdout(flags.line() + "\n")
         return ending
       }
       :leave => return if was_rejected { :rejected } else { ending }

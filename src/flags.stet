@@ -4,32 +4,113 @@
 // /home/anna. They do use the last flag that matches. So a later flag that maps /home/anna to
 // itself protects it.
 import shlex
-import ./mappings { CheckedSet, Mapping }
-import ./prefixes
+import ./mappings { CheckedSet, Mapping, rewritten }
+import ./prefixes { ends_at_boundary }
+
+part proofs/flags
+
+// What a compiler makes of a path. It uses the last flag whose prefix the path starts with,
+// wherever that ends.
+pub spec fn compiled(flags: [Mapping], path: [u8]) -> [u8] {
+  at = flags.find_last_where(flag => path.starts_with(flag.prefix.bytes)) else return path
+  flags[at].replacement.bytes + path[flags[at].prefix.size..]
+}
+
+pub spec fn is_mapped(set: [Mapping], path: [u8]) -> Bool {
+  any mapping in set { ends_at_boundary(mapping.prefix.bytes, path) }
+}
+
+// Whether a compiler rewrites the path as the mapping that matches it says, or leaves it alone if
+// none does.
+pub spec fn is_compiled_as_mapped(flags: [Mapping], set: [Mapping], path: [u8]) -> Bool {
+  if not is_mapped(set, path) { return compiled(flags, path) == path }
+  every mapping in set {
+    if ends_at_boundary(mapping.prefix.bytes, path) {
+      compiled(flags, path) == rewritten(mapping, path)
+    }
+  }
+}
+
+// Only `Flags.new` can make these, and it takes a set that has passed the check.
+pub type Flags {
+  pub readonly in_order: List<Mapping>,
+  // The folders that have a flag just to keep them as they are.
+  pub readonly lookalikes: List<Text>,
+}
+
+pub fn Flags.new(set: CheckedSet, leaked_paths: [Text]) -> Flags {
+  claim every path in leaked_paths {
+    is_compiled_as_mapped(result.in_order, set.mappings, path.bytes)
+  }
+
+  // The extra flags never get in a mapping's way, even on a path that hasn't leaked yet.
+  claim every path: List<u8> {
+    if is_mapped(set.mappings, path) { is_compiled_as_mapped(result.in_order, set.mappings, path) }
+  }
+
+  lookalikes = find_lookalikes(set.mappings, leaked_paths)
+  unchanged = lookalikes.map(folder => Mapping { prefix: folder, replacement: folder })
+
+  // Sorting puts each prefix after any that it starts with, so the longest match is the last.
+  in_order = (set.mappings + unchanged).sorted_by(mapping => mapping.prefix[..])
+
+  prove is_longest_last(in_order)
+  prove is_made_of(in_order, set.mappings, lookalikes)
+  prove every path: List<u8> {
+    if is_mapped(set.mappings, path) { is_compiled_as_mapped(in_order, set.mappings, path) }
+  } by {
+    mapped_path_is_rewritten(in_order, set, lookalikes, path)
+  }
+
+  prove every path in leaked_paths {
+    is_compiled_as_mapped(in_order, set.mappings, path.bytes)
+  } by {
+    if is_mapped(set.mappings, path.bytes) {
+      mapped_path_is_rewritten(in_order, set, lookalikes, path.bytes)
+    } else {
+      protected_path_is_kept(in_order, set.mappings, lookalikes, path.bytes)
+    }
+  }
+
+  Flags { in_order, lookalikes }
+}
 
 // Returns the leaked folders that a compiler would rewrite though no mapping matches them.
-pub fn lookalikes(set: CheckedSet, leaked_paths: [Text]) -> List<Text> {
+fn find_lookalikes(set: [Mapping], leaked_paths: [Text]) -> List<Text> {
+  claim every folder in result { not is_mapped(set, folder.bytes) }
+  claim every path in leaked_paths {
+    is_mapped(set, path.bytes) or is_protected(path.bytes, set, result)
+  }
+
   var found = Set<Text>()
-  for path in leaked_paths {
-    if set.mappings.any(mapping => prefixes.matches(mapping.prefix, path)) { continue }
-    for mapping in set.mappings {
-      if path.strip_prefix(mapping.prefix) is some(rest) {
-        found.add(mapping.prefix + rest.cut('/').0)
-      }
+  for at, path in leaked_paths {
+    invariant every folder in found { not is_mapped(set, folder.bytes) }
+    invariant every done in leaked_paths[..at] {
+      is_mapped(set, done.bytes) or is_protected(done.bytes, set, found.keys())
     }
+
+    if set.any(mapping => prefixes.matches(mapping.prefix, path)) { continue }
+    folders = set.filter_map(mapping => lookalike(mapping.prefix, path))
+    prove is_protected(path.bytes, set, folders)
+    found.extend(folders)
   }
 
   found.keys().sorted()
 }
 
-// Returns the flags as one line for a shell.
-pub fn line(set: CheckedSet, lookalikes: [Text]) -> Text {
-  unchanged = lookalikes.map(folder => Mapping { prefix: folder, replacement: folder })
+// Returns the path up to the end of the name that the prefix ends in, if it starts with the prefix.
+fn lookalike(prefix: Str, path: Str) -> Text? {
+  claim (result is not none) == path.bytes.starts_with(prefix.bytes)
+  claim if result is some(folder) {
+    ends_at_boundary(folder.bytes, path.bytes) and folder.size >= prefix.size
+  }
 
-  // Sorting puts each prefix after any that it starts with, so the longest match is the last.
-  in_order = (set.mappings + unchanged).sorted_by(mapping => mapping.prefix[..])
-  in_order.map(mapping => flag(mapping)).join(" ")
+  rest = try path.strip_prefix(prefix)
+  prefix + rest.cut('/').0
 }
+
+// Returns the flags as one line for a shell.
+pub fn Flags.line(self) -> Text { @in_order.map(mapping => flag(mapping)).join(" ") }
 
 // The sides are quoted separately so that an ordinary flag has no quotes, and also works in $(…).
 fn flag(mapping: Mapping) -> Text {

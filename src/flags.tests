@@ -1,6 +1,6 @@
 fn line_for(pairs: [(Str, Str)], leaked_paths: [Text]) -> Text {
   set = mappings.check(pairs.map(((prefix, replacement)) => Mapping { prefix, replacement }))
-  line(set, lookalikes(set, leaked_paths))
+  Flags.new(set, leaked_paths).line()
 }
 
 test "each mapping is one word for a shell" {
@@ -16,7 +16,7 @@ test "a leaked folder whose name only starts with a prefix is protected" {
 }
 
 // What GCC does: it uses the last flag whose prefix the path starts with, wherever that ends.
-fn compiled(flags: Str, path: Str) -> Text {
+fn as_gcc_would(flags: Str, path: Str) -> Text {
   words = shlex.split(flags) else panic("a quote is open")
   for _, word in reverse words {
     [_, prefix, replacement] = word.split('=').list() else panic("a flag has three parts")
@@ -58,6 +58,6 @@ test "a compiler rewrites leaked paths only at folder boundaries" (
       if (path + "/").starts_with(prefix + "/") { expected = to + path[prefix.size..] }
     }
 
-    expect compiled(flags, path) == expected
+    expect as_gcc_would(flags, path) == expected
   }
 }

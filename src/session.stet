@@ -2,7 +2,7 @@
 import shlex
 import ./commands { Command, Refused, Target }
 import ./findings { Findings }
-import ./flags
+import ./flags { Flags }
 import ./groups { Depth }
 import ./listing { Entry }
 import ./mappings { Conflict, Mapping }
@@ -16,7 +16,7 @@ pub type Session {
 }
 
 // What happens after a reply's lines have been shown.
-pub type Next = ask_again | rejected | print_flags(Text) | leave
+pub type Next = ask_again | rejected | print_flags(Flags) | leave
 
 pub data Reply { lines: List<Text>, next: Next = :ask_again }
 
@@ -114,8 +114,8 @@ fn Session.finish(self) -> Reply {
     return Reply { lines: conflicts + ["The mappings are rejected."], next: :rejected }
   }
 
-  lookalikes = flags.lookalikes(set, @findings.counts.keys())
-  var lines = lookalikes.map(
+  printed = Flags.new(set, @findings.counts.keys())
+  var lines = printed.lookalikes.map(
     folder => "{folder} gets a flag that keeps it as it is, since compilers ignore folder boundaries."
   )
   total = @findings.count_where(_ => true)
@@ -126,7 +126,7 @@ fn Session.finish(self) -> Reply {
     lines.push("There may be more in what wasn't fully searched.")
   }
 
-  Reply { lines, next: :print_flags(flags.line(set, lookalikes)) }
+  Reply { lines, next: :print_flags(printed) }
 }
 
 fn Session.count_matched(self, set: [Mapping]) -> Int {
