@@ -114,6 +114,9 @@ pub fn Flags.line(self) -> Text { @in_order.map(mapping => flag(mapping)).join("
 
 // The sides are quoted separately so that an ordinary flag has no quotes, and also works in $(…).
 fn flag(mapping: Mapping) -> Text {
+  // An = would move the place where a compiler splits the flag, which the claims take for granted.
+  require prefixes.fits_in_flag(mapping.prefix) and prefixes.fits_in_flag(mapping.replacement)
+
   replacement = if mapping.replacement.is_empty() { "" } else { shlex.quote(mapping.replacement) }
   "-ffile-prefix-map={shlex.quote(mapping.prefix)}={replacement}"
 }

@@ -10,9 +10,26 @@ test "each mapping is one word for a shell" {
     == "-ffile-prefix-map='/a b'='$(x)' -ffile-prefix-map=/b=."
 }
 
+type Side = Text where prefixes.fits_in_flag(it)
+
+test "a shell and a compiler read back each side as it was" (name: Side, replacement: Side) {
+  words = shlex.split(line_for([("/{name}", replacement)], ["/{name}x"]))
+  expect words == ["-ffile-prefix-map=/{name}={replacement}", "-ffile-prefix-map=/{name}x=/{name}x"]
+}
+
 test "a leaked folder whose name only starts with a prefix is protected" {
   expect line_for([("/home/ann", ".")], ["/home/ann/a.c", "/home/anna/b.c", "/home/anna/c.c"])
     == "-ffile-prefix-map=/home/ann=. -ffile-prefix-map=/home/anna=/home/anna"
+}
+
+test "a mapping inside a lookalike folder comes after the flag that protects the folder" {
+  expect line_for([("/ab/c", "y"), ("/a", "x")], ["/ab/cd/e", "/ab/c/e", "/ab/e"]).words().list()
+    == [
+      "-ffile-prefix-map=/a=x",
+      "-ffile-prefix-map=/ab=/ab",
+      "-ffile-prefix-map=/ab/c=y",
+      "-ffile-prefix-map=/ab/cd=/ab/cd",
+    ]
 }
 
 // What GCC does: it uses the last flag whose prefix the path starts with, wherever that ends.
