@@ -12,6 +12,12 @@ import ./session { Reply, Session }
 pub type Ending = finished | rejected | mistake
 
 pub fn run(take session: Session) -> Ending {
+  claim before io.write_stdout(bytes) {
+    last Session.run(_, _, _) returned reply
+      and reply.next is :print_flags(flags)
+      and bytes == flags.line().bytes + ['\n']
+  }
+
   is_terminal = Terminal.is_terminal(:input)
   show(session.list())
   if is_terminal {

@@ -57,30 +57,47 @@ pub spec fn is_about(conflict: Conflict, one: Mapping, other: Mapping) -> Bool {
     or (conflict.first == other and conflict.second == one)
 }
 
-// Returns one conflict for each pair of mappings that has any.
-pub fn conflicts(set: [Mapping]) -> List<Conflict> {
-  // Every conflict that's reported is real, and is between two of the set's mappings.
-  claim every conflict in result {
-    disturbs(conflict.first, conflict.second, conflict.example.bytes)
+pub spec fn is_free_of_conflicts(set: [Mapping]) -> Bool {
+  every later in 0..set.size {
+    every earlier in 0..later { are_independent(set[earlier], set[later]) }
   }
+}
 
-  claim every conflict in result {
-    any later in 0..set.size {
+// Each of these conflicts is real, and is between two of the set's mappings.
+pub spec fn are_real(found: [Conflict], set: [Mapping]) -> Bool {
+  every conflict in found {
+    disturbs(conflict.first, conflict.second, conflict.example.bytes) and any later in 0..set.size {
       any earlier in 0..later { is_about(conflict, set[earlier], set[later]) }
     }
   }
+}
 
-  // No pair is missed.
-  claim every later in 0..set.size {
+pub spec fn miss_no_pair(found: [Conflict], set: [Mapping]) -> Bool {
+  every later in 0..set.size {
     every earlier in 0..later {
       are_independent(set[earlier], set[later])
-        or any conflict in result { is_about(conflict, set[earlier], set[later]) }
+        or any conflict in found { is_about(conflict, set[earlier], set[later]) }
     }
   }
+}
+
+// Returns one conflict for each pair of mappings that has any.
+pub fn conflicts(set: [Mapping]) -> List<Conflict> {
+  claim are_real(result, set)
+  claim miss_no_pair(result, set)
 
   var found = List<Conflict>()
   for later in 0..set.size {
+    // The invariants only make the proof quick.
+    invariant miss_no_pair(found, set[..later])
+
     for earlier in 0..later {
+      invariant miss_no_pair(found, set[..later])
+      invariant every done in 0..earlier {
+        are_independent(set[done], set[later])
+          or any conflict in found { is_about(conflict, set[done], set[later]) }
+      }
+
       if find_conflict(set[earlier], set[later]) is some(conflict) { found.push(conflict) }
     }
   }
@@ -90,18 +107,16 @@ pub fn conflicts(set: [Mapping]) -> List<Conflict> {
 
 // A set that has passed the check. Only `check` can make one.
 pub type CheckedSet { pub readonly mappings: List<Mapping> }
-  claim every later in 0..@mappings.size {
-    every earlier in 0..later { are_independent(@mappings[earlier], @mappings[later]) }
-  }
+  claim is_free_of_conflicts(@mappings)
 
 pub data Rejected { conflicts: List<Conflict> }
 
 pub fn check(set: [Mapping]) -> CheckedSet {
-  claim succeeds == every later in 0..set.size {
-    every earlier in 0..later { are_independent(set[earlier], set[later]) }
-  }
-
+  claim succeeds == is_free_of_conflicts(set)
   claim if succeeds { result.mappings == set }
+  claim if fails rejected {
+    are_real(rejected.conflicts, set) and miss_no_pair(rejected.conflicts, set)
+  }
 
   found = conflicts(set)
   if not found.is_empty() { fail Rejected { conflicts: found } }

@@ -2,10 +2,10 @@
 import shlex
 import ./commands { Command, Refused, Target }
 import ./findings { Findings }
-import ./flags { Flags }
+import ./flags { Flags, is_compiled_as_mapped }
 import ./groups { Depth }
 import ./listing { Entry }
-import ./mappings { Conflict, Mapping }
+import ./mappings { Conflict, Mapping, are_independent, is_free_of_conflicts }
 import ./prefixes
 
 pub type Session {
@@ -25,12 +25,51 @@ pub fn Session.new(take findings: Findings, depth: Depth) -> Session {
   Session { findings, entries }
 }
 
+spec fn names_conflict(line: Text, first: Mapping, second: Mapping) -> Bool {
+  line.bytes.starts_with(
+    "Conflict between ".bytes
+      + first.prefix.bytes
+      + " and ".bytes
+      + second.prefix.bytes
+      + ": ".bytes
+  )
+}
+
+spec fn names_each_conflict(lines: [Text], set: [Mapping]) -> Bool {
+  every later in 0..set.size {
+    every earlier in 0..later {
+      are_independent(set[earlier], set[later]) or any line in lines {
+        names_conflict(line, set[earlier], set[later])
+          or names_conflict(line, set[later], set[earlier])
+      }
+    }
+  }
+}
+
 // `pick` asks the user for mappings for some of the entries that it's given.
 pub fn Session.run<E>(
   edit self,
   command: Command,
   pick: fn([Entry]) -> List<Mapping> fails E | Refused,
 ) -> Reply {
+  // Whichever command gives flags, they're right for the user's mappings and for all that leaked.
+  claim if succeeds and result.next is :print_flags(printed) {
+    is_free_of_conflicts(@chosen) and every path, _ in @findings.counts {
+      is_compiled_as_mapped(printed.in_order, @chosen, path.bytes)
+    }
+  }
+
+  claim if succeeds and result.next is :rejected {
+    not is_free_of_conflicts(@chosen) and names_each_conflict(result.lines, @chosen)
+  }
+
+  // Finishing leaves the mappings as they are, and gives one of those two if there are any.
+  claim if command is :done {
+    succeeds
+      and @chosen == old @chosen
+      and (@chosen.is_empty() or result.next is :print_flags(_) | :rejected)
+  }
+
   match command {
     :nothing => Reply { lines: [] }
     :help => Reply { lines: commands.help.lines().map(line => "{line}") }
@@ -139,6 +178,8 @@ fn Session.describe(self, mapping: Mapping) -> Text {
 }
 
 fn describe_conflict(conflict: Conflict) -> Text {
+  claim names_conflict(result, conflict.first, conflict.second)
+
   Conflict { first, second, example } = conflict
   reason = if prefixes.matches(second.prefix, example) {
     "both match {example}"

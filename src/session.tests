@@ -1,0 +1,95 @@
+// Compares a session with a plain model, which finds conflicts by trying every short path.
+
+table Name | text: Str {
+  short    | "/a"
+  longer   | "/ab"
+  other    | "/b"
+}
+
+type Prefix = List<Name> where 1 <= it.size <= 2
+type Replacement = List<Name> where it.size <= 2
+type Step = map(Prefix, Replacement) | map_relative(Prefix) | unmap(Prefix)
+type Steps = List<Step> where it.size <= 6
+
+fn path_of(names: [Name]) -> Text { names.map(name => name.text).join("") }
+
+// A prefix followed by all of another is the longest path that a conflict can need.
+fn short_paths() -> List<Text> {
+  var paths = List<Text>(), longest: List<Text> = [""]
+  for _ in 0..4 {
+    longest = longest.flat_map(path => Name.all.map(name => path + name.text))
+    paths.extend(longest)
+  }
+
+  paths
+}
+
+fn is_inside(path: Str, folder: Str) -> Bool { "{path}/".starts_with("{folder}/") }
+
+fn gets_in_the_way(first: Mapping, second: Mapping, path: Str) -> Bool {
+  is_inside(path, first.prefix)
+    and (is_inside(path, second.prefix)
+      or is_inside(first.replacement + path[first.prefix.size..], second.prefix))
+}
+
+// Returns the two prefixes of each pair that conflicts. Both they and the pairs are sorted.
+fn conflicting_pairs(set: [Mapping]) -> List<List<Text>> {
+  paths = short_paths()
+  var pairs = List<List<Text>>()
+  for later, one in set {
+    for other in set[..later] {
+      if paths.any(path => gets_in_the_way(one, other, path) or gets_in_the_way(other, one, path)) {
+        pairs.push([one.prefix, other.prefix].sorted())
+      }
+    }
+  }
+
+  pairs.sorted()
+}
+
+fn named_pairs(reply: Reply) -> List<List<Text>> {
+  reply.lines
+    .filter_map(line => {
+      pair = (try line.strip_prefix("Conflict between ")).cut(':').0
+      pair.split_text(" and ").map(prefix => "{prefix}").sorted()
+    })
+    .sorted()
+}
+
+fn Session.enter(edit self, line: Str) -> Reply { @run(commands.parse(line), _ => []) }
+
+test "a session names just the pairs that conflict, or gives the latest mappings" (steps: Steps) {
+  var session = Session.new(Findings.new([]), 2), model = Map<Text, Text>()
+  for step in steps {
+    (prefix, replacement) = match step {
+      :map(from, to) => (path_of(from), path_of(to))
+      :map_relative(from) => (path_of(from), ".")
+      :unmap(from) => {
+        if model.swap_remove(path_of(from)) is none {
+          expect session.enter("unmap {path_of(from)}") fails Refused { .. }
+        } else {
+          _ = session.enter("unmap {path_of(from)}")
+        }
+
+        continue
+      }
+    }
+
+    model[prefix] = replacement
+    pairs = conflicting_pairs(model.map((from, to) => Mapping { prefix: from, replacement: to }))
+    expect named_pairs(session.enter("map {prefix} '{replacement}'"))
+      == pairs.filter(pair => pair.has(prefix))
+  }
+
+  set = model.map((prefix, replacement) => Mapping { prefix, replacement })
+  pairs = conflicting_pairs(set)
+  expect named_pairs(session.enter("maps")) == pairs
+
+  reply = session.enter("done")
+  expect named_pairs(reply) == pairs
+  match reply.next {
+    :rejected => expect not pairs.is_empty()
+    :print_flags(printed) => expect printed.in_order == set.sorted_by(mapping => mapping.prefix[..])
+    :leave | :ask_again => expect set.is_empty()
+  }
+}
