@@ -1,6 +1,8 @@
 // What it means for a prefix to match a path. Paths are compared as they're spelled, which is how
 // compilers compare them.
 
+part proofs/prefixes
+
 // The rule in the spec's words: the prefix is the whole path, or a slash comes right after it.
 pub spec fn ends_at_boundary(prefix: [u8], path: [u8]) -> Bool {
   path == prefix or path.starts_with(prefix + ['/'])
@@ -45,9 +47,15 @@ pub fn looks_like_file(path: [u8]) -> Bool {
 expect looks_like_file(each("/a/main.c", "/a/lib.tar.gz", "Main.class").bytes)
 expect not looks_like_file(each("/a.c/b", "/a/.cargo", "/a/zlib-1.3", "/tmp/tmp.Xy12ab").bytes)
 
+// Whether a path is absolute and has no slash at its end, as every leaked path and prefix does.
+pub spec fn is_tidy(path: [u8]) -> Bool { path.first() == '/' and path.last() != '/' }
+
+pub spec fn parent_of(path: [u8]) -> [u8] { path[..path.find_last('/') else 0].trim_end_chars("/") }
+
 // Returns the folder that holds a path. That's empty for the root, as a prefix has no final slash.
 pub fn parent(path: Str) -> Str {
   require path.starts_with("/")
+  claim result.bytes == parent_of(path.bytes)
   claim path.bytes.starts_with(result.bytes + ['/'])
 
   var end = path.bytes.find_last('/') else panic("the path is absolute")
@@ -62,6 +70,14 @@ expect parent("/a") == ""
 // Returns the longest prefix that matches both absolute paths.
 pub fn shared(one: Str, other: Str) -> Str {
   claim ends_at_boundary(result.bytes, one.bytes) and ends_at_boundary(result.bytes, other.bytes)
+  claim if one.bytes.last() != '/' and other.bytes.last() != '/' { result.bytes.last() != '/' }
+  claim every prefix: List<u8> {
+    if is_tidy(prefix)
+        and ends_at_boundary(prefix, one.bytes)
+        and ends_at_boundary(prefix, other.bytes) {
+      prefix.size <= result.size
+    }
+  }
 
   common = one.common_prefix(other)
   if matches(common, one) and matches(common, other) { common } else { parent(common) }
@@ -69,13 +85,44 @@ pub fn shared(one: Str, other: Str) -> Str {
 
 expect shared("/a/b/c", each("/a/b", "/a/b/d", "/a/b/cd", "/a/b//c")) == "/a/b"
 
+// A name starts after each run of slashes.
+pub spec fn name_count(path: [u8]) -> Int {
+  claim result >= 0
+
+  if path.size < 2 { return 0 }
+  starts_name = path[path.size - 2] == '/' and path[path.size - 1] != '/'
+  name_count(path[..path.size - 1]) + if starts_name { 1 } else { 0 }
+}
+
+// The longest start of a path that has at most `depth` names, and no slash at its end.
+pub spec fn first_names(path: [u8], depth: Int) -> [u8] {
+  claim path.starts_with(result)
+
+  if path.is_empty() or (name_count(path) <= depth and path.last() != '/') { return path }
+  first_names(path[..path.size - 1], depth)
+}
+
 // Returns a path's first `depth` names, or all of it if it has no more than that.
 pub fn leading(path: Str, depth: Int) -> Str {
+  claim if is_tidy(path.bytes) and depth >= 1 {
+    result.bytes == first_names(path.bytes, depth) and is_tidy(result.bytes)
+  }
+
+  claim ends_at_boundary(result.bytes, path.bytes)
+
   var names = 0
   for at in 1..path.size {
+    invariant if is_tidy(path.bytes) and depth >= 1 {
+      names < depth
+        and name_count(path.bytes[..at]) == names + if path[at - 1] == '/' { 0 } else { 1 }
+    }
+
     if path[at] == '/' and path[at - 1] != '/' {
       names += 1
-      if names == depth { return path[..at] }
+      if names == depth {
+        proof later_names_are_dropped(path.bytes, at, depth)
+        return path[..at]
+      }
     }
   }
 
