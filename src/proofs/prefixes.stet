@@ -17,3 +17,14 @@ pub proof fn first_names_are_kept(path: [u8], start: [u8], depth: Int) {
 
   if start.size < path.size { first_names_are_kept(path[..path.size - 1], start, depth) }
 }
+
+pub proof fn first_names_match(path: [u8], depth: Int) {
+  require path.first() == '/', depth >= 1
+  claim if name_count(path) >= 1 {
+    is_tidy(first_names(path, depth)) and ends_at_boundary(first_names(path, depth), path)
+  }
+
+  claim if is_tidy(path) { name_count(path) >= 1 }
+
+  if path.size > 1 { first_names_match(path[..path.size - 1], depth) }
+}
