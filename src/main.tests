@@ -147,6 +147,45 @@ test "a file's name can't act on the terminal" with scenarios {
   })
 }
 
+fn is_safe_to_show(result: CommandResult) -> Bool {
+  (result.stdout + result.stderr).chars.all(char => char == '\n' or not char.is_unsafe_to_print())
+}
+
+test "nor can a member's name or an output's text, in a warning or in any reply" with scenarios {
+  with_build(() => {
+    control = each("\u{1b}[2J", "\r", "\u{9b}", "\u{202e}")
+    members = ar_member("a{control}/", "/opt/app{control}/a.c /opt/apple{control}")
+      + ar_member("b{control}/", "BZh91AY&SY")
+    write_file("odd/lib{control}.a", concat(["!<arch>\n", members]))
+
+    listed = run_command("--list odd")
+    expect listed.stdout.contains("/opt/apple") and listed.stderr.contains("wasn't fully searched")
+    expect is_safe_to_show(listed)
+
+    mapped = run_command("odd", input: "show 1\nmap 1 .\nmaps\n")
+    expect mapped.stdout == "-ffile-prefix-map=/opt/app=. -ffile-prefix-map=/opt/apple=/opt/apple\n"
+    expect is_safe_to_show(mapped)
+  })
+}
+
+test "however a session ends, it isn't a success if something wasn't searched" with scenarios {
+  with_build(() => {
+    write_file("out/a.bz2", "BZh91AY&SY")
+    (input, exit_code) = each(
+      ("", 3),
+      ("quit", 3),
+      ("map 1 .\nquit", 3),
+      ("map 1 .\ndone", 3),
+      ("map 1 .\nmap /home .\ndone\nunmap 1", 3),
+      ("map 1 .\nmap /home .\ndone\nquit", 1),
+      ("mop", 2),
+    )
+    result = run_command("out", input: input)
+    expect result.exit_code == exit_code
+    expect result.stderr.starts_with("pathtriage: out/a.bz2 wasn't fully searched")
+  })
+}
+
 // Runs these commands on the build, and leaves out the list that every session begins with.
 fn triage(commands: [Str]) -> CommandResult {
   result = run_command("out", input: commands.join("\n"))
