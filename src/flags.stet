@@ -54,8 +54,8 @@ pub fn Flags.new(set: CheckedSet, leaked_paths: [Text]) -> Flags {
   // Sorting puts each prefix after any that it starts with, so the longest match is the last.
   in_order = (set.mappings + unchanged).sorted_by(mapping => mapping.prefix[..])
 
-  prove is_longest_last(in_order)
-  prove is_made_of(in_order, set.mappings, lookalikes)
+  // These two facts are all that the proof needs of the list.
+  prove is_longest_last(in_order) and is_made_of(in_order, set.mappings, lookalikes)
   prove every path: List<u8> {
     if is_mapped(set.mappings, path) { is_compiled_as_mapped(in_order, set.mappings, path) }
   } by {
@@ -65,9 +65,7 @@ pub fn Flags.new(set: CheckedSet, leaked_paths: [Text]) -> Flags {
   prove every path in leaked_paths {
     is_compiled_as_mapped(in_order, set.mappings, path.bytes)
   } by {
-    if is_mapped(set.mappings, path.bytes) {
-      mapped_path_is_rewritten(in_order, set, lookalikes, path.bytes)
-    } else {
+    if not is_mapped(set.mappings, path.bytes) {
       protected_path_is_kept(in_order, set.mappings, lookalikes, path.bytes)
     }
   }
@@ -84,6 +82,7 @@ fn find_lookalikes(set: [Mapping], leaked_paths: [Text]) -> List<Text> {
 
   var found = Set<Text>()
   for at, path in leaked_paths {
+    // The first invariant only makes the proof quick.
     invariant every folder in found { not is_mapped(set, folder.bytes) }
     invariant every done in leaked_paths[..at] {
       is_mapped(set, done.bytes) or is_protected(done.bytes, set, found.keys())

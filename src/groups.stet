@@ -182,7 +182,6 @@ pub fn group(paths: [Text], depth: Depth) -> List<Group> {
   }
 
   sorted_paths = paths.sorted()
-  prove are_tidy(paths) and is_sorted_copy(sorted_paths, paths)
   lists = split(paths, sorted_paths, depth)
   prove every members in lists { are_alike(members, sorted_paths) } by {
     members_are_alike(members, sorted_paths, paths, depth)
@@ -191,19 +190,10 @@ pub fn group(paths: [Text], depth: Depth) -> List<Group> {
   found =
     lists.map(members => Group { prefix: shared_prefix(members, sorted_paths), paths: members })
 
-  prove every group in found { are_all_with_a_key(group.paths, paths, depth) }
-  prove every group in found {
-    is_longest_shared(group.prefix.bytes, group.paths, sorted_paths)
-  }
-
-  prove every group in found { is_longest_shared(group.prefix.bytes, group.paths, paths) } by {
-    prefix_ignores_order(group, sorted_paths, paths)
-  }
+  prove every group in found { is_longest_shared(group.prefix.bytes, group.paths, paths) }
 
   prove every group in found {
     every path in group.paths { ends_at_boundary(group.prefix.bytes, path.bytes) }
-  } by {
-    prefix_has_the_key(group, paths, depth)
   }
 
   prove every later in 0..found.size {

@@ -42,15 +42,6 @@ proof fn folder_ignores_order(path: Text, sorted: [Text], paths: [Text]) {
   claim folder(path, sorted) == folder(path, paths)
 }
 
-proof fn prefix_ignores_order(group: Group, sorted: [Text], paths: [Text]) {
-  require is_sorted_copy(sorted, paths), is_longest_shared(group.prefix.bytes, group.paths, sorted)
-  claim is_longest_shared(group.prefix.bytes, group.paths, paths)
-
-  prove every path in group.paths { folder(path, sorted) == folder(path, paths) } by {
-    folder_ignores_order(path, sorted, paths)
-  }
-}
-
 proof fn key_matches_folder(path: Text, paths: [Text], depth: Depth) {
   require is_tidy(path.bytes)
   claim is_tidy(key(path, paths, depth))
@@ -64,10 +55,8 @@ proof fn members_are_alike(members: [Text], sorted: [Text], paths: [Text], depth
   claim are_alike(members, sorted)
 
   start = key(members[0], paths, depth)
-  key_matches_folder(members[0], paths, depth)
   prove every path in members { ends_at_boundary(start, folder(path, sorted)) } by {
     key_matches_folder(path, paths, depth)
-    folder_ignores_order(path, sorted, paths)
   }
 }
 
@@ -77,13 +66,7 @@ proof fn prefix_has_the_key(group: Group, paths: [Text], depth: Depth) {
   claim first_names(group.prefix.bytes, depth) == key(group.paths[0], paths, depth)
   claim every path in group.paths { ends_at_boundary(group.prefix.bytes, path.bytes) }
 
-  start = key(group.paths[0], paths, depth)
   key_matches_folder(group.paths[0], paths, depth)
-  prove every path in group.paths { ends_at_boundary(start, folder(path, paths)) } by {
-    key_matches_folder(path, paths, depth)
-  }
-
-  prove start.size <= group.prefix.size
   prefixes.first_names_are_kept(folder(group.paths[0], paths), group.prefix.bytes, depth)
 }
 
@@ -112,7 +95,6 @@ proof fn longest_prefix_wins(path: Text, own: Group, other: Group, paths: [Text]
       prove other.paths[0] == path
     }
 
-    prove key(other.paths[0], paths, depth) == key(path, paths, depth)
     prove every member in own.paths { other.paths.has(member) }
     prove every member in own.paths { ends_at_boundary(other.prefix.bytes, folder(member, paths)) }
   }
