@@ -63,6 +63,8 @@ pub fn Session.run<E>(
     not is_free_of_conflicts(@chosen) and names_each_conflict(result.lines, @chosen)
   }
 
+  claim identical(@findings, old @findings)
+
   // Finishing leaves the mappings as they are, and gives one of those two if there are any.
   claim if command is :done {
     succeeds
