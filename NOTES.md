@@ -5,6 +5,10 @@
   bitcode and `.gnu_debugdata`, so a Rust library with bitcode in it exits with 3. It doesn't cover
   a compressed file embedded in a program's own data or added to its end, unless that's a zip at the
   end, nor a member in a format that isn't known, such as PNG. Those are searched as plain bytes.
+  Joined gzip files unpack to one file, so the second one's data counts as added to the first's end.
+- **Should a zip member that the directory leaves out count as unsearched?** Here it does, since its
+  bytes ship with the file. So a zip that was patched in place, and still holds a member's old copy,
+  exits with 3 though `unzip` shows nothing wrong.
 
 ## Rules that must always hold
 1. I'm never given flags in which one rewrite changes whether or how another matches, on any path.

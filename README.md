@@ -50,9 +50,11 @@ refused, and with 3 if some of the outputs couldn't be searched.
 It looks inside gzip, zip, tar and ar files, and compressed ELF sections. It names any xz, zstd,
 bzip2, LZ4, lzip, 7z, RPM or SquashFS file or member as not searched, so unpack those first. Other
 formats are searched as plain bytes, and so is a program's own data, even if there's a compressed
-file in it. If gzip files are joined into one, each header is searched, and their data is searched
-as one file. Of zips that are joined, only the last is unpacked, and the file is named as not fully
-searched. So is a zip with a member that its directory leaves out. Each file is held in memory, with what it unpacks to.
+file in it. Each file is held in memory, with what it unpacks to.
+
+If gzip files are joined into one, each header is searched, and their data is searched as one file.
+Of zips that are joined, only the last is unpacked, and the file is named as not fully searched. So
+is a zip with a member that its directory leaves out.
 
 It can't search the link-time optimization data that GCC writes with `-flto`, even with
 `-ffat-lto-objects`. An ELF file with a section whose name begins `.gnu.lto_` is named as not fully
@@ -66,17 +68,47 @@ known prefix. To be sure of a folder, add `--known '/srv/my build'`. NOTES.md li
 known already.
 
 ## What's proved and what's tested
-Proved:
-- The check accepts a set exactly when no rewrite changes whether or how another matches, on any
-  path. Two rewrites from such a set give the same result in either order.
-- The check finds every pair that conflicts, and each conflict has a path that shows it.
+### Proved
+Conflicts:
 - A prefix matches a path exactly when it's the whole path or is followed there by a slash.
-- Grouping puts each path in exactly one group, whose prefix matches it.
+- A set is accepted exactly when no rewrite changes whether or how another matches, on any path. Two
+  rewrites from such a set give the same result in either order.
+- If anything is mapped, `done` gives either flags or a rejection. A rejection's reply has a line
+  that names each pair of prefixes that conflicts. Each conflict that the check finds has a path
+  that shows it.
 
-The compiler checks that printing flags takes a set that passed, and that no file is written.
+Flags:
+- They're given only for a set with no conflict.
+- Take a compiler that ignores folder boundaries and uses the last flag that matches. With the flags
+  in their order, it rewrites each path that a mapping matches just as that mapping says, and leaves
+  every other path that was found alone. A lookalike folder that wasn't found gets no flag of its
+  own, so the compiler does rewrite that.
 
-Only tested: finding paths, reading archives, reporting what wasn't searched, which paths share a
-group, the counts, the filter, the menu and the commands, how conflicts are worded, and the flags'
-text and the extra flags, which a script also tries with GCC. They haven't been tried with Clang.
-Generated outputs, with a path planted in each piece of their data, test that a file is reported
-exactly when a path in it was missed. A script tries that with GCC's `-flto`.
+Groups:
+- Each path that was found is in exactly one group, whose prefix matches it. No group is empty, no
+  two have one prefix, and no longer prefix of another group matches the path.
+- Two paths share a group exactly when their folders have the same first N names, and the group's
+  prefix is the longest folder that its paths share.
+- A group's count is the sum of its paths' counts. Its files are just those that its paths were
+  found in, each once and with its own count. Groups are numbered from the highest count.
+
+The compiler also checks that no file is written.
+
+### Where the proofs stop
+They start from the paths and counts that the search found, and from the mappings that a session
+holds. They take as given the guess at whether a path's last name is a file's. They end at the list
+of groups, the lines of a rejection and the list of flags. That's before the groups are laid out,
+the lines are shown and the flags are quoted. That GCC and Clang act as above isn't proved.
+
+### Checked at run time
+The paths that are grouped are absolute and have no final slash, and neither side of a printed flag
+holds `=` or a control character. The program stops if one of those is false.
+
+### Only tested
+- Finding paths, reading folders and archives, reporting what wasn't searched, and the exit codes.
+  Generated outputs, with a path planted in each piece of their data, test that a file is reported
+  exactly when a path in it was missed. Scripts try real archives, and GCC's `-flto`.
+- The commands, the filter, the menu, the "matches" counts, and the rest of a conflict's wording. A
+  generated session is compared with a plain model, so no pair is named that doesn't conflict.
+- How groups are laid out, and that an output's names and text can't act on the terminal.
+- The flags' text, which scripts give to a real shell and to GCC. Clang hasn't been tried.
