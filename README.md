@@ -82,7 +82,7 @@ Flags:
 - Take a compiler that ignores folder boundaries and uses the last flag that matches. With the flags
   in their order, it rewrites each path that a mapping matches just as that mapping says, and leaves
   every other path that was found alone. A lookalike folder that wasn't found gets no flag of its
-  own, so the compiler does rewrite that.
+  own, so the compiler may rewrite that.
 
 Groups:
 - Each path that was found is in exactly one group, whose prefix matches it. No group is empty, no
