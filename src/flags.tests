@@ -32,6 +32,17 @@ test "a mapping inside a lookalike folder comes after the flag that protects the
     ]
 }
 
+test "a replacement whose name only starts with a prefix is protected" {
+  expect line_for([("/build", "/src/app-1.0"), ("/src/app", "vendor")], ["/build/a.c"])
+      .words()
+      .list()
+    == [
+      "-ffile-prefix-map=/build=/src/app-1.0",
+      "-ffile-prefix-map=/src/app=vendor",
+      "-ffile-prefix-map=/src/app-1.0=/src/app-1.0",
+    ]
+}
+
 // What GCC does: it uses the last flag whose prefix the path starts with, wherever that ends.
 fn as_gcc_would(flags: Str, path: Str) -> Text {
   words = shlex.split(flags) else panic("a quote is open")

@@ -34,3 +34,10 @@ diff - mapped <<END
 "$top/ab/cd/f.h"
 "third/f.h"
 END
+
+# GCC passes the flags on to its assembler, which applies them to what GCC has already rewritten.
+echo 'int f(void) { return 1; }' > f.c
+flags=$(printf "map '%s' /src/app-1.0\nmap /src/app vendor\n" "$top" | "$PROGRAM" empty)
+eval "gcc -g $flags -c \"\$top/f.c\""
+grep -qF /src/app-1.0/f.c f.o
+if grep -qF vendor f.o; then echo "one mapping's result was rewritten by the other"; exit 1; fi
