@@ -31,6 +31,18 @@ pub spec fn is_compiled_as_mapped(flags: [Mapping], set: [Mapping], path: [u8]) 
   }
 }
 
+// Whether a second pass with the flags leaves alone what a mapping made of the path. That's only
+// asked if the mapping doesn't match its own result.
+pub spec fn is_rewritten_once(flags: [Mapping], mapping: Mapping, path: [u8]) -> Bool {
+  once = rewritten(mapping, path)
+  if ends_at_boundary(mapping.prefix.bytes, path)
+      and not ends_at_boundary(mapping.prefix.bytes, once) {
+    compiled(flags, once) == once
+  } else {
+    true
+  }
+}
+
 // Only `Flags.new` can make these, and it takes a set that has passed the check.
 pub type Flags {
   pub readonly in_order: List<Mapping>,
@@ -46,6 +58,18 @@ pub fn Flags.new(set: CheckedSet, leaked_paths: [Text]) -> Flags {
   // The extra flags never get in a mapping's way, even on a path that hasn't leaked yet.
   claim every path: List<u8> {
     if is_mapped(set.mappings, path) { is_compiled_as_mapped(result.in_order, set.mappings, path) }
+  }
+
+  // No other flag changes a mapping's result.
+  claim every mapping in set.mappings {
+    every path in leaked_paths { is_rewritten_once(result.in_order, mapping, path.bytes) }
+  }
+
+  // That holds on any path, unless the replacement is a folder that the mapping's prefix is in.
+  claim every mapping in set.mappings {
+    if not ends_at_boundary(mapping.replacement.bytes, mapping.prefix.bytes) {
+      every path: List<u8> { is_rewritten_once(result.in_order, mapping, path) }
+    }
   }
 
   lookalikes = find_lookalikes(set.mappings, leaked_paths)

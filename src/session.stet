@@ -2,7 +2,7 @@
 import shlex
 import ./commands { Command, Refused, Target }
 import ./findings { Findings }
-import ./flags { Flags, is_compiled_as_mapped }
+import ./flags { Flags, is_compiled_as_mapped, is_rewritten_once }
 import ./groups { Depth }
 import ./listing { Entry }
 import ./mappings { Conflict, Mapping, are_independent, is_free_of_conflicts }
@@ -56,6 +56,7 @@ pub fn Session.run<E>(
   claim if succeeds and result.next is :print_flags(printed) {
     is_free_of_conflicts(@chosen) and every path, _ in @findings.counts {
       is_compiled_as_mapped(printed.in_order, @chosen, path.bytes)
+        and every mapping in @chosen { is_rewritten_once(printed.in_order, mapping, path.bytes) }
     }
   }
 
