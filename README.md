@@ -41,7 +41,8 @@ Only the flags go to standard output, and the end of input counts as `done`, so
 the groups.
 
 Keep the flags in their order. Compilers ignore folder boundaries, so if you map `/home/ann` and
-`/home/anna` leaked too, an extra flag maps that one to itself.
+`/home/anna` leaked too, an extra flag maps that one to itself. So does one for a replacement such
+as `/home/anna`, since GCC's assembler applies the flags a second time.
 
 It exits with 1 if the set is rejected, with 2 for a wrong argument or a piped command that's
 refused, and with 3 if some of the outputs couldn't be searched.
@@ -83,6 +84,8 @@ Flags:
   in their order, it rewrites each path that a mapping matches just as that mapping says, and leaves
   every other path that was found alone. A lookalike folder that wasn't found gets no flag of its
   own, so the compiler may rewrite that.
+- Applying the flags a second time doesn't change what a path that was found became, unless its own
+  mapping matches it again.
 
 Groups:
 - Each path that was found is in exactly one group, whose prefix matches it. No group is empty, no

@@ -2,9 +2,10 @@
 //
 // Those compilers know nothing of folder boundaries, so a flag for /home/ann also rewrites
 // /home/anna. They do use the last flag that matches. So a later flag that maps /home/anna to
-// itself protects it.
+// itself protects it. What a mapping makes of a path needs that too, since GCC passes the flags on
+// to its assembler, which applies them again.
 import shlex
-import ./mappings { CheckedSet, Mapping, rewritten }
+import ./mappings { CheckedSet, Mapping, are_independent, disturbs, rewritten }
 import ./prefixes { ends_at_boundary }
 
 part proofs/flags
@@ -72,7 +73,7 @@ pub fn Flags.new(set: CheckedSet, leaked_paths: [Text]) -> Flags {
     }
   }
 
-  lookalikes = find_lookalikes(set.mappings, leaked_paths)
+  lookalikes = find_lookalikes(set.mappings, leaked_paths + results(set.mappings, leaked_paths))
   unchanged = lookalikes.map(folder => Mapping { prefix: folder, replacement: folder })
 
   // Sorting puts each prefix after any that it starts with, so the longest match is the last.
@@ -94,21 +95,53 @@ pub fn Flags.new(set: CheckedSet, leaked_paths: [Text]) -> Flags {
     }
   }
 
+  prove every mapping in set.mappings {
+    every path in leaked_paths { is_rewritten_once(in_order, mapping, path.bytes) }
+  } by {
+    protected_result_is_kept(in_order, set, lookalikes, mapping, path.bytes)
+  }
+
+  prove every mapping in set.mappings {
+    if not ends_at_boundary(mapping.replacement.bytes, mapping.prefix.bytes) {
+      every path: List<u8> { is_rewritten_once(in_order, mapping, path) }
+    }
+  } by {
+    replacement_protects_results(in_order, set, lookalikes, mapping)
+  }
+
   Flags { in_order, lookalikes }
 }
 
-// Returns the leaked folders that a compiler would rewrite though no mapping matches them.
-fn find_lookalikes(set: [Mapping], leaked_paths: [Text]) -> List<Text> {
+// Returns each replacement, and what the mappings make of the leaked paths.
+fn results(set: [Mapping], leaked_paths: [Text]) -> List<Text> {
+  claim every mapping in set { result.has(mapping.replacement) }
+  claim every mapping in set {
+    every path in leaked_paths {
+      if ends_at_boundary(mapping.prefix.bytes, path.bytes) {
+        any found in result { found.bytes == rewritten(mapping, path.bytes) }
+      }
+    }
+  }
+
+  set.flat_map(mapping => {
+    [mapping.replacement] + leaked_paths
+      .filter(path => prefixes.matches(mapping.prefix, path))
+      .map(path => mapping.replacement + path[mapping.prefix.size..])
+  })
+}
+
+// Returns the folders in these paths that a compiler would rewrite though no mapping matches them.
+fn find_lookalikes(set: [Mapping], paths: [Text]) -> List<Text> {
   claim every folder in result { not is_mapped(set, folder.bytes) }
-  claim every path in leaked_paths {
+  claim every path in paths {
     is_mapped(set, path.bytes) or is_protected(path.bytes, set, result)
   }
 
   var found = Set<Text>()
-  for at, path in leaked_paths {
+  for at, path in paths {
     // The first invariant only makes the proof quick.
     invariant every folder in found { not is_mapped(set, folder.bytes) }
-    invariant every done in leaked_paths[..at] {
+    invariant every done in paths[..at] {
       is_mapped(set, done.bytes) or is_protected(done.bytes, set, found.keys())
     }
 

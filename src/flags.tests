@@ -14,7 +14,16 @@ type Side = Text where prefixes.fits_in_flag(it)
 
 test "a shell and a compiler read back each side as it was" (name: Side, replacement: Side) {
   words = shlex.split(line_for([("/{name}", replacement)], ["/{name}x"]))
-  expect words == ["-ffile-prefix-map=/{name}={replacement}", "-ffile-prefix-map=/{name}x=/{name}x"]
+
+  // The replacement can be in a lookalike folder too.
+  var kept = Set.of(["/{name}x"])
+  if replacement.strip_prefix("/{name}")?.cut('/').0 is some(rest) and not rest.is_empty() {
+    kept.add("/{name}{rest}")
+  }
+
+  expect words
+    == ["-ffile-prefix-map=/{name}={replacement}"]
+      + kept.keys().sorted().map(folder => "-ffile-prefix-map={folder}={folder}")
 }
 
 test "a leaked folder whose name only starts with a prefix is protected" {
@@ -41,6 +50,11 @@ test "a replacement whose name only starts with a prefix is protected" {
       "-ffile-prefix-map=/src/app=vendor",
       "-ffile-prefix-map=/src/app-1.0=/src/app-1.0",
     ]
+}
+
+test "so is a path that only starts with its own prefix once it's rewritten" {
+  expect line_for([("/build/pkg", "/build")], ["/build/pkg/pkgconfig/a.h"])
+    == "-ffile-prefix-map=/build/pkg=/build -ffile-prefix-map=/build/pkgconfig=/build/pkgconfig"
 }
 
 // What GCC does: it uses the last flag whose prefix the path starts with, wherever that ends.

@@ -47,6 +47,16 @@ fn conflicting_pairs(set: [Mapping]) -> List<List<Text>> {
   pairs.sorted()
 }
 
+// Returns the flags that keep replacements as they are. Only /a is the start of another name.
+fn keeping(set: [Mapping]) -> List<Mapping> {
+  set
+    .map(mapping => mapping.prefix + "b")
+    .filter(folder => set.any(mapping => {
+      is_inside(mapping.replacement, folder) and not is_inside(mapping.replacement, mapping.prefix)
+    }))
+    .map(folder => Mapping { prefix: folder, replacement: folder })
+}
+
 fn named_pairs(reply: Reply) -> List<List<Text>> {
   reply.lines
     .filter_map(line => {
@@ -89,7 +99,9 @@ test "a session names just the pairs that conflict, or gives the latest mappings
   expect named_pairs(reply) == pairs
   match reply.next {
     :rejected => expect not pairs.is_empty()
-    :print_flags(printed) => expect printed.in_order == set.sorted_by(mapping => mapping.prefix[..])
+    :print_flags(printed) => {
+      expect printed.in_order == (set + keeping(set)).sorted_by(mapping => mapping.prefix[..])
+    }
     :leave | :ask_again => expect set.is_empty()
   }
 }

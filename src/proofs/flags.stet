@@ -52,3 +52,75 @@ proof fn protected_path_is_kept(flags: [Mapping], set: [Mapping], lookalikes: [T
   require is_protected(path, set, lookalikes)
   claim compiled(flags, path) == path
 }
+
+// No other mapping matches the result, since that would be a conflict.
+proof fn protected_result_is_kept(
+  flags: [Mapping],
+  set: CheckedSet,
+  lookalikes: [Text],
+  mapping: Mapping,
+  path: [u8],
+) {
+  require is_longest_last(flags), is_made_of(flags, set.mappings, lookalikes)
+  require set.mappings.has(mapping)
+  require not ends_at_boundary(mapping.prefix.bytes, path)
+    or is_mapped(set.mappings, rewritten(mapping, path))
+    or is_protected(rewritten(mapping, path), set.mappings, lookalikes)
+  claim is_rewritten_once(flags, mapping, path)
+
+  once = rewritten(mapping, path)
+  if ends_at_boundary(mapping.prefix.bytes, path)
+      and not ends_at_boundary(mapping.prefix.bytes, once) {
+    prove not is_mapped(set.mappings, once)
+    protected_path_is_kept(flags, set.mappings, lookalikes, once)
+  }
+}
+
+// Another prefix that reached past the replacement would conflict on a start of this path.
+proof fn prefix_ends_in_replacement(set: CheckedSet, mapping: Mapping, other: Mapping, path: [u8]) {
+  require set.mappings.has(mapping), set.mappings.has(other)
+  require ends_at_boundary(mapping.prefix.bytes, path)
+  require not ends_at_boundary(mapping.replacement.bytes, mapping.prefix.bytes)
+  claim if rewritten(mapping, path).starts_with(other.prefix.bytes) {
+    mapping.replacement.bytes.starts_with(other.prefix.bytes)
+  }
+
+  beyond = other.prefix.size - mapping.replacement.size
+  if rewritten(mapping, path).starts_with(other.prefix.bytes) and beyond > 0 {
+    start = path[..mapping.prefix.size + beyond]
+    prove ends_at_boundary(mapping.replacement.bytes, other.prefix.bytes)
+    prove rewritten(mapping, start) == other.prefix.bytes
+    prove disturbs(mapping, other, start)
+    prove are_independent(mapping, other)
+  }
+}
+
+// No prefix that a result starts with can reach past the replacement. So what protects the
+// replacement protects the result.
+proof fn replacement_protects_results(
+  flags: [Mapping],
+  set: CheckedSet,
+  lookalikes: [Text],
+  mapping: Mapping,
+) {
+  require is_longest_last(flags), is_made_of(flags, set.mappings, lookalikes)
+  require set.mappings.has(mapping)
+  require not ends_at_boundary(mapping.replacement.bytes, mapping.prefix.bytes)
+  require is_mapped(set.mappings, mapping.replacement.bytes)
+    or is_protected(mapping.replacement.bytes, set.mappings, lookalikes)
+  claim every path: List<u8> { is_rewritten_once(flags, mapping, path) }
+
+  prove every path: List<u8> { is_rewritten_once(flags, mapping, path) } by {
+    if ends_at_boundary(mapping.prefix.bytes, path) {
+      prove every other in set.mappings {
+        if rewritten(mapping, path).starts_with(other.prefix.bytes) {
+          mapping.replacement.bytes.starts_with(other.prefix.bytes)
+        }
+      } by {
+        prefix_ends_in_replacement(set, mapping, other, path)
+      }
+
+      protected_result_is_kept(flags, set, lookalikes, mapping, path)
+    }
+  }
+}
