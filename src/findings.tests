@@ -169,6 +169,18 @@ test "a binary's compressed sections are unpacked" {
   expect found_in(sample_elf()[..60]) == ["out: it can't be read as ELF"]
 }
 
+test "a lone folder is found at the start of a section, as GCC's -gz leaves it" {
+  packed = ElfForm {}.compressed_section(1, gzip.compress("/workspace\0a.c\0", format: :zlib))
+  expect found_in(elf_of([packed])) == ["/workspace 1 out"]
+}
+
+test "a section's first path isn't joined to the end of the section before it" {
+  expect found_in(elf_of([section(".text", [0x5d, 0xc3]), section(".rodata", "/workspace\0")]))
+    == ["/workspace 1 out"]
+  expect found_in(elf_of([section(".data", "abcd"), section(".rodata", "/srv/app/a.c\0")]))
+    == ["/srv/app/a.c 1 out"]
+}
+
 test "data that only spells a format's mark isn't a gap" {
   expect found_in(elf_of([Section { name: ".rodata", contents: "ZLIB\0\0\0\0", flags: 2 }])) == []
   expect found_in("mustard".pad_start(263)) == []

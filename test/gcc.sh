@@ -38,3 +38,11 @@ flags=$(echo "map '$top/app' ." | "$PROGRAM" --known "$top" out)
 eval "build $flags"
 expect_leaks '/apple /apple/name.h '
 grep -qF ./main.c out/main.o
+
+# A build in a lone folder leaks just that folder, which can come first in its section.
+for n in $(seq 60); do
+  echo "int f$n(void) { return $n; }" > header_$n.h
+  echo "#include \"header_$n.h\""
+done > a.c
+gcc -g -gz -shared -fdebug-prefix-map="$(pwd)=/workspace" a.c -o a.so
+"$PROGRAM" --list a.so | grep -qF '. /workspace  (' || { echo "/workspace was missed"; exit 1; }

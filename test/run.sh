@@ -25,3 +25,8 @@ grep -qF '/srv/other  (1 leak in 1 file)' listed
 # The text of that link is still searched.
 ln -s "$(pwd -P)/elsewhere/app" out/leaky
 "$PROGRAM" --list --known "$(pwd -P)" out/leaky out | grep -qF "$(pwd -P)/elsewhere/app"
+
+# A link's text is a whole string, so a lone folder counts.
+mkdir lone
+ln -s /workspace lone/link
+"$PROGRAM" --list lone | grep -qF '/workspace  (1 leak in 1 file)'
