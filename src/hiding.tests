@@ -40,12 +40,13 @@ type Output =
 
 data Planted { path: Text, file: Text, is_readable: Bool }
 
-type Builder { planted: List<Planted> = [] }
+// A bare path is the hardest to find. It's a lone folder, with no zero byte to mark either end.
+type Builder { is_bare: Bool, planted: List<Planted> = [] }
 
 fn Builder.plant(edit self, file: Str, is_readable: Bool) -> List<u8> {
-  path = "/opt/app/{@planted.size}.c"
+  path = if @is_bare { "/app{@planted.size}" } else { "/opt/app/{@planted.size}.c" }
   @planted.push(Planted { path, file, is_readable })
-  concat(["\0", path, "\0"])
+  if @is_bare { copy path.bytes } else { concat(["\0", path, "\0"]) }
 }
 
 fn Builder.plain(edit self, file: Str) -> List<u8> { @plant(file, true) }
@@ -93,7 +94,7 @@ fn Builder.gzip(edit self, file: Str, contents: [u8], fields: GzipFields) -> Lis
 fn Builder.build(edit self, file: Str, output: Output) -> List<u8> {
   match output {
     :text => @plain(file)
-    :text_like_tar => concat(["mustard".pad_start(263), @plain(file)])
+    :text_like_tar => concat(["mustard".pad_start(263), "\0", @plain(file)])
     :xz => concat([[u8(0xfd)], "7zXZ\0", @encoded(file)])
     :bitcode => concat(["BC", [u8(0xc0), 0xde], @encoded(file)])
     :object(kinds, form) => elf_of(kinds.map(kind => @section(file, kind, form)), form)
@@ -121,8 +122,8 @@ fn Builder.build(edit self, file: Str, output: Output) -> List<u8> {
   }
 }
 
-fn expect_honest_search(output: Output) {
-  var builder = Builder {}, findings = Findings.new([]), missed = Set<Text>()
+fn expect_honest_search(output: Output, is_bare: Bool) {
+  var builder = Builder { is_bare }, findings = Findings.new([]), missed = Set<Text>()
   findings.search("out", builder.build("out", output))
   for Planted { path, file, is_readable } in builder.planted {
     if is_readable {
@@ -135,8 +136,8 @@ fn expect_honest_search(output: Output) {
   expect Set.of(findings.gaps.map(gap => gap.file)) == missed
 }
 
-test "a file is reported exactly when a path in it was missed" (output: Output) {
-  expect_honest_search(output)
+test "a file is reported exactly when a path in it was missed" (output: Output, is_bare: Bool) {
+  expect_honest_search(output, is_bare)
 }
 
 test "that holds for each two kinds of section, in each form of ELF" {
@@ -146,7 +147,10 @@ test "that holds for each two kinds of section, in each form of ELF" {
     is_extended: each(false, true),
   }
 
+  is_bare = each(false, true)
   for first in SectionKind.all {
-    for second in SectionKind.all { expect_honest_search(:object([first, second], form)) }
+    for second in SectionKind.all {
+      expect_honest_search(:object([first, second], form), is_bare)
+    }
   }
 }
