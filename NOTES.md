@@ -30,7 +30,8 @@
   and `$PWD` if they're at least two folders deep. They don't count in a URL or after `./` or `../`,
   unless a file's name comes just before them.
 - Any other path has to start a word or follow an option such as `-I`, begin with an ASCII letter or
-  `_`, and have two names and six bytes. A lone folder such as `/src` counts as a whole C string.
+  `_`, and have two names and six bytes. A lone folder such as `/src` counts if it has a zero byte
+  or the data's edge on each side. Each ELF section and each link's text is data of its own.
 - A count is of occurrences, and groups are numbered from the highest count. A filter keeps the
   numbers, and `depth` changes them.
 - A group's prefix is the longest folder that its paths share. If groups nest, as `/src` and

@@ -105,8 +105,8 @@ fn has_path_shape(bytes: [u8], start: Int, end: Int) -> Bool {
   if bytes[start + 1..end].has('/') { return end - start >= min_path_bytes }
 
   // A lone folder such as /src counts only as a whole C string, which is how a compiler records
-  // the folder that it ran in.
-  end - start >= 4 and bytes.get(start - 1) == 0 and bytes.get(end) == 0
+  // the folder that it ran in. The start and the end of the data bound a string too.
+  end - start >= 4 and [start - 1, end].all(at => bytes.get(at) is none | some(0))
 }
 
 const path_trailers = ascii_set("./")

@@ -40,7 +40,7 @@ fn Findings.search_nested(edit self, file: Str, bytes: [u8], nesting: Int) {
   }
 
   for reason in formats.unsearchable(bytes) { @add_gap(file, reason) }
-  if nesting == max_nesting and not parts.is_empty() {
+  if nesting == max_nesting and parts.any(part => part.size > 0) {
     @add_gap(file, "it's packed more than {max_nesting} levels deep")
     return
   }

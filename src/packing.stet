@@ -7,6 +7,9 @@ pub type Packing = stored | deflate | zlib | gzip | unsupported(Text)
 // A stretch of a file that holds other data. `name` is none if it isn't a member of an archive.
 pub data Part { name: Text?, start: Size, size: Size, packing: Packing = :stored }
 
+// Returns an empty part. No path runs across it, since the bytes on each side are searched apart.
+pub fn boundary(at: Size) -> Part { Part { name: none, start: at, size: 0 } }
+
 // The bytes begin like the format, but don't keep to it.
 pub data Damaged { format: Text }
 

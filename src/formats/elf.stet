@@ -1,8 +1,8 @@
-// Lists the compressed sections of an ELF binary. That's where Go, and GCC with -gz, keep debug
-// information, which is the commonest place for a leak. It also recognizes the sections that can't
-// be searched at all.
+// Divides an ELF binary into its sections, and lists the compressed ones. That's where Go, and GCC
+// with -gz, keep debug information, which is the commonest place for a leak. It also recognizes the
+// sections that can't be searched at all.
 import cursor
-import ../packing { Damaged, Packing, Part }
+import ../packing { Damaged, Packing, Part, boundary }
 
 const takes_no_space = 8     // SHT_NOBITS
 const is_loaded = 2          // SHF_ALLOC
@@ -29,7 +29,7 @@ type SectionTable { layout: Layout, sections: List<Section> = [], names_number: 
 pub fn is_elf(bytes: [u8]) -> Bool { bytes.starts_with("\u{7f}ELF") }
 
 pub fn parts(bytes: [u8]) -> List<Part> fails Damaged {
-  compressed_sections(bytes) catch _ { fail damaged() }
+  section_parts(bytes) catch _ { fail damaged() }
 }
 
 // Returns a reason for each kind of section in the binary that can't be searched.
@@ -48,9 +48,19 @@ pub fn unsearchable(bytes: [u8]) -> List<Text> {
 
 fn damaged() -> Damaged { Damaged { format: "ELF" } }
 
-fn compressed_sections(bytes: [u8]) -> List<Part> {
+fn section_parts(bytes: [u8]) -> List<Part> {
   table = section_table(bytes)
-  table.sections.filter_map(section => table.layout.compressed_part(bytes, section))
+  var found = List<Part>()
+  for section in table.sections {
+    if section.kind == takes_no_space { continue }
+    contents = section.contents(bytes) else fail damaged()
+    if contents.is_empty() { continue }
+    start = to_size(section.offset)
+    found.extend([boundary(start), boundary(start + contents.size)])
+    if table.layout.compressed_part(section, contents) is some(part) { found.push(part) }
+  }
+
+  found
 }
 
 fn section_table(bytes: [u8]) -> SectionTable {
@@ -113,9 +123,8 @@ fn Layout.section(self, entry: [u8]) -> Section {
   Section { name_at, kind, flags, offset, size, link: fields.u32(@order) }
 }
 
-fn Layout.compressed_part(self, bytes: [u8], section: Section) -> Part? {
-  if section.kind == takes_no_space { return none }
-  var contents = cursor.new(section.contents(bytes) else fail damaged())
+fn Layout.compressed_part(self, section: Section, section_bytes: [u8]) -> Part? {
+  var contents = cursor.new(section_bytes)
   var packing = Packing.zlib
   if (section.flags & is_compressed) != 0 {
     packing = match contents.u32(@order) {
