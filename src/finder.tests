@@ -49,6 +49,11 @@ test "a known prefix is found when it's joined to other text" {
   expect paths_in("Z/srv/ci/a.py Z/srv/city/b.py", ["/srv/ci"]) == ["/srv/ci/a.py"]
 }
 
+test "a known prefix is found after a length byte that spells a full stop, as in a .pyc" {
+  path = "/home/ann/projects/app/src/app/handlers/api.py"
+  expect paths_in(concat([[u8(0xfa), 46], path, [u8(0xda), 1], "f"])) == [path]
+}
+
 test "a known prefix can hold spaces" {
   known: List<Text> = ["/Users/Ann Lee"]
   expect paths_in("/Users/Ann Lee/a.c /Users/Ann Leeds", known)
