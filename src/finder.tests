@@ -54,6 +54,28 @@ test "a known prefix is found after a length byte that spells a full stop, as in
   expect paths_in(concat([[u8(0xfa), 46], path, [u8(0xda), 1], "f"])) == [path]
 }
 
+test "that holds for any length, whichever byte comes before the length" {
+  for size in 14..=255 {
+    path = "/home/ann/a.c".pad_end(size, 'c')
+    for tag in 0..=255 {
+      // A tag can make the length a name in a longer path, but the leak is still shown.
+      found = paths_in(concat([[u8(tag), u8(size)], path, [u8(1)]]))
+      expect found.any(leak => leak.ends_with(path))
+    }
+
+    // In a .pyc, the next tag can be a letter, and so look like more of the path.
+    expect paths_in(concat([[u8(0xfa), u8(size)], path, "r\u{1}"])) == [path + "r"]
+  }
+}
+
+test "a longer or shorter relative path in text is still passed over" {
+  for size in 14..=255 {
+    if size == 46 { continue }  // That one can't be told from a Java class's string.
+    path = "/home/ann/a.c".pad_end(size, 'c')
+    for before in ["", " ", "\0", "."] { expect paths_in("{before}.{path}").is_empty() }
+  }
+}
+
 test "a known prefix can hold spaces" {
   known: List<Text> = ["/Users/Ann Lee"]
   expect paths_in("/Users/Ann Lee/a.c /Users/Ann Leeds", known)
