@@ -28,7 +28,7 @@
   and full stops at a path's end are dropped.
 - The known prefixes are `/home`, `/Users`, `/root`, `/tmp`, each `--known`, and `$HOME`, `$TMPDIR`
   and `$PWD` if they're at least two folders deep. They don't count in a URL or after `./` or `../`,
-  unless a file's name comes just before them.
+  unless a file's name comes just before them, or a byte that gives the path's length.
 - Any other path has to start a word or follow an option such as `-I`, begin with an ASCII letter or
   `_`, and have two names and six bytes. A lone folder such as `/src` counts if it has a zero byte
   or the data's edge on each side. Each ELF section and each link's text is data of its own.

@@ -75,6 +75,18 @@ fn path_end(bytes: [u8], from: Int, known_spans: Map<Int, Int>) -> Int {
   end
 }
 
+// Whether a known prefix starts at this offset, and the byte before it is that path's length, as in
+// a .pyc or a Java class. The lengths 46 and 47 spell a full stop and a slash.
+fn follows_its_length(bytes: [u8], start: Int, known_spans: Map<Int, Int>) -> Bool {
+  known_end = known_spans.get(start) else return false
+  length = Int(bytes.get(start - 1) else return false)
+  size = path_end(bytes, known_end, known_spans) - start
+
+  // The bytes after a path can look like more of it. Then only a tag that isn't text shows a
+  // length.
+  size == length or (size > length and bytes.get(start - 2) is some(0x80..=0xff))
+}
+
 // What a slash is, judging by the text around it.
 type Slash =
   | root      // It starts a word, or follows an option such as -I.
@@ -119,10 +131,13 @@ pub fn Finder.each_path(self, bytes: [u8], found: fn(Str)) {
     start = at + offset
     at = start + 1
     match classify(bytes, start) {
-      :relative => at = path_end(bytes, start, known_spans)
+      :relative | :url_host if follows_its_length(bytes, start + 1, known_spans) => {}
+      :relative if not follows_its_length(bytes, start, known_spans) => {
+        at = path_end(bytes, start, known_spans)
+      }
       :url_host => at = path_end(bytes, name_end(bytes, start + 2), known_spans)
       :unclear if not known_spans.has(start) => {}
-      :root | :unclear => {
+      :root | :unclear | :relative => {
         known_end = known_spans.get(start) else start
         rest = bytes[known_end..path_end(bytes, known_end, known_spans)]
         end = known_end + rest.trim_end_chars(path_trailers).size
