@@ -66,6 +66,16 @@ test "a format with no decoder is a gap" {
   expect found_in(['B', 'C', 0xc0, 0xde]) == ["out: LLVM bitcode can't be unpacked"]
 }
 
+test "so is another form of such a format" {
+  // pzstd begins with a frame that a decoder skips, and any of sixteen marks can begin one.
+  expect found_in([each(u8(0x50), 0x5f), 0x2a, 0x4d, 0x18])
+    == ["out: zstd or LZ4 can't be unpacked"]
+  expect found_in([0x02, 0x21, 0x4c, 0x18]) == ["out: LZ4 can't be unpacked"]
+  expect found_in([0xde, 0xc0, 0x17, 0x0b]) == ["out: LLVM bitcode can't be unpacked"]
+  expect found_in(elf_of([section(".gnu.offload_lto_.decls.1f", "?")]))
+    == ["out: code for an offload device can't be unpacked"]
+}
+
 test "unpacking stops at the limit, and says so" {
   var packed = copy leaky.bytes
   for _ in 0..32 { packed = gzip.compress(packed) }
