@@ -17,6 +17,7 @@ type SectionKind =
   | zstd
   | lto_code
   | lto_declarations
+  | lto_offload
   | clang_lto
   | embedded_bitcode
   | mini_debug_info
@@ -28,6 +29,7 @@ type Output =
   | text_like_tar
   | xz
   | bitcode
+  | wrapped_bitcode  // As for Apple's systems.
   | object(List<SectionKind>, ElfForm)
   | gzip(Output, GzipFields)
   | joined_gzips(Output, GzipFields, GzipFields)  // Each has half of the data.
@@ -75,6 +77,7 @@ fn Builder.section(edit self, file: Str, kind: SectionKind, form: ElfForm) -> Se
     :zstd => form.compressed_section(2, @encoded(file))
     :lto_code => section(".gnu.lto_main.0.1f", @encoded(file))
     :lto_declarations => section(".gnu.lto_.decls.1f", @encoded(file))
+    :lto_offload => section(".gnu.offload_lto_.decls.1f", @encoded(file))
     :clang_lto => section(".llvm.lto", @build(file, :bitcode))
     :embedded_bitcode => section(".llvmbc", @build(file, :bitcode))
     :mini_debug_info => section(".gnu_debugdata", @build(file, :xz))
@@ -97,6 +100,7 @@ fn Builder.build(edit self, file: Str, output: Output) -> List<u8> {
     :text_like_tar => concat(["mustard".pad_start(263), "\0", @plain(file)])
     :xz => concat([[u8(0xfd)], "7zXZ\0", @encoded(file)])
     :bitcode => concat(["BC", [u8(0xc0), 0xde], @encoded(file)])
+    :wrapped_bitcode => concat([u32(0x0b17c0de).le_bytes(), [u8(0); 16], @build(file, :bitcode)])
     :object(kinds, form) => elf_of(kinds.map(kind => @section(file, kind, form)), form)
     :gzip(inner, fields) => @gzip(file, @build(file, inner), fields)
     :joined_gzips(inner, first, second) => {

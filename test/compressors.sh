@@ -1,0 +1,22 @@
+#!/bin/sh
+# Packs many leaks with each real tool that's installed, in each of its forms. Either all of them
+# have to be listed, or the file has to be reported.
+set -eu
+
+seq -f '/opt/app/%g.c' 100 > leaks
+
+expect_honest() {
+  code=0
+  "$PROGRAM" --list packed > listed 2> reported || code=$?
+  [ $code = 0 ] && grep -qF '/opt/app  (100 leaks' listed && return
+  [ $code = 3 ] && grep -qF "wasn't fully searched" reported && return
+  echo "what $1 packed was called clean, or lost some leaks"
+  exit 1
+}
+
+for tool in gzip 'gzip --rsyncable' pigz bzip2 pbzip2 xz 'xz -T2' zstd 'zstd --long' pzstd lz4 \
+    'lz4 -l' 'lz4 -BD' lzip zip 'zip -fz'; do
+  command -v ${tool%% *} > /dev/null || continue
+  $tool -q < leaks > packed
+  expect_honest "$tool"
+done
