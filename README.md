@@ -61,7 +61,8 @@ It can't search the link-time optimization data that GCC writes with `-flto`, ev
 `-ffat-lto-objects`. An ELF file with a section whose name begins `.gnu.lto_` is named as not fully
 searched, in an archive too, and the paths in the rest of it are still listed. Search the linked
 result, or build without `-flto`. LLVM bitcode, which Clang's `-flto` and Rust write, is named too,
-whether it's a whole file or a `.llvm.lto` or `.llvmbc` section. So is the xz in `.gnu_debugdata`.
+whether it's a whole file or a `.llvm.lto` or `.llvmbc` section. So is the xz in `.gnu_debugdata`,
+and the code that GCC's `-fopenmp` keeps in `.gnu.offload_lto_` sections.
 
 Nothing marks a path in a binary, so it goes by shape, and may list text that only looks like one.
 A path ends at a space, and is missed if it's joined to the text before it, unless it starts with a

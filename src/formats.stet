@@ -10,11 +10,13 @@ table Opaque | title: Str     | magic: [u8] {
   xz         | "xz"           | [0xfd, '7', 'z', 'X', 'Z', 0]
   zstd       | "zstd"         | [0x28, 0xb5, 0x2f, 0xfd]
   lz4        | "LZ4"          | [0x04, 0x22, 0x4d, 0x18]
+  old_lz4    | "LZ4"          | [0x02, 0x21, 0x4c, 0x18]
   lzip       | "lzip"         | ['L', 'Z', 'I', 'P', 1]
   seven      | "7z"           | ['7', 'z', 0xbc, 0xaf, 0x27, 0x1c]
   rpm        | "RPM"          | [0xed, 0xab, 0xee, 0xdb]
   squashfs   | "SquashFS"     | ['h', 's', 'q', 's']
   bitcode    | "LLVM bitcode" | ['B', 'C', 0xc0, 0xde]
+  wrapped    | "LLVM bitcode" | [0xde, 0xc0, 0x17, 0x0b]
 }
 
 // Returns the parts of a file that have to be searched on their own. Most files have none.
@@ -40,6 +42,9 @@ fn whole(bytes: [u8], packing: Packing) -> Part {
 
 fn opaque_format(bytes: [u8]) -> Str? {
   if bytes.starts_with("BZh") and bytes.slice(4, 10) == "1AY&SY".bytes { return "bzip2" }
+
+  // Either can begin with a frame that decoders skip, as what pzstd writes does.
+  if bytes.le32(0) is some(0x184d_2a50..=0x184d_2a5f) { return "zstd or LZ4" }
   Opaque.all.first_where(format => bytes.starts_with(format.magic))?.title
 }
 

@@ -13,11 +13,12 @@ const lto_reason =
   "it holds link-time optimization data, so search the linked result or build without -flto"
 
 // Sections that hide what's in them, and that only their names mark.
-table Opaque | name_start: Str  | reason: Str {
-  gcc_lto    | ".gnu.lto_"      | lto_reason
-  clang_lto  | ".llvm.lto"      | lto_reason
-  bitcode    | ".llvmbc"        | "LLVM bitcode can't be unpacked"
-  mini_debug | ".gnu_debugdata" | "xz can't be unpacked"
+table Opaque | name_start: Str     | reason: Str {
+  gcc_lto    | ".gnu.lto_"         | lto_reason
+  offload    | ".gnu.offload_lto_" | "code for an offload device can't be unpacked"
+  clang_lto  | ".llvm.lto"         | lto_reason
+  bitcode    | ".llvmbc"           | "LLVM bitcode can't be unpacked"
+  mini_debug | ".gnu_debugdata"    | "xz can't be unpacked"
 }
 
 type Layout { order: cursor.ByteOrder, is_64_bit: Bool }
