@@ -265,6 +265,20 @@ test "a tar in V7's form is looked inside too" {
     == [lto_gap.replace("out:", "out(a.o):")]
 }
 
+test "a sparse member is a gap, since its bytes aren't stored as the file has them" {
+  records = "22 GNU.sparse.major=1\n22 GNU.sparse.minor=0\n23 GNU.sparse.name=app\n"
+  contents = concat(["1\n0\n512\n".pad_end(512, '\0'), gzip.compress(leaky), "\0/opt/app/b.c"])
+  member = each(
+    tar_member("pax", "x", records) + tar_member("GNUSparseFile.1/app", "0", contents),
+    tar_member("app", "S", contents),
+  )
+  expect found_in(concat([member, tar_member("next", "0", "/opt/app/c.c"), tar_end])) == [
+    "/opt/app/b.c 1 out(app)",
+    "/opt/app/c.c 1 out(next)",
+    "out(app): a sparse member can't be unpacked",
+  ]
+}
+
 test "an archive's own headers are searched" {
   expect found_in(concat([tar_member("/opt/app/a.o", "0", ""), tar_end])) == ["/opt/app/a.o 1 out"]
 }
