@@ -20,3 +20,11 @@ for tool in gzip 'gzip --rsyncable' pigz bzip2 pbzip2 xz 'xz -T2' zstd 'zstd --l
   $tool -q < leaks > packed
   expect_honest "$tool"
 done
+
+# A file with a hole, in each form that tar has for one.
+gzip < leaks > holed.gz
+truncate -s 1M holed.gz
+for form in gnu oldgnu pax 'pax --sparse-version=0.1' 'pax --sparse-version=0.0'; do
+  tar --sparse --format=$form -cf packed holed.gz
+  expect_honest "tar's sparse $form"
+done
