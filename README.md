@@ -55,7 +55,7 @@ file in it. Each file is held in memory, with what it unpacks to.
 
 If gzip files are joined into one, each header is searched, and their data is searched as one file.
 Of zips that are joined, only the last is unpacked, and the file is named as not fully searched. So
-is a zip with a member that its directory leaves out.
+is a zip with a member that its directory leaves out, and a member that a tar stores as sparse.
 
 It can't search the link-time optimization data that GCC writes with `-flto`, even with
 `-ffat-lto-objects`. An ELF file with a section whose name begins `.gnu.lto_` is named as not fully

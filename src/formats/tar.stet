@@ -1,5 +1,5 @@
 // Lists the members of a tar archive, in its V7, POSIX, GNU or pax form.
-import ../packing { Damaged, Part }
+import ../packing { Damaged, Packing, Part }
 
 const block_bytes = 512
 const link_at = 157
@@ -17,7 +17,7 @@ fn has_checksum(bytes: [u8]) -> Bool {
 }
 
 pub fn parts(bytes: [u8]) -> List<Part> fails Damaged {
-  var found = List<Part>(), at = 0, has_ended = false
+  var found = List<Part>(), at = 0, has_ended = false, is_sparse = false
   var long_name: Text? = none
   while at < bytes.size {
     header = bytes.slice(at, at + block_bytes) else fail damaged()
@@ -34,14 +34,26 @@ pub fn parts(bytes: [u8]) -> List<Part> fails Damaged {
     contents = bytes[start..start + size]
     match header[156] {
       'L' => long_name = field(contents).utf8_lossy()
-      'x' => long_name = pax_path(contents)
+      'x' => {
+        long_name = pax_value(contents, "GNU.sparse.name") else pax_value(contents, "path")
+        is_sparse = contents.contains(" GNU.sparse.")
+      }
       'K' | 'g' => {}
       else => {
         name = long_name.take() else short_name(header)
 
         // A link's target needs a part of its own, as it's joined to the digit that gives its kind.
         found.push(Part { name, start: at + link_at, size: link_bytes })
-        found.push(Part { name, start, size })
+
+        // A sparse member is stored without its holes, so the format of its bytes can't be read.
+        packing: Packing = if is_sparse or header[156] == 'S' {
+          :unsupported("a sparse member")
+        } else {
+          :stored
+        }
+
+        found.push(Part { name, start, size, packing })
+        is_sparse = false
       }
     }
 
@@ -65,9 +77,9 @@ fn short_name(header: [u8]) -> Text {
 }
 
 // Each of a pax header's lines is like "30 path=lib/a.o".
-fn pax_path(records: [u8]) -> Text? {
+fn pax_value(records: [u8], key: Str) -> Text? {
   for line in records.lines() {
-    if line.cut(' ').1?.strip_prefix("path=") is some(path) { return path.utf8_lossy() }
+    if line.cut(' ').1?.strip_prefix("{key}=") is some(value) { return value.utf8_lossy() }
   }
 
   none
