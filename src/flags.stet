@@ -61,6 +61,13 @@ pub fn Flags.new(set: CheckedSet, leaked_paths: [Text]) -> Flags {
     if is_mapped(set.mappings, path) { is_compiled_as_mapped(result.in_order, set.mappings, path) }
   }
 
+  // A path that doesn't even start with a mapped prefix is left alone, whether or not it was found.
+  claim every path: List<u8> {
+    if not any mapping in set.mappings { path.starts_with(mapping.prefix.bytes) } {
+      compiled(result.in_order, path) == path
+    }
+  }
+
   // No other flag changes a mapping's result.
   claim every mapping in set.mappings {
     every path in leaked_paths { is_rewritten_once(result.in_order, mapping, path.bytes) }
@@ -107,6 +114,12 @@ pub fn Flags.new(set: CheckedSet, leaked_paths: [Text]) -> Flags {
     }
   } by {
     replacement_protects_results(in_order, set, lookalikes, mapping)
+  }
+
+  prove every path: List<u8> {
+    if is_protected(path, set.mappings, lookalikes) { compiled(in_order, path) == path }
+  } by {
+    protected_path_is_kept(in_order, set.mappings, lookalikes, path)
   }
 
   Flags { in_order, lookalikes }
