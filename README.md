@@ -66,8 +66,8 @@ and the code that GCC's `-fopenmp` keeps in `.gnu.offload_lto_` sections.
 
 Nothing marks a path in a binary, so it goes by shape, and may list text that only looks like one.
 A path ends at a space, and is missed if it's joined to the text before it, unless it starts with a
-known prefix. To be sure of a folder, add `--known '/srv/my build'`. NOTES.md lists those that are
-known already.
+known prefix. To make a folder known, add `--known '/srv/my build'`. NOTES.md lists those that are
+known already. Even a known one is passed over in a URL, or in a path that begins `./` or `../`.
 
 ## What's proved and what's tested
 ### Proved
@@ -83,8 +83,8 @@ Flags:
 - They're given only for a set with no conflict.
 - Take a compiler that ignores folder boundaries and uses the last flag that matches. With the flags
   in their order, it rewrites each path that a mapping matches just as that mapping says, and leaves
-  every other path that was found alone. A lookalike folder that wasn't found gets no flag of its
-  own, so the compiler may rewrite that.
+  every other path that was found alone. Of the paths that weren't found, it can only wrongly
+  rewrite one in a lookalike folder, such as `/home/anna` if `/home/ann` is mapped.
 - Applying the flags a second time doesn't change what a path that was found became, unless its own
   mapping matches it again.
 
