@@ -63,5 +63,5 @@
 - Compilers ignore folder boundaries. So if `/home/ann` is mapped and `/home/anna` leaked, a later
   flag maps `/home/anna` to itself. The flags' order matters, and a folder that didn't leak into the
   searched outputs gets no such flag.
-- GCC's assembler applies the flags a second time. So a lookalike folder in a replacement, or in what
-  a leaked path becomes, gets such a flag too.
+- GCC's assembler applies the flags a second time. So a lookalike folder in a replacement, or in
+  what a leaked path becomes, gets such a flag too.
