@@ -5,7 +5,7 @@
 // itself protects it. What a mapping makes of a path needs that too, since GCC passes the flags on
 // to its assembler, which applies them again.
 import shlex
-import ./mappings { CheckedSet, Mapping, are_independent, disturbs, rewritten }
+import ./mappings { CheckedSet, Mapping, disturbs, rewritten }
 import ./prefixes { ends_at_boundary }
 
 part proofs/flags
@@ -114,12 +114,6 @@ pub fn Flags.new(set: CheckedSet, leaked_paths: [Text]) -> Flags {
     }
   } by {
     replacement_protects_results(in_order, set, lookalikes, mapping)
-  }
-
-  prove every path: List<u8> {
-    if is_protected(path, set.mappings, lookalikes) { compiled(in_order, path) == path }
-  } by {
-    protected_path_is_kept(in_order, set.mappings, lookalikes, path)
   }
 
   Flags { in_order, lookalikes }

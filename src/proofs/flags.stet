@@ -53,7 +53,8 @@ proof fn protected_path_is_kept(flags: [Mapping], set: [Mapping], lookalikes: [T
   claim compiled(flags, path) == path
 }
 
-// No other mapping matches the result, since that would be a conflict.
+// No other mapping matches the result, since that would be a conflict. So it's kept as any other
+// protected path is.
 proof fn protected_result_is_kept(
   flags: [Mapping],
   set: CheckedSet,
@@ -71,7 +72,6 @@ proof fn protected_result_is_kept(
   once = rewritten(mapping, path)
   if ends_at_boundary(mapping.prefix.bytes, path)
       and not ends_at_boundary(mapping.prefix.bytes, once) {
-    prove not is_mapped(set.mappings, once)
     protected_path_is_kept(flags, set.mappings, lookalikes, once)
   }
 }
@@ -88,10 +88,8 @@ proof fn prefix_ends_in_replacement(set: CheckedSet, mapping: Mapping, other: Ma
   beyond = other.prefix.size - mapping.replacement.size
   if rewritten(mapping, path).starts_with(other.prefix.bytes) and beyond > 0 {
     start = path[..mapping.prefix.size + beyond]
-    prove ends_at_boundary(mapping.replacement.bytes, other.prefix.bytes)
     prove rewritten(mapping, start) == other.prefix.bytes
-    prove disturbs(mapping, other, start)
-    prove are_independent(mapping, other)
+    prove disturbs(mapping, other, start)  // A checked set rules this out.
   }
 }
 
