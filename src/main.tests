@@ -3,7 +3,7 @@ import extra/tui
 import server/scenarios {
   CommandResult, HostProcess, becomes_true, main_host, run_command, start_command, write_file,
 }
-import ./samples { Section, ar_member, elf_of, gzip_of, section }
+import ./samples { Section, ar_member, elf_of, gzip_of, section, tar_end, tar_member }
 
 fn with_build(scene: fn()) {
   files: List<(Str, [u8])> = [
@@ -137,6 +137,54 @@ test "a path in the second header of two joined gzip files is listed" with scena
     write_file("a.gz", gzip_of("a", name: "a") + gzip_of("b", name: "/home/ann/app/b"))
     expect run_command("--list a.gz")
       == CommandResult { stdout: "  1. /home/ann/app/b  (1 leak in 1 file)\n          1  a.gz\n" }
+  })
+}
+
+const installer_script = "#!/bin/sh\ntail -n +4 \"$0\" | tar x\nexit 0\n"
+
+fn shell_in(file: Str) -> Text { "/bin/sh  (1 leak in 1 file)\n          1  {file}\n" }
+
+test "the members of an installer's payload are listed" with scenarios {
+  with_build(() => {
+    tar = concat([tar_member("app", "0", "\0/home/ann/app/a.c\0/home/ann/app/b.c\0"), tar_end])
+    write_file("setup.sh", concat([installer_script, each(tar, gzip_of(tar))]))
+    expect run_command("--list setup.sh") == CommandResult {
+      stdout: "  1. /home/ann/app  (2 leaks in 1 file)\n          2  setup.sh(app)\n"
+        + "  2. {shell_in("setup.sh")}",
+    }
+  })
+}
+
+test "a script or a program whose payload can't be unpacked is reported" with scenarios {
+  with_build(() => {
+    write_file("setup.sh", installer_script + "BZh91AY&SY\0\u{1}\u{2}")
+    expect run_command("--list setup.sh") == CommandResult {
+      exit_code: 3,
+      stdout: "  1. {shell_in("setup.sh")}",
+      stderr: "pathtriage: setup.sh wasn't fully searched: bzip2 can't be unpacked\n",
+    }
+
+    write_file("app", concat([elf_of([leaky_section()]), [u8(0); 8], "hsqs\u{1}\0\0\0"]))
+    expect run_command("--list app") == CommandResult {
+      exit_code: 3,
+      stdout: one_leak_in("app"),
+      stderr: "pathtriage: app wasn't fully searched: SquashFS can't be unpacked\n",
+    }
+  })
+}
+
+test "a script or a program that only spells a format's mark isn't reported" with scenarios {
+  with_build(() => {
+    write_file(
+      "check.sh",
+      "#!/bin/sh\ncat <<END\nhsqs marks SquashFS\nBZh91AY&SY marks bzip2\nEND\n",
+    )
+    expect run_command("--list check.sh") == CommandResult { stdout: "  1. {shell_in("check.sh")}" }
+
+    program = elf_of([section(".rodata", "/home/ann/app/run.c\0\nBZh91AY&SY\0")])
+    write_file("app", concat([program, "built in /home/ann/app/out.d\n"]))
+    expect run_command("--list app")
+      == CommandResult { stdout: "  1. /home/ann/app  (2 leaks in 1 file)\n          2  app\n" }
   })
 }
 
