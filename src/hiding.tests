@@ -24,6 +24,13 @@ type SectionKind =
 
 data GzipFields { has_extra: Bool, has_name: Bool, has_comment: Bool }
 
+// Data that can have a payload after it. Each spells formats' marks where they don't begin one.
+type Holder =
+  | script
+  | latin1_script
+  | object(List<SectionKind>, ElfForm)
+  | program(ElfForm, is_table_last: Bool, zeros: u8)
+
 type Output =
   | text
   | text_like_tar
@@ -39,6 +46,9 @@ type Output =
   | ar(Output, Output)
   | tar(Output, Output)
   | v7_tar(Output)
+  | script_with_marks  // They start its lines, but it's all text.
+  | holder_alone(Holder)
+  | installer(Holder, Output)
 
 data Planted { path: Text, file: Text, is_readable: Bool }
 
@@ -94,6 +104,35 @@ fn Builder.gzip(edit self, file: Str, contents: [u8], fields: GzipFields) -> Lis
   gzip_of(contents, texts[0], texts[1], texts[2])
 }
 
+fn Builder.script(edit self, file: Str) -> List<u8> {
+  path = "/opt/script/{@planted.size}.c"
+  @planted.push(Planted { path, file, is_readable: true })
+
+  // The last word is as far into its line as a tar's mark is into a tar.
+  concat(["#!sh\ncat {path}\n# hsqs BZh91AY&SY\n", "ustar \n".pad_start(264, '#')])
+}
+
+fn Builder.holder(edit self, file: Str, holder: Holder) -> List<u8> {
+  match holder {
+    :script => @script(file)
+    :latin1_script => concat([@script(file), "# caf", [u8(0xe9)], "\n"])
+    :object(kinds, form) => @build(file, :object(kinds, form))
+    :program(form, is_table_last, zeros) => {
+      binary = elf_of([section(".rodata", "\nhsqs\0")], form)
+      segment = concat(["hsqs\0", @plain(file), "\0"])
+      form.with_segment(binary, segment, is_table_last) + List.filled(zeros, u8(0))
+    }
+  }
+}
+
+// An output that isn't in a payload's format is compressed, so that it is.
+fn Builder.payload(edit self, file: Str, output: Output) -> List<u8> {
+  bytes = @build(file, output)
+  is_format =
+    output is not :text | :text_like_tar | :script_with_marks | :holder_alone(_) | :installer(_, _)
+  if is_format { bytes } else { gzip_of(bytes) }
+}
+
 fn Builder.build(edit self, file: Str, output: Output) -> List<u8> {
   match output {
     :text => @plain(file)
@@ -123,6 +162,9 @@ fn Builder.build(edit self, file: Str, output: Output) -> List<u8> {
       concat([first, tar_member("b", "0", @build("{file}(b)", b)), tar_end])
     }
     :v7_tar(inner) => concat([v7_tar_member("a", @build("{file}(a)", inner)), tar_end])
+    :script_with_marks => concat([@script(file), "hsqs\nBZh91AY&SY\n!<arch>\ncafé\n"])
+    :holder_alone(holder) => @holder(file, holder)
+    :installer(holder, inner) => @holder(file, holder) + @payload(file, inner)
   }
 }
 
@@ -155,6 +197,42 @@ test "that holds for each two kinds of section, in each form of ELF" {
   for first in SectionKind.all {
     for second in SectionKind.all {
       expect_honest_search(:object([first, second], form), is_bare)
+    }
+  }
+}
+
+test "that holds for each format of payload, after each kind of holder, in an archive too" {
+  form = ElfForm { is_64_bit: each(false, true), order: each(:little, :big) }
+  fields = GzipFields { has_extra: false, has_name: true, has_comment: false }
+  packed = Output.gzip(:text, fields)
+  holders: List<Holder> = [
+    :script,
+    :latin1_script,
+    :object([:zlib], form),
+    :program(form, false, 0),
+    :program(form, true, 200),
+  ]
+  payloads: List<Output> = [
+    :xz,
+    :bitcode,
+    :object([:zlib, :lto_code], form),
+    :gzip(:tar(packed, :text), fields),
+    :zip(:installer(:script, packed)),
+    :joined_zips(packed),
+    :zip_with_unlisted_member(packed),
+    :ar(packed, :zip(packed)),
+    :ar(packed, :zip(:text)),
+    :tar(packed, :xz),
+    :v7_tar(packed),
+  ]
+
+  is_bare = each(false, true)
+  for holder in holders {
+    expect_honest_search(:holder_alone(holder), is_bare)
+    for payload in payloads {
+      installer = Output.installer(holder, payload)
+      expect_honest_search(installer, is_bare)
+      expect_honest_search(:tar(installer, :script_with_marks), is_bare)
     }
   }
 }

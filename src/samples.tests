@@ -137,3 +137,25 @@ pub fn elf_of(sections: [Section], form: ElfForm = ElfForm {}) -> List<u8> {
   )
   header + body + entries
 }
+
+// Adds a segment that no section covers, and the table that lists it, to the end of a binary.
+pub fn ElfForm.with_segment(self, binary: [u8], contents: [u8], is_table_last: Bool) -> List<u8> {
+  (word, entry_size) = if @is_64_bit { (8, 56) } else { (4, 32) }
+  (table_at, contents_at) = if is_table_last {
+    (binary.size + contents.size, binary.size)
+  } else {
+    (binary.size, binary.size + entry_size)
+  }
+
+  var entry = @fields([(1, 4), (0, word - 4), (contents_at, word), (0, word), (0, word)])
+  entry += @fields([(contents.size, word), (contents.size + 4096, word)])
+  entry.grow_to(entry_size, 0xff)
+  concat([
+    binary[..24 + word],
+    @fields([(table_at, word)]),
+    binary[24 + 2 * word..30 + 3 * word],
+    @fields([(entry_size, 2), (1, 2)]),
+    binary[34 + 3 * word..],
+    if is_table_last { concat([contents, entry]) } else { concat([entry, contents]) },
+  ])
+}
