@@ -1,9 +1,17 @@
 # Notes
 
 ## Open questions
+- **Should a payload count after a program's other trailing bytes?** Here only zeros may come
+  between. Some programs end with a signature or a short trailer, as this one's own binary does, and
+  a tarball that's added to one of those is searched as plain bytes, with exit 0.
+- **Where does a payload end if a zip follows it?** A payload runs to the file's end, but a zip at
+  the end keeps its answer. Here the payload stops where the zip starts, so both are searched.
+- **Should a line that only spells a mark begin a payload, in a script that isn't all text?** Here
+  it does, as it would begin a file of that format. So such a script is reported if a line of it
+  starts with `hsqs` or `BZh91AY&SY`, and a real payload after that line isn't unpacked.
 - **How far does "data that it couldn't search" go beyond `.gnu.lto_`?** Here it also covers LLVM
   bitcode and `.gnu_debugdata`, so a Rust library with bitcode in it exits with 3. It doesn't cover
-  a compressed file embedded in a program's own data or added to its end, unless that's a zip at the
+  a compressed file embedded in a program's own data, unless that's a payload or a zip at the
   end, nor a member in a format that isn't known, such as PNG or `.lzma`. Those are searched as
   plain bytes. Joined gzip files unpack to one file, so the second one's data counts as added to the
   first's end.
@@ -32,6 +40,8 @@
    That includes any data that can't be searched inside a format that the program looks inside.
 6. An output that was searched in full is never reported as unsearched.
 7. My outputs are only read, and nothing in them can act on my terminal or my shell.
+8. Every path in an installer's payload is listed, or I'm told that it wasn't fully searched.
+9. A script or program with no payload is never reported on account of one.
 
 ## Other rules
 - A prefix matches only from a path's start. So `/home/ann` conflicts with `/home/ann/build`, but
@@ -52,6 +62,8 @@
 - A filter matches prefixes loosely, and the paths in a group exactly. It lasts until `list`.
 - A session lists five files for each group. `show` and `--list` give them all.
 - A member of an archive is named as in `lib.a(main.o)`. Unpacking stops 32 levels deep, and says so.
+- A payload counts as a level. It can be an ELF file, but not another script.
+- An ELF file whose segments run past its end has no payload, and isn't reported for that.
 - An ELF file is reported once for all of its `.gnu.lto_` sections, and again for any other reason.
   If its sections' names are damaged, it's reported if such a name is anywhere in its bytes.
 - A link below an output isn't followed, but its target's text is searched. Pipes and devices there

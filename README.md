@@ -53,6 +53,13 @@ bzip2, LZ4, lzip, 7z, RPM or SquashFS file or member as not searched, so unpack 
 formats are searched as plain bytes, and so is a program's own data, even if there's a compressed
 file in it. Each file is held in memory, with what it unpacks to.
 
+An installer's payload is searched or reported as a file of its format would be, under the
+installer's name, so a member is `setup.sh(app)`. A payload is data in any of those formats that
+runs to the end of the file, or to a zip at its end, and starts in one of two places:
+- In a file that begins `#!`, at the first line that begins such data. A script that's all UTF-8,
+  with no zero byte, has none.
+- In an ELF file, where its headers, sections and segments have all ended, perhaps after zero bytes.
+
 If gzip files are joined into one, each header is searched, and their data is searched as one file.
 Of zips that are joined, only the last is unpacked, and the file is named as not fully searched. So
 is a zip with a member that its directory leaves out, and a member that a tar stores as sparse.
@@ -111,7 +118,8 @@ holds `=` or a control character. The program stops if one of those is false.
 ### Only tested
 - Finding paths, reading folders and archives, reporting what wasn't searched, and the exit codes.
   Generated outputs, with a path planted in each piece of their data, test that a file is reported
-  exactly when a path in it was missed. Scripts try real archives, and GCC's `-flto`.
+  exactly when a path in it was missed. They include installers, and scripts and programs with no
+  payload. Scripts try real archives and installers, and GCC's `-flto`.
 - The commands, the filter, the menu, the "matches" counts, and the rest of a conflict's wording. A
   generated session is compared with a plain model, so no pair is named that doesn't conflict.
 - How groups are laid out, and that an output's names and text can't act on the terminal.

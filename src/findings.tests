@@ -289,6 +289,89 @@ test "a damaged archive is a gap, and is searched as plain bytes" {
   expect found_in("!<arch>\n/opt/app/a.c") == ["/opt/app/a.c 1 out", "out: it can't be read as ar"]
 }
 
+const script = "#!/opt/shell\n"
+const in_script = "/opt/shell 1 out"
+
+test "a payload starts at the first line that begins one, and runs to the end" {
+  tar = concat([tar_member("a", "0", concat(["\nhsqs\0", leaky])), tar_end])
+  expect found_in(concat([script, tar])) == [in_script, "/opt/app/a.c 4 out(a)"]
+  expect found_in(concat([script, gzip_of(leaky), "\n", gzip_of("")]))
+    == [in_script, "/opt/app/a.c 4 out", "out: its compressed data can't be read to the end"]
+}
+
+test "compressed data anywhere else isn't a payload" {
+  expect found_in(concat([script, "exit ", gzip_of(leaky)])) == [in_script]
+  expect found_in(concat(["no script\n", gzip_of(leaky)])) == []
+  expect found_in(concat([elf_of([]), "\n", gzip_of(leaky)])) == []
+}
+
+test "a payload that's cut short is a gap" {
+  expect found_in(concat([script, sample_zip()[..50]]))
+    == [in_script, "out: it can't be read as zip"]
+  expect found_in(concat([script, tar_member("a", "0", "")[..300]]))
+    == [in_script, "out: it can't be read as tar"]
+}
+
+test "a payload can be a program with a payload, up to the limit" {
+  program = elf_of([])
+  expect found_in(concat([script, program, gzip_of(leaky)])) == [in_script, "/opt/app/a.c 4 out"]
+  expect found_in(List.filled(40, program).join(""))
+    == ["out: it's packed more than 32 levels deep"]
+}
+
+test "a zip at the end is read as part of the whole file, and holds no payload" {
+  packed = concat(["\nhsqs\0", leaky])
+  launcher = each(script, script + "exit ", script + "hsqs is only text here\n")
+  expected: List<Text> = [in_script, "/opt/app/a.c 4 out(a.o)"]
+  expect found_in(concat([launcher, zip_of(packed, 0)])) == expected
+
+  // Its offsets count from the start of the file, as after zip -A.
+  expect found_in(zip_of(packed, 0, before: launcher)) == expected
+}
+
+test "a payload before such a zip is searched too" {
+  before = concat([script, each(gzip_of(leaky), sample_elf())])
+  expect found_in(each(before + sample_zip(), zip_of(leaky, 0, before: before)))
+    == [in_script, "/opt/app/a.c 4 out", "/opt/app/a.c 4 out(a.o)"]
+}
+
+// Returns a 32-bit binary, with its table of sections at 63, and then its table of segments at 143.
+fn segmented_elf() -> List<u8> { ElfForm {}.with_segment(elf_of([]), "hsqs\0", false) }
+
+test "a program with no table of sections can have a payload" {
+  var program = segmented_elf()
+  program.store_le32(32, 0)
+  expect found_in(program) == []
+  expect found_in(program + gzip_of(leaky)) == ["/opt/app/a.c 4 out"]
+}
+
+test "so can one whose first section has the count of its segments" {
+  var program = segmented_elf()
+  program.store_le16(44, 0xffff)
+  program.store_le32(63 + 28, 1)
+  expect found_in(program + gzip_of(leaky)) == ["/opt/app/a.c 4 out"]
+}
+
+test "a section or a segment that has no bytes in the file doesn't move the payload" {
+  var object = elf_of([Section { name: ".bss", kind: 8 }])
+  object.store_le32(object.size - 60, 1 << 20)
+  expect found_in(object + gzip_of(leaky)) == ["/opt/app/a.c 4 out"]
+
+  // The segment starts far away, and it's either unused or empty.
+  var program = ElfForm {}.with_segment(elf_of([]), "?", true)
+  program.store_le32(program.size - 28, 1 << 20)
+  program.store_le32(program.size - each(32, 16), 0)
+  expect found_in(program + gzip_of(leaky)) == ["/opt/app/a.c 4 out"]
+}
+
+test "a program whose segments run past its end has no payload, and isn't a gap" {
+  var program = segmented_elf()
+
+  // These hold where the table of segments is, and the segment's size.
+  program.store_le32(each(28, 143 + 16), 0xffff_ffff)
+  expect found_in(program) == []
+}
+
 fn expect_nothing_hidden(bytes: [u8]) {
   _ = found_in(bytes)
   var findings = Findings.new([])
@@ -306,6 +389,8 @@ test "whatever byte is damaged or cut at, what follows is searched or a gap is r
     sample_zip(),
     sample_elf(),
     named_elf,
+    segmented_elf() + gzip_of("a"),
+    concat([script, gzip_of("a"), sample_zip()]),
     gzip.compress(leaky),
     gzip_of("a", name: "a") + gzip_of("b", "extra", "b", "comment"),
   ] {

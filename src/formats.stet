@@ -27,8 +27,56 @@ pub fn parts(bytes: [u8]) -> List<Part> fails Damaged {
   if opaque_format(bytes) is some(title) { return [whole(bytes, :unsupported(title))] }
 
   // This follows the other archives because any of them can end with a zip that it holds.
-  appended = if zip.is_zip(bytes) { zip.parts(bytes) } else { [] }
+  appended = appended_parts(bytes)
   if elf.is_elf(bytes) { elf.parts(bytes) + appended } else { appended }
+}
+
+// Returns the payload, and the members of a zip at the end. Such a zip is read as part of the whole
+// file, since its offsets may count from the file's start.
+fn appended_parts(bytes: [u8]) -> List<Part> fails Damaged {
+  start = payload_start(bytes)
+
+  // A zip at the end of a whole ar archive is just its last member.
+  if not zip.is_zip(bytes) or (start is some(at) and ar.is_whole(bytes[at..])) {
+    return payload(start, bytes.size)
+  }
+
+  archive = zip.read(bytes)
+  payload(payload_start(bytes[..archive.start]), archive.start) + archive.parts
+}
+
+fn payload(start: Size?, end: Size) -> List<Part> {
+  if start is some(at) { [Part { name: none, start: at, size: end - at }] } else { [] }
+}
+
+// A payload is data in a known format that follows a script or a program, as in an installer.
+fn payload_start(bytes: [u8]) -> Size? {
+  if elf.is_elf(bytes) {
+    end = try elf.end(bytes)
+    start = end + (try bytes[end..].find_where(byte => byte != 0))
+    return if begins_payload(bytes[start..]) { start } else { none }
+  }
+
+  if not bytes.starts_with("#!") or is_text(bytes) { return none }
+  var start: Size = 0
+  while bytes[start..].find('\n') is some(line_size) {
+    start += line_size + 1
+    if begins_payload(bytes[start..]) { return start }
+  }
+
+  none
+}
+
+fn is_text(bytes: [u8]) -> Bool { not bytes.has(0) and bytes.utf8() is not none }
+
+// This has to know each format that `parts` does.
+fn begins_payload(bytes: [u8]) -> Bool {
+  tar.begins_with_header(bytes)
+    or ar.is_ar(bytes)
+    or bytes.starts_with(packing.gzip_magic)
+    or opaque_format(bytes) is not none
+    or zip.begins_with_member(bytes)
+    or elf.is_elf(bytes)
 }
 
 // Returns a reason for each kind of data in a file that can't be searched, apart from its parts.

@@ -28,12 +28,28 @@ expect_found nested.tgz 'nested.tgz(lib.a)(an_object_file.o)'
 { head -c 600 v7.tar | gzip; tail -c +601 v7.tar | gzip; } > joined.tgz
 expect_found joined.tgz 'joined.tgz(lib.a)(an_object_file.o)'
 
+# An installer's payload can be any of those, after a script or after a real program.
+printf '#!sh\ntail -n +4 "$0" | tar x\nexit 0\n' > script
+for payload in v7.tar nested.tgz; do
+  cat script $payload > setup.sh
+  expect_found setup.sh 'setup.sh(lib.a)(an_object_file.o)'
+done
+
+program=$(command -v tar)
+if [ "$(head -c 4 "$program" | tail -c 3)" = ELF ]; then
+  cat "$program" nested.tgz > setup
+  "$PROGRAM" --list setup > listed
+  grep -qF '1  setup(lib.a)(an_object_file.o)' listed
+fi
+
 command -v zip > /dev/null || { echo "zip isn't installed" > "$SKIP_FILE"; exit 0; }
 zip -q plain.zip $object
 zip -q -fz zip64.zip $object
 zip -q - $object | cat > streamed.zip
 { echo 'a launcher'; cat plain.zip; } > appended.zip
-for zip in plain zip64 streamed appended; do expect_found $zip.zip "$zip.zip($object)"; done
+cat script plain.zip > adjusted.zip
+zip -q -A adjusted.zip
+for zip in plain zip64 streamed appended adjusted; do expect_found $zip.zip "$zip.zip($object)"; done
 
 # Only the second of two joined zips can be read, so the file mustn't be called clean.
 echo clean | zip -q clean.zip -

@@ -19,6 +19,8 @@ for tool in gzip 'gzip --rsyncable' pigz bzip2 pbzip2 xz 'xz -T2' zstd 'zstd --l
   command -v ${tool%% *} > /dev/null || continue
   $tool -q < leaks > packed
   expect_honest "$tool"
+  { echo '#!/bin/sh'; $tool -q < leaks; } > packed
+  expect_honest "$tool, after a script,"
 done
 
 # A file with a hole, in each form that tar has for one.

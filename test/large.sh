@@ -11,6 +11,12 @@ for unit in / /a /-a /tmp ./ :// a.c/tmp/ ' /1/1' ./tmp/ ://tmp; do
   timeout 60 "$PROGRAM" --list repeated > /dev/null
 done
 
+# Each line of a script that isn't all text is tried as the start of a payload.
+for line in '' 0000000; do
+  { echo '#!/bin/sh'; yes "$line" | head -n 2000000; echo /opt/app/a.c | gzip; } > installer
+  timeout 60 "$PROGRAM" --list installer | grep -qF '/opt/app  (1 leak in 1 file)'
+done
+
 # Each place where a gzip header could start is tried. Each of these files has two false ones.
 magic='\037\213\010'
 printf "$magic\010\0\0\0\0\0\003/opt/app/a.c$magic$magic\0\003\0\0\0\0\0\0\0\0\0" > joined

@@ -6,6 +6,12 @@ const header_bytes = 60
 
 pub fn is_ar(bytes: [u8]) -> Bool { bytes.starts_with(magic) }
 
+pub fn is_whole(bytes: [u8]) -> Bool {
+  if not is_ar(bytes) { return false }
+  _ = parts(bytes) catch _ { return false }
+  true
+}
+
 pub fn parts(bytes: [u8]) -> List<Part> fails Damaged {
   var found = List<Part>(), long_names = bytes[..0], at: Int = magic.size
   while at < bytes.size {

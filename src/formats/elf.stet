@@ -1,13 +1,14 @@
 // Divides an ELF binary into its sections, and lists the compressed ones. That's where Go, and GCC
 // with -gz, keep debug information, which is the commonest place for a leak. It also recognizes the
-// sections that can't be searched at all.
+// sections that can't be searched at all, and finds where the binary ends.
 import cursor
 import ../packing { Damaged, Packing, Part, boundary }
 
 const takes_no_space = 8     // SHT_NOBITS
 const is_loaded = 2          // SHF_ALLOC
 const is_compressed = 0x800  // SHF_COMPRESSED
-const see_first = 0xffff     // SHN_XINDEX
+const see_first = 0xffff     // SHN_XINDEX and PN_XNUM
+const unused_segment = 0     // PT_NULL
 
 const lto_reason =
   "it holds link-time optimization data, so search the linked result or build without -flto"
@@ -22,10 +23,18 @@ table Opaque | name_start: Str     | reason: Str {
 }
 
 type Layout { order: cursor.ByteOrder, is_64_bit: Bool }
-data Section { name_at: u32, kind: u32, flags: u64, offset: u64, size: u64, link: u32 }
+data Section { name_at: u32, kind: u32, flags: u64, offset: u64, size: u64, link: u32, info: u32 }
+data Segment { kind: u32, offset: u64, size: u64 }
 
 // Sections are numbered from 1. `names_number` is that of the one with their names, or 0 for none.
-type SectionTable { layout: Layout, sections: List<Section> = [], names_number: Int = 0 }
+type SectionTable {
+  layout: Layout,
+  sections: List<Section> = [],
+  names_number: Int = 0,
+  // The table's first entry, which has the numbers that are too large for the header.
+  first: Section? = none,
+  end: Size = 0,
+}
 
 pub fn is_elf(bytes: [u8]) -> Bool { bytes.starts_with("\u{7f}ELF") }
 
@@ -45,6 +54,14 @@ pub fn unsearchable(bytes: [u8]) -> List<Text> {
   is_suspect =
     names.any(name => name is none) and Opaque.all.any(opaque => bytes.contains(opaque.name_start))
   if is_suspect { ["its sections' names can't be read"] } else { [] }
+}
+
+// Returns where the binary's headers, sections and segments have all ended, or none if they don't
+// end within these bytes.
+pub fn end(bytes: [u8]) -> Size? {
+  table = section_table(bytes) catch _ { return none }
+  ends = (table.ends(bytes) + segment_ends(bytes, table)) catch _ { return none }
+  ends.max()
 }
 
 fn damaged() -> Damaged { Damaged { format: "ELF" } }
@@ -84,7 +101,7 @@ fn section_table(bytes: [u8]) -> SectionTable {
   var table = cursor.new(bytes), sections = List<Section>()
   _ = table.bytes(to_size(sections_at))
 
-  // The first section is never a real one. It has the numbers that are too large for the header.
+  // The first section is never a real one.
   first = layout.section(table.bytes(entry_size))
   count = if short_count == 0 { to_size(first.size) } else { Int(short_count) }
   names_number = if short_names_number == see_first {
@@ -94,7 +111,45 @@ fn section_table(bytes: [u8]) -> SectionTable {
   }
 
   for _ in 1..count { sections.push(layout.section(table.bytes(entry_size))) }
-  SectionTable { layout, sections, names_number }
+  SectionTable { layout, sections, names_number, first, end: table.position() }
+}
+
+// Returns where the table of sections ends, and where each of them does.
+fn SectionTable.ends(self, bytes: [u8]) -> List<Size> {
+  [@end] + @sections
+    .filter(section => section.kind != takes_no_space and section.size > 0)
+    .map(section => end_within(bytes, section.offset, section.size))
+}
+
+// Returns where the binary's header ends, and where the table of segments and each of them do.
+fn segment_ends(bytes: [u8], sections: SectionTable) -> List<Size> {
+  layout = sections.layout
+  var header = cursor.new(bytes)
+  _ = header.bytes(24)
+  _entry_point = layout.word(edit header)
+  segments_at = layout.word(edit header)
+  _sections_at = layout.word(edit header)
+  _ = header.bytes(6)
+  entry_size = header.u16(layout.order)
+  var count = Int(header.u16(layout.order))
+  if count == see_first and sections.first is some(first) { count = Int(first.info) }
+  _ = header.bytes(6)
+
+  var ends: List<Size> = [header.position()]
+  if segments_at == 0 or count == 0 { return ends }
+  var table = cursor.new(bytes)
+  _ = table.bytes(to_size(segments_at))
+  for _ in 0..count {
+    Segment { kind, offset, size } = layout.segment(table.bytes(entry_size))
+    if kind != unused_segment and size > 0 { ends.push(end_within(bytes, offset, size)) }
+  }
+
+  ends + [table.position()]
+}
+
+fn end_within(bytes: [u8], offset: u64, size: u64) -> Size {
+  if to_size(size) > bytes.size - to_size(offset) { fail damaged() }
+  to_size(offset + size)
 }
 
 // Returns the bytes from the start of a section's name on, or none if they can't be found.
@@ -121,7 +176,18 @@ fn Layout.section(self, entry: [u8]) -> Section {
   _address = @word(edit fields)
   offset = @word(edit fields)
   size = @word(edit fields)
-  Section { name_at, kind, flags, offset, size, link: fields.u32(@order) }
+  link = fields.u32(@order)
+  Section { name_at, kind, flags, offset, size, link, info: fields.u32(@order) }
+}
+
+fn Layout.segment(self, entry: [u8]) -> Segment {
+  var fields = cursor.new(entry)
+  kind = fields.u32(@order)
+  if @is_64_bit { _flags = fields.u32(@order) }
+  offset = @word(edit fields)
+  _address = @word(edit fields)
+  _physical_address = @word(edit fields)
+  Segment { kind, offset, size: @word(edit fields) }
 }
 
 fn Layout.compressed_part(self, section: Section, section_bytes: [u8]) -> Part? {

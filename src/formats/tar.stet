@@ -9,6 +9,12 @@ pub fn is_tar(bytes: [u8]) -> Bool {
   ["ustar\0", "ustar "].any(magic => bytes.slice(257, 263) == magic.bytes) or has_checksum(bytes)
 }
 
+// This is stricter than `is_tar`, since any line of a script could have "ustar " at that distance.
+pub fn begins_with_header(bytes: [u8]) -> Bool {
+  ["ustar\0", "ustar  \0"].any(magic => bytes.slice(257, 257 + magic.size) == magic.bytes)
+    or has_checksum(bytes)
+}
+
 // V7's form has no magic. The sum is of the header's bytes, with spaces in place of its own eight.
 fn has_checksum(bytes: [u8]) -> Bool {
   header = bytes.slice(0, block_bytes) else return false

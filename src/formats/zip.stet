@@ -15,10 +15,14 @@ const descriptor_sizes: List<Int> = [0, 12, 16, 20, 24]
 
 data Member { header_at: Int, contents: Part }
 
+// What comes before `start` is other data, such as a launcher. It's 0 if a member is unlisted,
+// since it's then unclear where the zip begins.
+pub data Archive { start: Size, parts: List<Part> }
+
+pub fn begins_with_member(bytes: [u8]) -> Bool { bytes.starts_with(local_magic) }
+
 // A zip can follow other data, such as a launcher script, so its end is what marks it.
-pub fn is_zip(bytes: [u8]) -> Bool {
-  bytes.starts_with(local_magic) or find_end(bytes) is not none
-}
+pub fn is_zip(bytes: [u8]) -> Bool { begins_with_member(bytes) or find_end(bytes) is not none }
 
 // Returns the offset of the record that ends a zip. Only a comment of up to 65,535 bytes follows
 // it.
@@ -31,13 +35,13 @@ fn find_end(bytes: [u8]) -> Int? {
     )
 }
 
-pub fn parts(bytes: [u8]) -> List<Part> fails Damaged {
-  members(bytes) catch _ { fail damaged() }
+pub fn read(bytes: [u8]) -> Archive fails Damaged {
+  read_directory(bytes) catch _ { fail damaged() }
 }
 
 fn damaged() -> Damaged { Damaged { format: "zip" } }
 
-fn members(bytes: [u8]) -> List<Part> {
+fn read_directory(bytes: [u8]) -> Archive {
   end = find_end(bytes) else fail damaged()
   is_zip64 = end >= end64_bytes and bytes[end - end64_bytes..].starts_with(end64_magic)
   directory_end = if is_zip64 { end - end64_bytes } else { end }
@@ -58,9 +62,11 @@ fn members(bytes: [u8]) -> List<Part> {
   if has_unlisted_member(bytes[..directory_start], origin, listed) {
     packing = Packing.unsupported("a member that isn't in the zip's directory")
     found.push(Part { name: none, start: 0, size: 0, packing })
+    return Archive { start: 0, parts: found }
   }
 
-  found
+  start = listed.map(member => member.header_at).min() else directory_start
+  Archive { start, parts: found }
 }
 
 // Whether the bytes before the directory hold another zip, or a member that it leaves out. This
