@@ -196,6 +196,12 @@ test "data that only spells a format's mark isn't a gap" {
   expect found_in("mustard".pad_start(263)) == []
 }
 
+test "a script with the word ustar where a tar has its mark isn't taken for one" {
+  text = "#!sh\n".pad_end(244) + "tar --format=ustar -x\n"
+  expect found_in(text) == []
+  expect found_in(concat([text, gzip_of(leaky)])) == ["/opt/app/a.c 4 out"]
+}
+
 const lto_gap =
   "out: it holds link-time optimization data, so search the linked result or build without -flto"
 
