@@ -186,6 +186,16 @@ test "a file is reported exactly when a path in it was missed" (output: Output, 
   expect_honest_search(output, is_bare)
 }
 
+test "that holds for a script that spells a format's mark at any offset" {
+  mark = each("ustar ", "ustar  ", "ustar\n", "hsqs", "BZh91AY&SY", "!<arch>")
+  for offset in 5..600 {
+    text = "#!sh\n".pad_end(offset, '#') + "{mark}\n"
+    var findings = Findings.new([])
+    findings.search("out", text)
+    expect findings.gaps.is_empty()
+  }
+}
+
 test "that holds for each two kinds of section, in each form of ELF" {
   form = ElfForm {
     is_64_bit: each(false, true),
