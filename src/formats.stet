@@ -71,7 +71,7 @@ fn is_text(bytes: [u8]) -> Bool { not bytes.has(0) and bytes.utf8() is not none 
 
 // This has to know each format that `parts` does.
 fn begins_payload(bytes: [u8]) -> Bool {
-  tar.begins_with_header(bytes)
+  tar.is_tar(bytes)
     or ar.is_ar(bytes)
     or bytes.starts_with(packing.gzip_magic)
     or opaque_format(bytes) is not none

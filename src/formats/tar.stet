@@ -5,12 +5,8 @@ const block_bytes = 512
 const link_at = 157
 const link_bytes = 100
 
+// Each magic includes its zero byte, so that a script which mentions ustar isn't taken for a tar.
 pub fn is_tar(bytes: [u8]) -> Bool {
-  ["ustar\0", "ustar "].any(magic => bytes.slice(257, 263) == magic.bytes) or has_checksum(bytes)
-}
-
-// This is stricter than `is_tar`, since any line of a script could have "ustar " at that distance.
-pub fn begins_with_header(bytes: [u8]) -> Bool {
   ["ustar\0", "ustar  \0"].any(magic => bytes.slice(257, 257 + magic.size) == magic.bytes)
     or has_checksum(bytes)
 }
