@@ -47,6 +47,24 @@ test "known prefixes come from options and from the environment" with scenarios 
   })
 }
 
+test "a known prefix of two folders is found in a URL, and after ./ or ../" with scenarios {
+  with_build(() => {
+    sources = [
+      "../../home/ann/app/a.js",
+      "https://example.org/help/home/ann/app/b.js",
+      "./lib/home/ann/app/c.js",
+      "../../home/ann/apple/d.js",
+      "./src/e.js",
+      "../tmp/work/f.js",
+    ]
+    write_file("a.map", "[\"{sources.join("\",\"")}\"]\n")
+    command =
+      each("--list --known /home/ann/app --known /src a.map", "PWD=/home/ann/app --list a.map")
+    expect run_command(command)
+      == CommandResult { stdout: "  1. /home/ann/app  (3 leaks in 1 file)\n          3  a.map\n" }
+  })
+}
+
 test "a wrong command line exits with 2" with scenarios {
   with_build(() => {
     expect run_command("--list out gone")
