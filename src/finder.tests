@@ -82,6 +82,46 @@ test "a known prefix can hold spaces" {
     == ["/Users/Ann Lee/a.c", "/Users/Ann"]
 }
 
+// Returns each path of up to four of these names.
+fn short_paths(names: [Str]) -> List<Text> {
+  var paths = List<Text>(), longest: List<Text> = [""]
+  for _ in 0..4 {
+    longest = longest.flat_map(path => names.map(name => "{path}/{name}"))
+    paths.extend(longest)
+  }
+
+  paths
+}
+
+test "a URL or a relative path leaks from its first known prefix of two folders, and only there" {
+  lead = each(".", "..", "../..", "https://example.org", "webpack://app", "file://host", "ftp:/")
+  known: List<Text> = ["/srv/ci", "/src", "//src"]
+  for folders in short_paths(["srv", "ci", "city", "src", "tmp", ".."]) {
+    path = folders + "/a.c"
+    leaks: List<Text> = if path.cut_text("/srv/ci/").1 is some(rest) {
+      ["/srv/ci/{rest}"]
+    } else {
+      []
+    }
+
+    expect paths_in("\"{lead}{path}\"", known) == leaks
+  }
+}
+
+test "such a prefix can end the path, hold a space, or follow a URL that's joined to it" {
+  expect paths_in("../srv/ci ./a/srv/ci/", ["/srv/ci"]) == ["/srv/ci", "/srv/ci"]
+  expect paths_in("../srv/my ci/a.c", ["/srv/my ci"]) == ["/srv/my ci/a.c"]
+  expect paths_in("https://example.org/issues/srv/ci/a.rs/srv/ci/b.rs", ["/srv/ci"])
+    == ["/srv/ci/a.rs", "/srv/ci/b.rs"]
+}
+
+test "a known prefix in the middle of an absolute path doesn't divide it" {
+  for folders in short_paths(["srv", "ci", "src", ".."]) {
+    path = "/mnt{folders}/a.c"
+    expect paths_in(path, ["/srv/ci", "/src"]) == [path]
+  }
+}
+
 test "a path is found whatever bytes are around it" (before: List<u8>, after: List<u8>) {
   expect paths_in(concat([before, "\0/opt/app/main.c\0", after])).has("/opt/app/main.c")
 }
