@@ -22,9 +22,6 @@
 - **Should a mapping that matches its own result be rejected?** Here it isn't, since the spec speaks
   of pairs. But GCC's assembler applies the flags again, so mapping `/build` to `/build/pkg` puts
   `/build/pkg/pkg` in the line table.
-- **Should a known prefix count in a URL, or after `./` or `../`?** Here it doesn't, so that a mapped
-  `./src/a.c` isn't a leak of `/src`. But `../../home/ann/app/a.js` is then missed, and so is a path
-  that a Rust or Go program stores right after a URL, even with `--known /home/ann/app`.
 - **Should a known prefix after a name like a file's start a new path?** Here it does, since Rust
   joins its strings. But `/home/ann.lee/tmp/build` is then listed as `/home/ann.lee` and
   `/tmp/build`, unless `/home/ann.lee` is known, and a flag for `/tmp/build` changes nothing.
@@ -50,8 +47,9 @@
 - A name is made of letters, digits, `. _ - + @ ~ %` and printable characters outside ASCII. Slashes
   and full stops at a path's end are dropped.
 - The known prefixes are `/home`, `/Users`, `/root`, `/tmp`, each `--known`, and `$HOME`, `$TMPDIR`
-  and `$PWD` if they're at least two folders deep. They don't count in a URL or after `./` or `../`,
-  unless a file's name comes just before them, or a byte that gives the path's length.
+  and `$PWD` if they're at least two folders deep. One of a single folder doesn't count in a URL or
+  after `./` or `../`, unless a file's name comes just before it, or a byte that gives the path's
+  length. A longer one counts there, and after `lib/../` too.
 - Any other path has to start a word or follow an option such as `-I`, begin with an ASCII letter or
   `_`, and have two names and six bytes. A lone folder such as `/src` counts if it has a zero byte
   or the data's edge on each side. Each ELF section and each link's text is data of its own.

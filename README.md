@@ -74,7 +74,13 @@ and the code that GCC's `-fopenmp` keeps in `.gnu.offload_lto_` sections.
 Nothing marks a path in a binary, so it goes by shape, and may list text that only looks like one.
 A path ends at a space, and is missed if it's joined to the text before it, unless it starts with a
 known prefix. To make a folder known, add `--known '/srv/my build'`. NOTES.md lists those that are
-known already. Even a known one is passed over in a URL, or in a path that begins `./` or `../`.
+known already.
+
+A known prefix of two or more folders also starts a leak in a URL, and anywhere in a path that begins
+`./` or `../`. So with `--known /home/ann/app`, `../../home/ann/app/a.js` is listed as
+`/home/ann/app/a.js`. A flag may not mend such a leak, though it's counted as matched, since a
+compiler only rewrites the start of a path. A known prefix of one folder, such as `/src` or `/tmp`,
+is passed over there.
 
 ## What's proved and what's tested
 ### Proved

@@ -123,29 +123,54 @@ fn has_path_shape(bytes: [u8], start: Int, end: Int) -> Bool {
 
 const path_trailers = ascii_set("./")
 
+// Calls `found` if a path starts at this slash. Returns where the search goes on.
+fn read_path(bytes: [u8], start: Int, known_spans: Map<Int, Int>, found: fn(Str)) -> Int {
+  known_end = known_spans.get(start) else start
+  rest = bytes[known_end..path_end(bytes, known_end, known_spans)]
+  end = known_end + rest.trim_end_chars(path_trailers).size
+  if known_end == start and not has_path_shape(bytes, start, end) { return start + 1 }
+  found(bytes[start..end].utf8() else panic("prefixes and names are whole characters"))
+  end
+}
+
+// In a URL or a relative path, only a known prefix of two or more folders starts a leak. A lone
+// folder doesn't, so that a mapped ./src/a.c isn't a leak of /src. Returns where the search goes
+// on.
+fn read_known_within(
+  bytes: [u8],
+  start: Int,
+  end: Int,
+  known_spans: Map<Int, Int>,
+  found: fn(Str),
+) -> Int {
+  for at in start..end {
+    if bytes[at] == '/'
+        and known_spans.get(at) is some(known_end)
+        and bytes[at..known_end].trim_start_chars("/").has('/') {
+      return read_path(bytes, at, known_spans, found)
+    }
+  }
+
+  end
+}
+
 // Calls `found` with each path in order, without any slashes or full stops at its end.
 pub fn Finder.each_path(self, bytes: [u8], found: fn(Str)) {
   known_spans = @known_spans(bytes)
   var at = 0
   while bytes[at..].find('/') is some(offset) {
     start = at + offset
-    at = start + 1
-    match classify(bytes, start) {
-      :relative | :url_host if follows_its_length(bytes, start + 1, known_spans) => {}
+    at = match classify(bytes, start) {
+      :relative | :url_host if follows_its_length(bytes, start + 1, known_spans) => start + 1
       :relative if not follows_its_length(bytes, start, known_spans) => {
-        at = path_end(bytes, start, known_spans)
+        read_known_within(bytes, start, path_end(bytes, start, known_spans), known_spans, found)
       }
-      :url_host => at = path_end(bytes, name_end(bytes, start + 2), known_spans)
-      :unclear if not known_spans.has(start) => {}
-      :root | :unclear | :relative => {
-        known_end = known_spans.get(start) else start
-        rest = bytes[known_end..path_end(bytes, known_end, known_spans)]
-        end = known_end + rest.trim_end_chars(path_trailers).size
-        if known_end > start or has_path_shape(bytes, start, end) {
-          found(bytes[start..end].utf8() else panic("prefixes and names are whole characters"))
-          at = end
-        }
+      :url_host => {
+        end = path_end(bytes, name_end(bytes, start + 2), known_spans)
+        read_known_within(bytes, start, end, known_spans, found)
       }
+      :unclear if not known_spans.has(start) => start + 1
+      :root | :unclear | :relative => read_path(bytes, start, known_spans, found)
     }
   }
 }

@@ -6,9 +6,9 @@ awk 'BEGIN { for (i = 0; i < 500000; i++) printf "/home/u%d/app/f%d.c\n", i % 10
 printf 'filter u9999\nmap /home/u7 .\n' | "$PROGRAM" many > flags 2> replies
 grep -qx 'These flags match 5 of 500,000 leaks.' replies
 
-for unit in / /a /-a /tmp ./ :// a.c/tmp/ ' /1/1' ./tmp/ ://tmp; do
+for unit in / /a /-a /tmp ./ :// a.c/tmp/ ' /1/1' ./tmp/ ://tmp ./srv/ci/ ://srv/ci; do
   yes "$unit" | head -n 2000000 | tr -d '\n' > repeated
-  timeout 60 "$PROGRAM" --list repeated > /dev/null
+  timeout 60 "$PROGRAM" --list --known /srv/ci repeated > /dev/null
 done
 
 # Each line of a script that isn't all text is tried as the start of a payload.
