@@ -312,6 +312,23 @@ test "a prefix that ends inside a name matches nothing" with scenarios {
   })
 }
 
+test "a mapping that would rewrite a leak twice is accepted with a warning" with scenarios {
+  with_build(() => {
+    write_file("app", "\0/build/b.c\0/build/a.c\0")
+    inside = run_command("app", input: "map /build /build/pkg\n")
+    expect inside.exit_code == 0 and inside.stdout == "-ffile-prefix-map=/build=/build/pkg\n"
+    expect inside.stderr.lines().last_items(2) == [
+      "Warning: GCC may rewrite /build/a.c twice, to /build/pkg/pkg/a.c.",
+      "These flags match 2 of 2 leaks.",
+    ]
+
+    write_file("app", "\0/srv/app/a.c\0/srv/app/app/b.c\0")
+    above = run_command("app", input: "map /srv/app /srv\n")
+    expect above.exit_code == 0 and above.stdout == "-ffile-prefix-map=/srv/app=/srv\n"
+    expect above.stderr.contains("Warning: GCC may rewrite /srv/app/app/b.c twice, to /srv/b.c.\n")
+  })
+}
+
 test "no flags are printed after quit, or if nothing is mapped" with scenarios {
   with_build(() => {
     expect triage(["map 1 .", "quit"]).stdout == ""
