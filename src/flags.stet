@@ -44,6 +44,11 @@ pub spec fn is_rewritten_once(flags: [Mapping], mapping: Mapping, path: [u8]) ->
   }
 }
 
+// Whether a second pass with the flags changes what the first made of the path.
+pub spec fn is_compiled_twice(flags: [Mapping], path: [u8]) -> Bool {
+  compiled(flags, compiled(flags, path)) != compiled(flags, path)
+}
+
 // Only `Flags.new` can make these, and it takes a set that has passed the check.
 pub type Flags {
   pub readonly in_order: List<Mapping>,

@@ -2,7 +2,7 @@
 import shlex
 import ./commands { Command, Refused, Target }
 import ./findings { Findings }
-import ./flags { Flags, is_compiled_as_mapped, is_rewritten_once }
+import ./flags { Flags, is_compiled_as_mapped, is_compiled_twice, is_rewritten_once }
 import ./groups { Depth }
 import ./listing { Entry }
 import ./mappings { Conflict, Mapping, are_independent, is_free_of_conflicts }
@@ -46,6 +46,10 @@ spec fn names_each_conflict(lines: [Text], set: [Mapping]) -> Bool {
   }
 }
 
+spec fn has_warning(lines: [Text]) -> Bool {
+  any line in lines { line.bytes.starts_with("Warning: ".bytes) }
+}
+
 // `pick` asks the user for mappings for some of the entries that it's given.
 pub fn Session.run<E>(
   edit self,
@@ -58,6 +62,13 @@ pub fn Session.run<E>(
       is_compiled_as_mapped(printed.in_order, @chosen, path.bytes)
         and every mapping in @chosen { is_rewritten_once(printed.in_order, mapping, path.bytes) }
     }
+  }
+
+  // They come with a warning if a compiler that applies them again would change a leaked path
+  // again.
+  claim if succeeds and result.next is :print_flags(printed) {
+    has_warning(result.lines)
+      or every path, _ in @findings.counts { not is_compiled_twice(printed.in_order, path.bytes) }
   }
 
   claim if succeeds and result.next is :rejected {

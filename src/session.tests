@@ -105,3 +105,66 @@ test "a session names just the pairs that conflict, or gives the latest mappings
     :leave | :ask_again => expect set.is_empty()
   }
 }
+
+fn applied(mapping: Mapping, path: Str) -> Text {
+  if is_inside(path, mapping.prefix) {
+    mapping.replacement + path[mapping.prefix.size..]
+  } else {
+    path
+  }
+}
+
+// Returns the warnings for a set that's accepted. It tries each mapping twice on each path.
+fn expected_warnings(set: [Mapping], leaked: [Text]) -> List<Text> {
+  set.filter_map(mapping => {
+    path = try leaked.sorted().first_where(path => {
+      applied(mapping, applied(mapping, path)) != applied(mapping, path)
+    })
+
+    "Warning: GCC may rewrite {path} twice, to {applied(mapping, applied(mapping, path))}."
+  })
+}
+
+fn expect_right_warnings(set: [Mapping], leaked: [Text]) {
+  var findings = Findings.new(Name.all.map(name => "{name.text}"))
+  findings.search("out", leaked.join("\n"))
+  var session = Session.new(findings, 2)
+  for mapping in set {
+    _ = session.enter("map {mapping.prefix} '{mapping.replacement}'")
+  }
+
+  reply = session.enter("done")
+  warnings = reply.lines.filter(line => line.starts_with("Warning"))
+  if reply.next is :rejected {
+    expect warnings.is_empty()
+  } else {
+    expect warnings == expected_warnings(set, leaked)
+    expect reply.lines[..reply.lines.size - 1].last_items(warnings.size) == warnings
+  }
+}
+
+type Leak = List<Name> where 1 <= it.size <= 4
+
+test "a mapping gets a warning exactly when it would rewrite a leak twice" (
+  prefix: Prefix,
+  leaked: List<Leak>,
+) {
+  for replacement in short_paths().filter(path => path.count("/") <= 3) + ["", "."] {
+    mapping = Mapping { prefix: path_of(prefix), replacement }
+    expect_right_warnings([mapping], leaked.map(names => path_of(names)))
+  }
+}
+
+test "several warnings are in the mappings' order, and a rejected set gets none" {
+  replacements = ["", "/a", "/a/a", "/ab/a", "/b", "/b/b"]
+  (first, second) = each(("/a", "/b"), ("/b", "/a"), ("/ab", "/a"), ("/b/b", "/a/a"))
+  for one in replacements {
+    for other in replacements {
+      set = [
+        Mapping { prefix: first, replacement: one },
+        Mapping { prefix: second, replacement: other },
+      ]
+      expect_right_warnings(set, short_paths().reversed())
+    }
+  }
+}
