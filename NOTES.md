@@ -19,9 +19,6 @@
   bytes ship with the file. So a zip that was patched in place, and still holds a member's old copy,
   exits with 3 though `unzip` shows nothing wrong. So does a tar with a sparse member, even a plain
   one, since putting its holes back could take any amount of memory.
-- **Should a mapping that matches its own result be rejected?** Here it isn't, since the spec speaks
-  of pairs. But GCC's assembler applies the flags again, so mapping `/build` to `/build/pkg` puts
-  `/build/pkg/pkg` in the line table.
 - **Should a known prefix after a name like a file's start a new path?** Here it does, since Rust
   joins its strings. But `/home/ann.lee/tmp/build` is then listed as `/home/ann.lee` and
   `/tmp/build`, unless `/home/ann.lee` is known, and a flag for `/tmp/build` changes nothing.
@@ -39,6 +36,7 @@
 7. My outputs are only read, and nothing in them can act on my terminal or my shell.
 8. Every path in an installer's payload is listed, or I'm told that it wasn't fully searched.
 9. A script or program with no payload is never reported on account of one.
+10. If a mapping would rewrite one of my leaked paths twice, I'm warned, and otherwise I'm not.
 
 ## Other rules
 - A prefix matches only from a path's start. So `/home/ann` conflicts with `/home/ann/build`, but

@@ -44,6 +44,14 @@ Keep the flags in their order. Compilers ignore folder boundaries, so if you map
 `/home/anna` leaked too, an extra flag maps that one to itself. So does one for a replacement such
 as `/home/anna`, since GCC's assembler applies the flags a second time.
 
+No flag can keep a mapping from its own result. If one would change a leaked path again, as `/build`
+to `/build/pkg` does, the set is still accepted, but `done` warns you:
+
+    Warning: GCC may rewrite /build/a.c twice, to /build/pkg/pkg/a.c.
+
+Each such mapping gets one line, in the order of `maps`, which names its first such path in byte
+order.
+
 It exits with 1 if the set is rejected, with 2 for a wrong argument or a piped command that's
 refused, and with 3 if some of the outputs couldn't be searched.
 
@@ -98,8 +106,9 @@ Flags:
   in their order, it rewrites each path that a mapping matches just as that mapping says, and leaves
   every other path that was found alone. Of the paths that weren't found, it can only wrongly
   rewrite one in a lookalike folder, such as `/home/anna` if `/home/ann` is mapped.
-- Applying the flags a second time doesn't change what a path that was found became, unless its own
-  mapping matches it again.
+- Applying the flags a second time changes what a path that was found became exactly when its own
+  mapping would change it again. Then the reply that gives the flags has a warning.
+- A warning is made for a mapping exactly when it would rewrite a path that was found twice.
 
 Groups:
 - Each path that was found is in exactly one group, whose prefix matches it. No group is empty, no
@@ -114,7 +123,7 @@ The compiler also checks that no file is written.
 ### Where the proofs stop
 They start from the paths and counts that the search found, and from the mappings that a session
 holds. They take as given the guess at whether a path's last name is a file's. They end at the list
-of groups, the lines of a rejection and the list of flags. That's before the groups are laid out,
+of groups, the lines of a reply and the list of flags. That's before the groups are laid out,
 the lines are shown and the flags are quoted. That GCC and Clang act as above isn't proved.
 
 ### Checked at run time
@@ -128,5 +137,7 @@ holds `=` or a control character. The program stops if one of those is false.
   payload. Scripts try real archives and installers, and GCC's `-flto`.
 - The commands, the filter, the menu, the "matches" counts, and the rest of a conflict's wording. A
   generated session is compared with a plain model, so no pair is named that doesn't conflict.
+- That a reply has just those warnings, their order and their wording. They're compared with a plain
+  model, and one with what GCC writes.
 - How groups are laid out, and that an output's names and text can't act on the terminal.
 - The flags' text, which scripts give to a real shell and to GCC. Clang hasn't been tried.

@@ -5,7 +5,7 @@
 // itself protects it. What a mapping makes of a path needs that too, since GCC passes the flags on
 // to its assembler, which applies them again.
 import shlex
-import ./mappings { CheckedSet, Mapping, disturbs, rewritten }
+import ./mappings { CheckedSet, Mapping, disturbs, rewrites_twice, rewritten }
 import ./prefixes { ends_at_boundary }
 
 part proofs/flags
@@ -83,6 +83,12 @@ pub fn Flags.new(set: CheckedSet, leaked_paths: [Text]) -> Flags {
     if not ends_at_boundary(mapping.replacement.bytes, mapping.prefix.bytes) {
       every path: List<u8> { is_rewritten_once(result.in_order, mapping, path) }
     }
+  }
+
+  // So a second pass changes a leaked path exactly when its own mapping would.
+  claim every path in leaked_paths {
+    is_compiled_twice(result.in_order, path.bytes)
+      == any mapping in set.mappings { rewrites_twice(mapping, path.bytes) }
   }
 
   lookalikes = find_lookalikes(set.mappings, leaked_paths + results(set.mappings, leaked_paths))

@@ -329,6 +329,18 @@ test "a mapping that would rewrite a leak twice is accepted with a warning" with
   })
 }
 
+test "the warning follows the lines on lookalikes, and only done gives it" with scenarios {
+  with_build(() => {
+    replies = triage(["map 3 /usr/include/x", "map /tmp/build .", "maps"]).stderr
+    expect replies.count("Warning") == 1
+    expect replies.lines().last_items(3) == [
+      "/tmp/build-7 gets a flag that keeps it as it is, since compilers ignore folder boundaries.",
+      "Warning: GCC may rewrite /usr/include/a.h twice, to /usr/include/x/x/a.h.",
+      "These flags match 1 of 7 leaks.",
+    ]
+  })
+}
+
 test "no flags are printed after quit, or if nothing is mapped" with scenarios {
   with_build(() => {
     expect triage(["map 1 .", "quit"]).stdout == ""

@@ -8,6 +8,30 @@ pub spec fn rewritten(mapping: Mapping, path: [u8]) -> [u8] {
   mapping.replacement.bytes + path[mapping.prefix.size..]
 }
 
+pub fn Mapping.apply(self, path: Str) -> Text {
+  claim result.bytes == rewritten(self, path.bytes)
+
+  if matches(@prefix, path) { @replacement + path[@prefix.size..] } else { path }
+}
+
+// Whether the mapping would change what it made of the path.
+pub spec fn rewrites_twice(mapping: Mapping, path: [u8]) -> Bool {
+  rewritten(mapping, rewritten(mapping, path)) != rewritten(mapping, path)
+}
+
+// Returns the first path in byte order that the mapping would rewrite twice.
+pub fn Mapping.first_rewritten_twice(self, paths: [Text]) -> Text? {
+  claim (result is not none) == any path in paths { rewrites_twice(self, path.bytes) }
+  claim if result is some(first) {
+    paths.has(first) and rewrites_twice(self, first.bytes) and every path in paths {
+      if rewrites_twice(self, path.bytes) { first <= path }
+    }
+  }
+
+  if @replacement == @prefix { return none }
+  paths.filter(path => matches(@prefix, path) and matches(@prefix, @apply(path))).min()
+}
+
 // Whether applying `first` to this path changes whether or how `second` matches it. Either it
 // rewrites a path that `second` would have matched, or it makes one that `second` matches.
 pub spec fn disturbs(first: Mapping, second: Mapping, path: [u8]) -> Bool {

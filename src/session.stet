@@ -5,7 +5,7 @@ import ./findings { Findings }
 import ./flags { Flags, is_compiled_as_mapped, is_compiled_twice, is_rewritten_once }
 import ./groups { Depth }
 import ./listing { Entry }
-import ./mappings { Conflict, Mapping, are_independent, is_free_of_conflicts }
+import ./mappings { Conflict, Mapping, are_independent, is_free_of_conflicts, rewrites_twice }
 import ./prefixes
 
 pub type Session {
@@ -167,10 +167,12 @@ fn Session.finish(self) -> Reply {
     return Reply { lines: conflicts + ["The mappings are rejected."], next: :rejected }
   }
 
-  printed = Flags.new(set, @findings.counts.keys())
+  leaked_paths = @findings.counts.keys()
+  printed = Flags.new(set, leaked_paths)
   var lines = printed.lookalikes.map(
     folder => "{folder} gets a flag that keeps it as it is, since compilers ignore folder boundaries."
   )
+  lines.extend(@chosen.filter_map(mapping => warning(mapping, leaked_paths)))
   total = @findings.count_where(_ => true)
   lines.push(
     "These flags match {@count_matched(@chosen).with_commas()} of {total.with_noun("leak")}."
@@ -180,6 +182,14 @@ fn Session.finish(self) -> Reply {
   }
 
   Reply { lines, next: :print_flags(printed) }
+}
+
+// GCC's assembler applies the flags again, and no flag can keep a mapping from its own result.
+fn warning(mapping: Mapping, leaked_paths: [Text]) -> Text? {
+  claim (result is not none) == any path in leaked_paths { rewrites_twice(mapping, path.bytes) }
+
+  path = try mapping.first_rewritten_twice(leaked_paths)
+  "Warning: GCC may rewrite {path} twice, to {mapping.apply(mapping.apply(path))}."
 }
 
 fn Session.count_matched(self, set: [Mapping]) -> Int {

@@ -41,3 +41,10 @@ flags=$(printf "map '%s' /src/app-1.0\nmap /src/app vendor\n" "$top" | "$PROGRAM
 eval "gcc -g $flags -c \"\$top/f.c\""
 grep -qF /src/app-1.0/f.c f.o
 if grep -qF vendor f.o; then echo "one mapping's result was rewritten by the other"; exit 1; fi
+
+# No flag can keep a mapping from its own result, so the warning has to foretell what GCC writes.
+echo "$top/f.c" > leaked
+flags=$(echo "map '$top' '$top/pkg'" | "$PROGRAM" --known "$top" leaked 2> replies)
+eval "gcc -g $flags -c \"\$top/f.c\""
+grep -qxF "Warning: GCC may rewrite $top/f.c twice, to $top/pkg/pkg/f.c." replies
+grep -qF "$top/pkg/pkg" f.o
