@@ -9,21 +9,6 @@
 - **Should a line that only spells a mark begin a payload, in a script that isn't all text?** Here
   it does, as it would begin a file of that format. So such a script is reported if a line of it
   starts with `hsqs` or `BZh91AY&SY`, and a real payload after that line isn't unpacked.
-- **How far does "data that it couldn't search" go beyond `.gnu.lto_`?** Here it also covers LLVM
-  bitcode and `.gnu_debugdata`, so a Rust library with bitcode in it exits with 3. It doesn't cover
-  a compressed file embedded in a program's own data, unless that's a payload or a zip at the
-  end, nor a member in a format that isn't known, such as PNG or `.lzma`. Those are searched as
-  plain bytes. Joined gzip files unpack to one file, so the second one's data counts as added to the
-  first's end.
-- **Should a zip member that the directory leaves out count as unsearched?** Here it does, since its
-  bytes ship with the file. So a zip that was patched in place, and still holds a member's old copy,
-  exits with 3 though `unzip` shows nothing wrong. So does a tar with a sparse member, even a plain
-  one, since putting its holes back could take any amount of memory.
-- **Should a known prefix after a name like a file's start a new path?** Here it does, since Rust
-  joins its strings. But `/home/ann.lee/tmp/build` is then listed as `/home/ann.lee` and
-  `/tmp/build`, unless `/home/ann.lee` is known, and a flag for `/tmp/build` changes nothing.
-- **Should a path go on past a space?** Here it doesn't. So `/opt/app (copy)/a.c` counts as
-  `/opt/app`, and a compiler rewrites it if that's mapped, unless `/opt/app (copy)` is known.
 
 ## Rules that must always hold
 1. I'm never given flags in which one rewrite changes whether or how another matches, on any path.

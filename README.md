@@ -57,20 +57,24 @@ refused, and with 3 if some of the outputs couldn't be searched.
 
 ## What it finds
 It looks inside gzip, zip, tar and ar files, and compressed ELF sections. It names any xz, zstd,
-bzip2, LZ4, lzip, 7z, RPM or SquashFS file or member as not searched, so unpack those first. Other
-formats are searched as plain bytes, and so is a program's own data, even if there's a compressed
-file in it. Each file is held in memory, with what it unpacks to.
+bzip2, LZ4, lzip, 7z, RPM or SquashFS file or member as not searched, so unpack those first. Each
+file is held in memory, with what it unpacks to.
 
 An installer's payload is searched or reported as a file of its format would be, under the
-installer's name, so a member is `setup.sh(app)`. A payload is data in any of those formats that
-runs to the end of the file, or to a zip at its end, and starts in one of two places:
+installer's name, so a member is `setup.sh(app)`. A payload is data in any format that it looks
+inside or names. It runs to the file's end, or to a zip there, and starts in one of two places:
 - In a file that begins `#!`, at the first line that begins such data. A script that's all UTF-8,
   with no zero byte, has none.
 - In an ELF file, where its headers, sections and segments have all ended, perhaps after zero bytes.
 
+Compressed data anywhere else is searched as plain bytes, so its paths can be missed without a word.
+That includes a compressed file in a program's own data, or inside the second of two joined gzip
+files. The same goes for a format that it doesn't know, such as `.lzma` or PNG.
+
 If gzip files are joined into one, each header is searched, and their data is searched as one file.
 Of zips that are joined, only the last is unpacked, and the file is named as not fully searched. So
-is a zip with a member that its directory leaves out, and a member that a tar stores as sparse.
+is a zip with a member that its directory leaves out, as one that was patched in place may have. So
+is a member that a tar stores as sparse, even a plain one.
 
 It can't search the link-time optimization data that GCC writes with `-flto`, even with
 `-ffat-lto-objects`. An ELF file with a section whose name begins `.gnu.lto_` is named as not fully
@@ -80,12 +84,16 @@ whether it's a whole file or a `.llvm.lto` or `.llvmbc` section. So is the xz in
 and the code that GCC's `-fopenmp` keeps in `.gnu.offload_lto_` sections.
 
 Nothing marks a path in a binary, so it goes by shape, and may list text that only looks like one.
-A path ends at a space, and is missed if it's joined to the text before it, unless it starts with a
-known prefix. To make a folder known, add `--known '/srv/my build'`. NOTES.md lists those that are
-known already.
+A path is missed if it's joined to the text before it, unless it starts with a known prefix. To make
+a folder known, add `--known '/srv/my build'`. NOTES.md lists those that are known already.
+`--known` is also the remedy for these two limits:
+- A path ends at a space. So `/opt/app (copy)/a.c` counts as `/opt/app`, unless `/opt/app (copy)` is
+  known.
+- A known prefix after a name like a file's starts a new path. So `/home/ann.lee/tmp/build` is
+  listed as `/home/ann.lee` and `/tmp/build`, unless `/home/ann.lee` is known.
 
-A known prefix of two or more folders also starts a leak in a URL, and anywhere in a path that begins
-`./` or `../`. So with `--known /home/ann/app`, `../../home/ann/app/a.js` is listed as
+A known prefix of two or more folders also starts a leak in a URL, and anywhere in a path that
+begins `./` or `../`. So with `--known /home/ann/app`, `../../home/ann/app/a.js` is listed as
 `/home/ann/app/a.js`. A flag may not mend such a leak, though it's counted as matched, since a
 compiler only rewrites the start of a path. A known prefix of one folder, such as `/src` or `/tmp`,
 is passed over there.
