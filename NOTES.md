@@ -1,14 +1,7 @@
 # Notes
 
 ## Open questions
-- **Should a payload count after a program's other trailing bytes?** Here only zeros may come
-  between. Some programs end with a signature or a short trailer, as this one's own binary does, and
-  a tarball that's added to one of those is searched as plain bytes, with exit 0.
-- **Where does a payload end if a zip follows it?** A payload runs to the file's end, but a zip at
-  the end keeps its answer. Here the payload stops where the zip starts, so both are searched.
-- **Should a line that only spells a mark begin a payload, in a script that isn't all text?** Here
-  it does, as it would begin a file of that format. So such a script is reported if a line of it
-  starts with `hsqs` or `BZh91AY&SY`, and a real payload after that line isn't unpacked.
+None.
 
 ## Rules that must always hold
 1. I'm never given flags in which one rewrite changes whether or how another matches, on any path.

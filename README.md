@@ -67,6 +67,15 @@ inside or names. It runs to the file's end, or to a zip there, and starts in one
   with no zero byte, has none.
 - In an ELF file, where its headers, sections and segments have all ended, perhaps after zero bytes.
 
+That has three limits:
+- Only zeros may come between a program and its payload. Some programs end with a signature or a
+  short trailer, as this one's own binary does. A tarball that's added to one of those is searched
+  as plain bytes, so its paths can be missed without a word.
+- If a zip follows a payload, the payload stops where the zip starts, and both are searched.
+- In a script that isn't all text, a line that only spells a format's mark begins a payload. So such
+  a script is named as not fully searched if a line of it starts with `hsqs` or `BZh91AY&SY`, and a
+  real payload after that line isn't unpacked.
+
 Compressed data anywhere else is searched as plain bytes, so its paths can be missed without a word.
 That includes a compressed file in a program's own data, or inside the second of two joined gzip
 files. The same goes for a format that it doesn't know, such as `.lzma` or PNG.
