@@ -7,7 +7,9 @@ None.
 1. I'm never given flags in which one rewrite changes whether or how another matches, on any path.
 2. My set is rejected only for a real conflict, and I'm told each pair of prefixes involved.
 3. A prefix matches only up to a folder boundary, so mapping `/home/ann` leaves `/home/anna` alone.
-4. Each leaked path is in exactly one group, and that group's prefix matches it.
+4. Each leak is either counted as ignored, or is in exactly one group, whose prefix matches it. It's
+   ignored just when an ignored prefix matches it, and it holds no known prefix of two or more
+   folders that ends at a folder boundary beyond the longest such match.
 5. If some of my outputs couldn't be searched, I'm told which, and the run doesn't end as a success.
    That includes any data that can't be searched inside a format that the program looks inside.
 6. An output that was searched in full is never reported as unsearched.
@@ -15,6 +17,8 @@ None.
 8. Every path in an installer's payload is listed, or I'm told that it wasn't fully searched.
 9. A script or program with no payload is never reported on account of one.
 10. If a mapping would rewrite one of my leaked paths twice, I'm warned, and otherwise I'm not.
+11. `--check` succeeds exactly when everything was searched and every leak is ignored.
+12. Whatever I ignore, the same mappings give the same flags, conflicts and warnings.
 
 ## Other rules
 - A prefix matches only from a path's start. So `/home/ann` conflicts with `/home/ann/build`, but
@@ -35,6 +39,11 @@ None.
   `/src/lib` do, a path is in the one with the longer prefix.
 - A filter matches prefixes loosely, and the paths in a group exactly. It lasts until `list`.
 - A session lists five files for each group. `show` and `--list` give them all.
+- The `Ignored` line counts every ignored leak, whatever the filter, and follows `No group matches`
+  too. `show` and the menu don't have it.
+- `unignore` takes one prefix, and no number. `ignores` goes to standard error, as every reply does.
+- In a file of prefixes, white space is Unicode's, and a byte-order mark at the start is dropped. A
+  line that isn't UTF-8 is wrong, unless it's a comment. Only the first wrong line is named.
 - A member of an archive is named as in `lib.a(main.o)`. Unpacking stops 32 levels deep, and says so.
 - A payload counts as a level. It can be an ELF file, but not another script.
 - An ELF file whose segments run past its end has no payload, and isn't reported for that.
