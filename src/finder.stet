@@ -146,7 +146,7 @@ fn read_known_within(
   for at in start..end {
     if bytes[at] == '/'
         and known_spans.get(at) is some(known_end)
-        and bytes[at..known_end].trim_start_chars("/").has('/') {
+        and prefixes.has_two_folders(bytes[at..known_end]) {
       return read_path(bytes, at, known_spans, found)
     }
   }

@@ -94,6 +94,12 @@ pub spec fn name_count(path: [u8]) -> Int {
   name_count(path[..path.size - 1]) + if starts_name { 1 } else { 0 }
 }
 
+// Whether a prefix has two folders or more.
+pub fn has_two_folders(prefix: [u8]) -> Bool { prefix.trim_start_chars("/").has('/') }
+
+expect has_two_folders(each("/a/b", "/a//b", "/a/b/c").bytes)
+expect not has_two_folders(each("/a", "//a").bytes)
+
 // The longest start of a path that has at most `depth` names, and no slash at its end.
 pub spec fn first_names(path: [u8], depth: Int) -> [u8] {
   claim path.starts_with(result)
