@@ -3,6 +3,7 @@ import printf
 import extra/fuzzy
 import ./findings { Findings }
 import ./groups { Depth, Group }
+import ./ignoring { Ignores }
 
 // A list that the user is reading through names only this many files for each group.
 const max_brief_files = 5
@@ -49,9 +50,15 @@ pub spec fn describes(entry: Entry, group: Group, findings: Findings) -> Bool {
     and are_files_of(entry.files, group.paths, findings)
 }
 
-// Returns an entry for each group, with the highest count first.
-pub fn entries(findings: Findings, depth: Depth) -> List<Entry> {
-  spec found = groups.group(findings.counts.keys(), depth)
+fn paths_left(findings: Findings, ignores: Ignores) -> List<Text> {
+  var paths = findings.counts.keys()
+  paths.retain(path => not ignores.hides(path))
+  paths
+}
+
+// Returns an entry for each group of the leaks that aren't ignored, with the highest count first.
+pub fn entries(findings: Findings, ignores: Ignores, depth: Depth) -> List<Entry> {
+  spec found = groups.group(paths_left(findings, ignores), depth)
   claim result.size == found.size
   claim every group in found {
     any entry in result { describes(entry, group, findings) }
@@ -64,10 +71,17 @@ pub fn entries(findings: Findings, depth: Depth) -> List<Entry> {
   claim every index, entry in result { entry.number == index + 1 }
   claim every index in 1..result.size { result[index - 1].count >= result[index].count }
 
-  var all = groups.group(findings.counts.keys(), depth).map(group => entry_for(group, findings))
+  var all =
+    groups.group(paths_left(findings, ignores), depth).map(group => entry_for(group, findings))
   all.sort_by(entry => (-entry.count, entry.prefix[..]))
   for index, edit entry in all { entry.number = index + 1 }
   all
+}
+
+// Returns the line that ends a listing, if any leaks are ignored.
+pub fn ignored_line(findings: Findings, ignores: Ignores) -> Text? {
+  count = findings.count_where(path => ignores.hides(path))
+  if count == 0 { none } else { "Ignored {count.with_noun("leak")}." }
 }
 
 fn entry_for(group: Group, findings: Findings) -> Entry {

@@ -37,6 +37,6 @@ test "the list agrees with a tally of the leaks that were planted" (planted: Lis
     for (name, times) in paths { expected.push("{times} {name}") }
   }
 
-  shown = entries(findings, 2).flat_map(entry => entry.detailed_lines(findings))
+  shown = entries(findings, Ignores.new([]), 2).flat_map(entry => entry.detailed_lines(findings))
   expect shown.map(line => line.words().list().join(" ")) == expected
 }

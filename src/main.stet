@@ -8,6 +8,7 @@ import system
 import ./dialog
 import ./findings { Findings }
 import ./groups
+import ./ignoring { Ignores }
 import ./listing
 import ./outputs
 import ./prefixes
@@ -19,27 +20,32 @@ const exit_incomplete: u8 = 3
 
 type Outputs = List<cli.File> where it.size > 0
 
-type KnownPrefix = Text
+type TypedPrefix = Text
   where prefixes.parse(it) is not none, "has to be an absolute folder with no ="
 
 // Finds absolute paths that leaked into a build's outputs, and helps you to map them away.
 data Options {
   outputs: Outputs,                            // a file, or a folder to search all of
-  known: List<KnownPrefix>,                    // a folder to find even inside other text
+  known: List<TypedPrefix>,                    // a folder to find even inside other text
+  ignore: List<TypedPrefix>,                   // a folder whose leaks are harmless
   depth: groups.Depth = groups.default_depth,  // how many leading folders a group's paths share
   list: Bool,                                  // print the groups, and don't ask for commands
 }
 
 Options is cli.Cli {
-  outputs as "OUTPUT", known as "-k --known PREFIX", depth as "-d --depth N"
+  outputs as "OUTPUT",
+  known as "-k --known PREFIX",
+  ignore as "--ignore PREFIX",
+  depth as "-d --depth N"
+}
+
+fn prefix_from(typed: TypedPrefix) -> Text {
+  prefixes.parse(typed) else panic("the option's type checks this")
 }
 
 // Returns the folders that the user named, and those that a build on this machine is likely to use.
 fn known_prefixes(options: Options) -> List<Text> {
-  var known = List<Text>()
-  for typed in options.known {
-    known.push(prefixes.parse(typed) else panic("the option's type checks this"))
-  }
+  var known = options.known.map(typed => prefix_from(typed))
 
   // A lone folder such as /src is left out, since it's also in the middle of many relative paths.
   for setting in [Env.get("HOME"), Env.get("TMPDIR"), Env.get("PWD")] {
@@ -54,7 +60,11 @@ fn known_prefixes(options: Options) -> List<Text> {
 }
 
 fn run(options: Options) -> u8 {
-  var findings = Findings.new(known_prefixes(options))
+  known = known_prefixes(options)
+  var ignores = Ignores.new(known)
+  for typed in options.ignore { ignores.add(prefix_from(typed)) }
+
+  var findings = Findings.new(known)
   for output in options.outputs { outputs.search(edit findings, output.path(), output.text()) }
   for gap in findings.gaps {
     Log.line("pathtriage: {gap.file} wasn't fully searched: {system.unquoted_line(gap.reason)}")
@@ -62,14 +72,15 @@ fn run(options: Options) -> u8 {
 
   exit_finished: u8 = if findings.gaps.is_empty() { 0 } else { exit_incomplete }
   if options.list {
-    for entry in listing.entries(findings, options.depth) {
+    for entry in listing.entries(findings, ignores, options.depth) {
       io.write_stdout(entry.lines().join("\n") + "\n")
     }
 
+    if listing.ignored_line(findings, ignores) is some(line) { io.print_error(line) }
     return exit_finished
   }
 
-  match dialog.run(Session.new(findings, options.depth)) {
+  match dialog.run(Session.new(findings, ignores, options.depth)) {
     :finished => exit_finished
     :rejected => exit_rejected
     :mistake => exit_failed

@@ -462,3 +462,88 @@ test "pick is refused without a terminal or without groups" with scenarios {
     expect triage(["filter zzz", "pick"]).stderr.contains("Error: no groups are listed.")
   })
 }
+
+test "--list leaves out the leaks that are ignored, and counts them" with scenarios {
+  with_build(() => {
+    write_file(
+      "app",
+      "/home/ann/app/a.c\n/home/ann/app/b.c\n/usr/include/stdio.h\n/usr/includes/x.h\n",
+    )
+    expect run_command("--list --ignore /usr/include/ app") == CommandResult {
+      stdout: "  1. /home/ann/app  (2 leaks in 1 file)\n          2  app\n"
+        + "  2. /usr/includes  (1 leak in 1 file)\n          1  app\n",
+      stderr: "Ignored 1 leak.\n",
+    }
+
+    expect run_command("--list --ignore /home --ignore /usr --ignore /home/ann app")
+      == CommandResult { stderr: "Ignored 4 leaks.\n" }
+    expect run_command("--list --ignore /opt out") == CommandResult { stdout: all_groups }
+  })
+}
+
+test "an ignored prefix is checked as a mapped one is" with scenarios {
+  with_build(() => {
+    expect run_command("--list out --ignore {each("usr", "/", "1", "/a=b")}") == CommandResult {
+      exit_code: 2,
+      stderr: "pathtriage: --ignore: has to be an absolute folder with no = (see --help)\n",
+    }
+  })
+}
+
+test "ignoring a prefix doesn't make it known" with scenarios {
+  with_build(() => {
+    write_file("joined", "text/srv/ci/a.rs")
+    expect run_command("--list --ignore /srv/ci joined") == CommandResult {}
+  })
+}
+
+test "a folder that's known from the environment isn't ignored with what it's in" with scenarios {
+  with_build(() => {
+    setting = each("HOME", "TMPDIR", "PWD")
+    expect run_command("{setting}=/home/ann --list --ignore /home --ignore /usr out/app")
+      == CommandResult {
+        stdout: "  1. /home/ann/app  (3 leaks in 1 file)\n          3  out/app\n",
+        stderr: "Ignored 1 leak.\n",
+      }
+  })
+}
+
+test "each listing in a session ends with how many leaks are ignored" with scenarios {
+  with_build(() => {
+    left = "  1. /usr/include  (1 leak in 1 file)\n          1  out/app\nIgnored 6 leaks.\n"
+    (command, reply) = each(
+      ("list", left),
+      ("filter usr", left),
+      ("depth 3", left),
+      ("filter ann", "No group matches ann.\nIgnored 6 leaks.\n"),
+      ("map /tmp x", "/tmp -> x  (matches 0 leaks)\n"),
+    )
+    expect run_command("--ignore /home --ignore /tmp out", input: "{command}\nquit")
+      == CommandResult { stderr: left + reply }
+  })
+}
+
+test "a session says whether all the leaks are ignored, or there were none" with scenarios {
+  with_build(() => {
+    expect run_command("--ignore /home --ignore /tmp --ignore /usr out", input: "quit").stderr
+      == "No leaks are left.\nIgnored 7 leaks.\n"
+    expect run_command("--ignore /usr out/notes", input: "quit").stderr
+      == "No absolute paths were found.\n"
+  })
+}
+
+test "an ignored path still gets a lookalike's flag, and a warning" with scenarios {
+  with_build(() => {
+    write_file("app", "/srv/app/a.c\n/srv/app/b.c\n/srv/app-data/x.h\n")
+    lookalike = run_command("--ignore /srv/app-data app", input: "map 1 .\ndone\n")
+    expect lookalike.exit_code == 0 and lookalike.stderr.ends_with("match 2 of 2 leaks.\n")
+    expect lookalike.stdout
+      == "-ffile-prefix-map=/srv/app=. -ffile-prefix-map=/srv/app-data=/srv/app-data\n"
+
+    twice = run_command("--ignore /srv/app app", input: "map /srv/app /srv/app/x\n")
+    expect twice.stderr.lines().last_items(2) == [
+      "Warning: GCC may rewrite /srv/app/a.c twice, to /srv/app/x/x/a.c.",
+      "These flags match 0 of 1 leak.",
+    ]
+  })
+}

@@ -4,12 +4,14 @@ import ./commands { Command, Refused, Target }
 import ./findings { Findings }
 import ./flags { Flags, is_compiled_as_mapped, is_compiled_twice, is_rewritten_once }
 import ./groups { Depth }
+import ./ignoring { Ignores }
 import ./listing { Entry }
 import ./mappings { Conflict, Mapping, are_independent, is_free_of_conflicts, rewrites_twice }
 import ./prefixes
 
 pub type Session {
   findings: Findings,
+  ignores: Ignores,
   entries: List<Entry>,
   filter: Text = "",
   chosen: List<Mapping> = [],
@@ -20,9 +22,9 @@ pub type Next = ask_again | rejected | print_flags(Flags) | leave
 
 pub data Reply { lines: List<Text>, next: Next = :ask_again }
 
-pub fn Session.new(take findings: Findings, depth: Depth) -> Session {
-  entries = listing.entries(findings, depth)
-  Session { findings, entries }
+pub fn Session.new(take findings: Findings, take ignores: Ignores, depth: Depth) -> Session {
+  entries = listing.entries(findings, ignores, depth)
+  Session { findings, ignores, entries }
 }
 
 spec fn names_conflict(line: Text, first: Mapping, second: Mapping) -> Bool {
@@ -91,7 +93,7 @@ pub fn Session.run<E>(
     :filter(typed) => @set_filter(typed)
     :show(number) => Reply { lines: @entry(number).detailed_lines(@findings) }
     :depth(depth) => {
-      @entries = listing.entries(@findings, depth)
+      @entries = listing.entries(@findings, @ignores, depth)
       Reply { lines: @list() }
     }
     :pick => {
@@ -111,7 +113,14 @@ pub fn Session.run<E>(
 }
 
 pub fn Session.list(self) -> List<Text> {
-  if @entries.is_empty() { return ["No absolute paths were found."] }
+  var lines = @group_lines()
+  if listing.ignored_line(@findings, @ignores) is some(line) { lines.push(line) }
+  lines
+}
+
+fn Session.group_lines(self) -> List<Text> {
+  if @findings.counts.is_empty() { return ["No absolute paths were found."] }
+  if @entries.is_empty() { return ["No leaks are left."] }
   shown = listing.matching(@entries, @filter)
   if shown.is_empty() { return ["No group matches {@filter}."] }
   shown.flat_map(index => @entries[index].brief_lines())
@@ -167,13 +176,14 @@ fn Session.finish(self) -> Reply {
     return Reply { lines: conflicts + ["The mappings are rejected."], next: :rejected }
   }
 
+  // Ignored paths are among these, since a compiler would rewrite them all the same.
   leaked_paths = @findings.counts.keys()
   printed = Flags.new(set, leaked_paths)
   var lines = printed.lookalikes.map(
     folder => "{folder} gets a flag that keeps it as it is, since compilers ignore folder boundaries."
   )
   lines.extend(@chosen.filter_map(mapping => warning(mapping, leaked_paths)))
-  total = @findings.count_where(_ => true)
+  total = @findings.count_where(path => not @ignores.hides(path))
   lines.push(
     "These flags match {@count_matched(@chosen).with_commas()} of {total.with_noun("leak")}."
   )
@@ -193,7 +203,9 @@ fn warning(mapping: Mapping, leaked_paths: [Text]) -> Text? {
 }
 
 fn Session.count_matched(self, set: [Mapping]) -> Int {
-  @findings.count_where(path => set.any(mapping => prefixes.matches(mapping.prefix, path)))
+  @findings.count_where(path => {
+    set.any(mapping => prefixes.matches(mapping.prefix, path)) and not @ignores.hides(path)
+  })
 }
 
 fn Session.describe(self, mapping: Mapping) -> Text {

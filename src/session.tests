@@ -69,7 +69,7 @@ fn named_pairs(reply: Reply) -> List<List<Text>> {
 fn Session.enter(edit self, line: Str) -> Reply { @run(commands.parse(line), _ => []) }
 
 test "a session names just the pairs that conflict, or gives the latest mappings" (steps: Steps) {
-  var session = Session.new(Findings.new([]), 2), model = Map<Text, Text>()
+  var session = Session.new(Findings.new([]), Ignores.new([]), 2), model = Map<Text, Text>()
   for step in steps {
     (prefix, replacement) = match step {
       :map(from, to) => (path_of(from), path_of(to))
@@ -128,7 +128,7 @@ fn expected_warnings(set: [Mapping], leaked: [Text]) -> List<Text> {
 fn expect_right_warnings(set: [Mapping], leaked: [Text]) {
   var findings = Findings.new(Name.all.map(name => "{name.text}"))
   findings.search("out", leaked.join("\n"))
-  var session = Session.new(findings, 2)
+  var session = Session.new(findings, Ignores.new([]), 2)
   for mapping in set {
     _ = session.enter("map {mapping.prefix} '{mapping.replacement}'")
   }
