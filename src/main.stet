@@ -8,6 +8,7 @@ import system
 import ./dialog
 import ./findings { Findings }
 import ./groups
+import ./ignore_file
 import ./ignoring { Ignores }
 import ./listing
 import ./outputs
@@ -28,6 +29,7 @@ data Options {
   outputs: Outputs,                            // a file, or a folder to search all of
   known: List<TypedPrefix>,                    // a folder to find even inside other text
   ignore: List<TypedPrefix>,                   // a folder whose leaks are harmless
+  ignore_from: List<cli.File>,                 // a file with such a folder on each line
   depth: groups.Depth = groups.default_depth,  // how many leading folders a group's paths share
   list: Bool,                                  // print the groups, and don't ask for commands
 }
@@ -36,6 +38,7 @@ Options is cli.Cli {
   outputs as "OUTPUT",
   known as "-k --known PREFIX",
   ignore as "--ignore PREFIX",
+  ignore_from as "--ignore-from FILE",
   depth as "-d --depth N"
 }
 
@@ -63,6 +66,17 @@ fn run(options: Options) -> u8 {
   known = known_prefixes(options)
   var ignores = Ignores.new(known)
   for typed in options.ignore { ignores.add(prefix_from(typed)) }
+  for file in options.ignore_from {
+    listed = ignore_file.parse(io.read(file.path())) catch ignore_file.WrongLine(line) {
+      place = system.unquoted_line("{file.text()}:{line.number}")
+      return io.report(
+        exit_failed,
+        "pathtriage: {place}: expected an absolute folder with no = or control character",
+      )
+    }
+
+    for prefix in listed { ignores.add(prefix) }
+  }
 
   var findings = Findings.new(known)
   for output in options.outputs { outputs.search(edit findings, output.path(), output.text()) }

@@ -547,3 +547,27 @@ test "an ignored path still gets a lookalike's flag, and a warning" with scenari
     ]
   })
 }
+
+test "the prefixes in files add up, with each other and with --ignore" with scenarios {
+  with_build(() => {
+    write_file("allow.txt", "# The system's own\n\n  /usr/include/ \r\n/proc")
+    write_file("more.txt", "/tmp/build-7\n/proc\n")
+    expect run_command("--list --ignore-from allow.txt out").stderr == "Ignored 1 leak.\n"
+    expect run_command("--list --ignore-from allow.txt --ignore /home --ignore-from more.txt out")
+      == CommandResult { stderr: "Ignored 7 leaks.\n" }
+  })
+}
+
+test "a wrong line or an unreadable file of prefixes exits with 2 before any search"
+    with scenarios {
+  with_build(() => {
+    write_file("allow.txt", "# harmless\n/proc\nusr/include\n")
+    write_file("out/a.bz2", "BZh91AY&SY")
+    (file, message) = each(
+      ("allow.txt", "allow.txt:3: expected an absolute folder with no = or control character"),
+      ("gone.txt", "\"gone.txt\": no such file or folder"),
+    )
+    expect run_command("--ignore-from {file} {each("out", "--list out", "gone")}")
+      == CommandResult { exit_code: 2, stderr: "pathtriage: {message}\n" }
+  })
+}
