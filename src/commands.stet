@@ -17,6 +17,9 @@ pub type Command =
   | filter(Text)
   | show(Int)
   | depth(Depth)
+  | ignore(List<Target>)
+  | unignore(Text)
+  | ignores
   | pick
   | map(Target, Text)
   | unmap(Target)
@@ -29,6 +32,9 @@ pub const help = """
   filter TEXT      list the groups that match part of a path
   show NUMBER      list all of a group's files and paths
   depth N          regroup by the first N folders; a higher N splits groups
+  ignore GROUP...  hide the leaks below each group's prefix, or below any prefix
+  unignore PREFIX  stop ignoring a prefix
+  ignores          show the ignored prefixes, as lines for --ignore-from
   pick             choose prefixes from a menu of the listed groups
   map GROUP NEW    replace a prefix with NEW; GROUP is a group's number, or any prefix
   unmap GROUP      drop a mapping
@@ -49,6 +55,9 @@ pub fn parse(line: [u8]) -> Command {
     ["list"] => :list
     ["show", word] if word.to_int() is some(number) => :show(number)
     ["depth", word] if word.to_int() is some(n) and Depth.of(n) is some(depth) => :depth(depth)
+    ["ignore", _, ..] => :ignore(words[1..].map(word => parse_target(word)))
+    ["unignore", word] if prefixes.parse(word) is some(prefix) => :unignore(prefix)
+    ["ignores"] => :ignores
     ["pick"] => :pick
     ["map", target, replacement] => :map(parse_target(target), parse_replacement(replacement))
     ["unmap", target] => :unmap(parse_target(target))
@@ -90,3 +99,12 @@ expect parse(each("filter", "show x", "depth 0")) fails Refused { .. }
 expect parse("map 2") fails Refused { reason: "usage: map GROUP NEW" }
 expect parse(each("map a b", "map / b", "map 1 a=b", "map 1 'a", "mop")) fails Refused { .. }
 expect parse([0xff]) fails Refused { .. }
+expect parse("ignore 2 '/a b/' 1") == :ignore([:group(2), :prefix("/a b"), :group(1)])
+expect parse("ignore") fails Refused { reason: "usage: ignore GROUP..." }
+expect parse("unignore /a/") == :unignore("/a")
+
+expect parse(each("unignore 1", "unignore /a /b")) fails Refused {
+  reason: "usage: unignore PREFIX",
+}
+
+expect parse(each("ignore 1 a", "ignore /a=b", "ignores /a")) fails Refused { .. }

@@ -16,6 +16,11 @@ pub fn Ignores.add(edit self, prefix: Str) {
   @ignored.add(prefix)
 }
 
+// Returns false if the prefix isn't ignored. Its size is kept, since another may have the same.
+pub fn Ignores.remove(edit self, prefix: Str) -> Bool { @ignored.swap_remove(prefix) }
+
+pub fn Ignores.in_order(self) -> List<Text> { @ignored.keys().sorted() }
+
 pub fn Ignores.hides(self, path: Str) -> Bool {
   @longest_match(path) is some(size) and not @has_known_beyond(path, size)
 }

@@ -571,3 +571,83 @@ test "a wrong line or an unreadable file of prefixes exits with 2 before any sea
       == CommandResult { exit_code: 2, stderr: "pathtriage: {message}\n" }
   })
 }
+
+fn with_noisy_build(scene: fn()) {
+  app = "/usr/include/stdio.h\n".repeat(4)
+    + "/proc/self/exe\n".repeat(3)
+    + "/home/ann/app/a.c\n/home/ann/app/b.c\n/opt/sdk/api.h\n"
+  files: List<(Str, [u8])> = [("out/app", app)]
+  scenarios.run(main, autostart: false, files: files, scene)
+}
+
+test "ignore takes the numbers from before the command, and then renumbers" with scenarios {
+  with_noisy_build(() => {
+    result = run_command("out", input: "ignore 1 2\nmap 1 .\ndone\n")
+    expect result.exit_code == 0 and result.stdout == "-ffile-prefix-map=/home/ann/app=.\n"
+    expect result.stderr.ends_with("""
+        1. /home/ann/app  (2 leaks in 1 file)
+                2  out/app
+        2. /opt/sdk  (1 leak in 1 file)
+                1  out/app
+      Ignored 7 leaks.
+      /home/ann/app -> .  (matches 2 leaks)
+      These flags match 2 of 3 leaks.
+
+      """)
+  })
+}
+
+test "an ignore with a wrong group changes nothing, and unignore drops an option's prefix"
+    with scenarios {
+  with_noisy_build(() => {
+    result = run_command("--ignore /usr out", input: "ignore 1 9\nunignore /usr\nmap 3 .\ndone\n")
+    expect result.exit_code == 2 and result.stdout == "-ffile-prefix-map=/home/ann/app=.\n"
+    expect result.stderr.contains("Ignored 4 leaks.\nError: there's no group 9.\n  1. /usr/include")
+    expect result.stderr.ends_with("These flags match 2 of 10 leaks.\n")
+  })
+}
+
+test "unignore is refused unless just that prefix is ignored" with scenarios {
+  with_build(() => {
+    prefix = each("/usr/include/a.h", "/usr", "/tmp")
+    result =
+      triage(["ignore 3 /tmp /tmp", "unignore /tmp/", "unignore {prefix}", "ignores", "quit"])
+    expect result.exit_code == 2
+    expect result.stderr.ends_with("Error: {prefix} isn't ignored.\n/usr/include\n")
+  })
+}
+
+test "ignore and unignore keep the depth, the filter and the mappings" with scenarios {
+  with_build(() => {
+    expect listed(["depth 4", "filter lib", "ignore 2", "unignore /tmp/build-7"]).last_items(3)
+      == ["3. /home/ann/app/lib", "2. /home/ann/app/lib", "3. /home/ann/app/lib"]
+    expect triage(["map 3 x", "ignore 3", each("", "unignore /usr/include")]).stdout
+      == "-ffile-prefix-map=/usr/include=x\n"
+  })
+}
+
+test "ignores shows each prefix once and in byte order, as a file can hold them" with scenarios {
+  with_build(() => {
+    expect triage(["ignores", "quit"]).stderr == "Nothing is ignored.\n"
+
+    shown = "/Z\n/a b\n/a/b\n/tmp/build-7\n/usr/include\n"
+    expect triage(["ignore 3 /a/b '/a b' 2", "ignore /Z /usr/include/", "ignores", "quit"]).stderr
+      .ends_with("Ignored 3 leaks.\n{shown}")
+    write_file("allow.txt", shown)
+    expect run_command("--ignore-from allow.txt out", input: "ignores\nquit").stderr
+      .ends_with("Ignored 3 leaks.\n{shown}")
+  })
+}
+
+test "the menu leaves out the groups that are ignored" with scenarios {
+  with_build(() => {
+    app = start_command("--ignore /home out", has_piped_output: true, has_terminal: true)
+    press(app, "", "Type pick")
+    press(app, "pick\r", "/usr/include  (1)")
+    expect not screen(app).contains("/home")
+    press(app, "\t\r", "Replace /tmp/build-7 with")
+    press(app, "\r", "/tmp/build-7 -> .")
+    app.type_text("done\r")
+    expect app.wait_for_exit(1s) == 0
+  })
+}

@@ -12,6 +12,7 @@ import ./prefixes
 pub type Session {
   findings: Findings,
   ignores: Ignores,
+  depth: Depth,
   entries: List<Entry>,
   filter: Text = "",
   chosen: List<Mapping> = [],
@@ -24,7 +25,7 @@ pub data Reply { lines: List<Text>, next: Next = :ask_again }
 
 pub fn Session.new(take findings: Findings, take ignores: Ignores, depth: Depth) -> Session {
   entries = listing.entries(findings, ignores, depth)
-  Session { findings, ignores, entries }
+  Session { findings, ignores, depth, entries }
 }
 
 spec fn names_conflict(line: Text, first: Mapping, second: Mapping) -> Bool {
@@ -92,10 +93,10 @@ pub fn Session.run<E>(
     :list => @set_filter("")
     :filter(typed) => @set_filter(typed)
     :show(number) => Reply { lines: @entry(number).detailed_lines(@findings) }
-    :depth(depth) => {
-      @entries = listing.entries(@findings, @ignores, depth)
-      Reply { lines: @list() }
-    }
+    :depth(depth) => @regroup(@ignores, depth)
+    :ignore(targets) => @ignore(targets)
+    :unignore(prefix) => @unignore(prefix)
+    :ignores => Reply { lines: @ignored_prefixes() }
     :pick => {
       shown = listing.matching(@entries, @filter).map(index => @entries[index])
       if shown.is_empty() { fail Refused { reason: "no groups are listed" } }
@@ -129,6 +130,31 @@ fn Session.group_lines(self) -> List<Text> {
 fn Session.set_filter(edit self, typed: Str) -> Reply {
   @filter = typed
   Reply { lines: @list() }
+}
+
+fn Session.regroup(edit self, take ignores: Ignores, depth: Depth) -> Reply {
+  @entries = listing.entries(@findings, ignores, depth)
+  @ignores = ignores
+  @depth = depth
+  Reply { lines: @list() }
+}
+
+// This works on a copy, so that nothing changes if a later target is wrong.
+fn Session.ignore(edit self, targets: [Target]) -> Reply {
+  var ignores = @ignores
+  for target in targets { ignores.add(@prefix_of(target)) }
+  @regroup(ignores, @depth)
+}
+
+fn Session.unignore(edit self, prefix: Text) -> Reply {
+  var ignores = @ignores
+  if not ignores.remove(prefix) { fail Refused { reason: "{prefix} isn't ignored" } }
+  @regroup(ignores, @depth)
+}
+
+fn Session.ignored_prefixes(self) -> List<Text> {
+  ignored = @ignores.in_order()
+  if ignored.is_empty() { ["Nothing is ignored."] } else { ignored }
 }
 
 fn Session.entry(self, number: Int) -> read Entry {
