@@ -1,7 +1,7 @@
 // pathtriage OUTPUT...
 //
 // Searches a build's outputs for absolute paths, lists them in groups, and turns the prefixes that
-// the user picks into compiler flags.
+// the user picks into compiler flags. With --check, it fails if any leak isn't ignored.
 import cli
 import io
 import system
@@ -16,6 +16,7 @@ import ./prefixes
 import ./session { Session }
 
 const exit_rejected: u8 = 1
+const exit_leaked: u8 = 1
 const exit_failed: u8 = 2
 const exit_incomplete: u8 = 3
 
@@ -32,7 +33,8 @@ data Options {
   ignore_from: List<cli.File>,                 // a file with such a folder on each line
   depth: groups.Depth = groups.default_depth,  // how many leading folders a group's paths share
   list: Bool,                                  // print the groups, and don't ask for commands
-}
+  check: Bool,                                 // print the groups in full, and fail if any is left
+} where not (list and check), "--check can't be given with --list"
 
 Options is cli.Cli {
   outputs as "OUTPUT",
@@ -62,6 +64,23 @@ fn known_prefixes(options: Options) -> List<Text> {
   known
 }
 
+fn exit_finished(findings: Findings) -> u8 {
+  if findings.gaps.is_empty() { 0 } else { exit_incomplete }
+}
+
+fn print_lines(lines: [Text]) { io.write_stdout(lines.join("\n") + "\n") }
+
+fn report_ignored(findings: Findings, ignores: Ignores) {
+  if listing.ignored_line(findings, ignores) is some(line) { io.print_error(line) }
+}
+
+fn check(findings: Findings, ignores: Ignores, depth: groups.Depth) -> u8 {
+  left = listing.entries(findings, ignores, depth)
+  for entry in left { print_lines(entry.detailed_lines(findings)) }
+  report_ignored(findings, ignores)
+  if left.is_empty() { exit_finished(findings) } else { exit_leaked }
+}
+
 fn run(options: Options) -> u8 {
   known = known_prefixes(options)
   var ignores = Ignores.new(known)
@@ -84,18 +103,17 @@ fn run(options: Options) -> u8 {
     Log.line("pathtriage: {gap.file} wasn't fully searched: {system.unquoted_line(gap.reason)}")
   }
 
-  exit_finished: u8 = if findings.gaps.is_empty() { 0 } else { exit_incomplete }
-  if options.list {
-    for entry in listing.entries(findings, ignores, options.depth) {
-      io.write_stdout(entry.lines().join("\n") + "\n")
-    }
+  if options.check { return check(findings, ignores, options.depth) }
 
-    if listing.ignored_line(findings, ignores) is some(line) { io.print_error(line) }
-    return exit_finished
+  finished = exit_finished(findings)
+  if options.list {
+    for entry in listing.entries(findings, ignores, options.depth) { print_lines(entry.lines()) }
+    report_ignored(findings, ignores)
+    return finished
   }
 
   match dialog.run(Session.new(findings, ignores, options.depth)) {
-    :finished => exit_finished
+    :finished => finished
     :rejected => exit_rejected
     :mistake => exit_failed
   }

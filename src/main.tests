@@ -226,7 +226,7 @@ test "nor can a member's name or an output's text, in a warning or in any reply"
 
     listed = run_command("--list odd")
     expect listed.stdout.contains("/opt/apple") and listed.stderr.contains("wasn't fully searched")
-    expect is_safe_to_show(listed)
+    expect is_safe_to_show(listed) and is_safe_to_show(run_command("--check odd"))
 
     mapped = run_command("odd", input: "show 1\nmap 1 .\nmaps\n")
     expect mapped.stdout == "-ffile-prefix-map=/opt/app=. -ffile-prefix-map=/opt/apple=/opt/apple\n"
@@ -567,7 +567,7 @@ test "a wrong line or an unreadable file of prefixes exits with 2 before any sea
       ("allow.txt", "allow.txt:3: expected an absolute folder with no = or control character"),
       ("gone.txt", "\"gone.txt\": no such file or folder"),
     )
-    expect run_command("--ignore-from {file} {each("out", "--list out", "gone")}")
+    expect run_command("--ignore-from {file} {each("out", "--list out", "--check out", "gone")}")
       == CommandResult { exit_code: 2, stderr: "pathtriage: {message}\n" }
   })
 }
@@ -649,5 +649,82 @@ test "the menu leaves out the groups that are ignored" with scenarios {
     press(app, "\r", "/tmp/build-7 -> .")
     app.type_text("done\r")
     expect app.wait_for_exit(1s) == 0
+  })
+}
+
+test "--check succeeds if every leak is ignored, and reads no commands" with scenarios {
+  with_build(() => {
+    write_file("new/app", "./src/a.c\n/usr/include/stdio.h\n/usr/include/stdio.h\n/proc/self/exe\n")
+    write_file("new/run", "/dev/null\n")
+    write_file("allow.txt", "# The system's own\n\n  /usr/include/ \r\n/proc")
+    expect run_command("--check --ignore-from allow.txt --ignore /dev new", input: each("", "mop"))
+      == CommandResult { stderr: "Ignored 4 leaks.\n" }
+    expect run_command("--check out/notes") == CommandResult {}
+  })
+}
+
+const disk_warning = "pathtriage: new/disk wasn't fully searched: SquashFS can't be unpacked\n"
+
+test "--check shows each group that's left, and exits with 1 even if there's a gap" with scenarios {
+  with_build(() => {
+    write_file("new/disk", "hsqs0000")
+    write_file(
+      "new/app",
+      """
+        /usr/src/app/a.c
+        /usr/src/app/a.c
+        /usr/src/apple/z.c
+        /usr/src/app/vendor/v.c
+        /usr/lib/debug/usr/src/app/a.dbg
+        /usr/include/stdio.h
+        """,
+    )
+    expect run_command(
+      "--check --known /usr/src/app --ignore /usr --ignore /usr/src/app/vendor new"
+    )
+      == CommandResult {
+        exit_code: 1,
+        stdout: """
+            1. /usr/src/app  (2 leaks in 1 file)
+                    2  new/app
+               Paths:
+                    2  /usr/src/app/a.c
+            2. /usr/lib/debug/usr/src/app  (1 leak in 1 file)
+                    1  new/app
+               Paths:
+                    1  /usr/lib/debug/usr/src/app/a.dbg
+
+          """,
+        stderr: disk_warning + "Ignored 3 leaks.\n",
+      }
+  })
+}
+
+test "--check exits with 3 if no leak is left, but something wasn't searched" with scenarios {
+  with_build(() => {
+    write_file("new/app", "/srv/sdk/api.h\n")
+    write_file("new/disk", "hsqs0000")
+    expect run_command("--check --known /srv/sdk --ignore /srv/sdk new")
+      == CommandResult { exit_code: 3, stderr: disk_warning + "Ignored 1 leak.\n" }
+  })
+}
+
+test "--check gives the groups as show does, at any depth" with scenarios {
+  with_build(() => {
+    (depth, count) = each((2, 3), (4, 4))
+    checked = run_command("--check --depth {depth} out")
+    expect checked.exit_code == 1 and checked.stderr == ""
+    shows = List.filled_by(count, index => "show {index + 1}\n").join("")
+    expect run_command("--depth {depth} out", input: shows + "quit").stderr
+      == run_command("--depth {depth} --list out").stdout + checked.stdout
+  })
+}
+
+test "--check can't be given with --list" with scenarios {
+  with_build(() => {
+    expect run_command("--check --list out") == CommandResult {
+      exit_code: 2,
+      stderr: "pathtriage: --check can't be given with --list (see --help)\n",
+    }
   })
 }
