@@ -728,3 +728,11 @@ test "--check can't be given with --list" with scenarios {
     }
   })
 }
+
+test "a number that no group has is refused, however large" with scenarios {
+  with_build(() => {
+    number = each(0, 4, -1, Int.min_value(), Int.max_value())
+    expect triage(["{each("show", "ignore 1")} {number}", "quit"])
+      == CommandResult { exit_code: 2, stderr: "Error: there's no group {number}.\n" }
+  })
+}

@@ -158,8 +158,8 @@ fn Session.ignored_prefixes(self) -> List<Text> {
 }
 
 fn Session.entry(self, number: Int) -> read Entry {
-  @entries.first_where(entry => entry.number == number)
-    else fail Refused { reason: "there's no group {number}" }
+  if not (1 <= number <= @entries.size) { fail Refused { reason: "there's no group {number}" } }
+  @entries[number - 1]
 }
 
 fn Session.prefix_of(self, target: Target) -> Text {

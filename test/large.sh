@@ -6,6 +6,21 @@ awk 'BEGIN { for (i = 0; i < 500000; i++) printf "/home/u%d/app/f%d.c\n", i % 10
 printf 'filter u9999\nmap /home/u7 .\n' | "$PROGRAM" many > flags 2> replies
 grep -qx 'These flags match 5 of 500,000 leaks.' replies
 
+# Ignoring takes about as long with many prefixes, or many numbers, as with a few.
+awk 'BEGIN { for (i = 1; i < 100000; i++) printf "/home/u%d\n", i }' > allowed
+status=0
+timeout 60 "$PROGRAM" --check --ignore-from allowed many > listed 2> replies || status=$?
+[ $status = 1 ]
+grep -qxF '  1. /home/u0/app  (5 leaks in 1 file)' listed
+grep -qx 'Ignored 499,995 leaks.' replies
+echo "ignore $(seq -s ' ' 100000)" | timeout 60 "$PROGRAM" many 2> replies
+grep -qx 'Ignored 500,000 leaks.' replies
+
+# An ignored or a known prefix could end at each folder of a deep path.
+yes /a | head -n 2000000 | tr -d '\n' > deep
+timeout 60 "$PROGRAM" --check --ignore /a --known /a/b deep 2> replies
+grep -qx 'Ignored 1 leak.' replies
+
 for unit in / /a /-a /tmp ./ :// a.c/tmp/ ' /1/1' ./tmp/ ://tmp ./srv/ci/ ://srv/ci; do
   yes "$unit" | head -n 2000000 | tr -d '\n' > repeated
   timeout 60 "$PROGRAM" --list --known /srv/ci repeated > /dev/null
