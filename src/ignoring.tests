@@ -1,3 +1,5 @@
+import ./ignoring_model { should_hide }
+
 fn ignores_of(ignored: [Text], known: [Text] = []) -> Ignores {
   var ignores = Ignores.new(known)
   for prefix in ignored { ignores.add(prefix) }
@@ -45,22 +47,6 @@ fn short_paths() -> List<Text> {
   }
 
   paths
-}
-
-// The rule as README.md words it. It tries each known prefix at each place in the path.
-fn should_hide(path: Str, ignored: [Text], known: [Text]) -> Bool {
-  matching = ignored.filter(prefix => "{path}/".starts_with("{prefix}/"))
-  longest = matching.map(prefix => prefix.size).max() else return false
-  for folder in known {
-    if folder.split('/').filter(name => not name.is_empty()).size < 2 { continue }
-    for start in 0..path.size {
-      if "{path[start..]}/".starts_with("{folder}/") and start + folder.size > longest {
-        return false
-      }
-    }
-  }
-
-  true
 }
 
 test "each short path is hidden just when a plain model says so" (

@@ -1,4 +1,5 @@
 // Compares a session with a plain model, which finds conflicts by trying every short path.
+import ./ignoring_model { should_hide }
 
 table Name | text: Str {
   short    | "/a"
@@ -167,4 +168,97 @@ test "several warnings are in the mappings' order, and a rejected set gets none"
       expect_right_warnings(set, short_paths().reversed())
     }
   }
+}
+
+type Choice =
+  | ignore(Prefix)
+  | ignore_groups(Number, Number)
+  | unignore(Prefix)
+  | depth(Number)
+  | filter(Prefix)
+  | map(Prefix, Replacement)
+
+type Number = Int where 1 <= it <= 3
+
+// Starts a session on an output that holds just these leaks.
+fn session_on(leaked: [Text], known: [Text], depth: Depth) -> Session {
+  var findings = Findings.new(Name.all.map(name => "{name.text}"))
+  findings.search("out", leaked.join("\n"))
+  Session.new(findings, Ignores.new(known), depth)
+}
+
+fn without_counts(reply: Reply) -> List<Text> {
+  reply.lines.filter(line => not line.starts_with("These flags match"))
+}
+
+fn counts(reply: Reply) -> List<Text> { reply.lines.filter(line => line.contains("leak")) }
+
+test "ignoring is like never finding the leaks, but for the flags, conflicts and warnings" (
+  leaks: List<Leak>,
+  folder: Prefix,
+  choices: List<Choice>,
+) {
+  (leaked, known) = (leaks.map(names => path_of(names)), List.filled(1, path_of(folder)))
+  var session = session_on(leaked, known, 2), left = leaked
+  var ignored = Set<Text>(), depth: Depth = 2, filter = "list", maps = List<Text>()
+  for choice in choices {
+    numbered = session_on(left, known, depth).entries.map(entry => entry.prefix)
+    var is_wrong = false
+    line = match choice {
+      :ignore(names) => {
+        ignored.add(path_of(names))
+        "ignore {path_of(names)}"
+      }
+      :ignore_groups(one, other) => {
+        is_wrong = max(one, other) > numbered.size
+        if not is_wrong { ignored.extend([numbered[one - 1], numbered[other - 1]]) }
+        "ignore {one} {other}"
+      }
+      :unignore(names) => {
+        is_wrong = not ignored.swap_remove(path_of(names))
+        "unignore {path_of(names)}"
+      }
+      :depth(number) => {
+        depth = number
+        "depth {number}"
+      }
+      :filter(names) => {
+        filter = "filter {path_of(names)}"
+        filter
+      }
+      :map(from, to) => {
+        maps.push("map {path_of(from)} '{path_of(to)}'")
+        maps[maps.size - 1]
+      }
+    }
+
+    if is_wrong {
+      expect session.enter(line) fails Refused { .. }
+      continue
+    }
+
+    reply = session.enter(line)
+    left = leaked.filter(path => not should_hide(path, ignored.keys(), known))
+    var never_found = session_on(left, known, depth), never_ignored = session_on(leaked, known, 2)
+    for earlier in maps {
+      _ = never_found.enter(earlier)
+      _ = never_ignored.enter(earlier)
+    }
+
+    var listed = never_found.enter(filter).lines
+    if left.size < leaked.size {
+      if left.is_empty() { listed = ["No leaks are left."] }
+      listed.push("Ignored {(leaked.size - left.size).with_noun("leak")}.")
+    }
+
+    if choice is not :map(_, _) { expect reply.lines == listed }
+    expect session.enter("maps").lines == never_found.enter("maps").lines
+
+    (done, plain) = (session.enter("done"), never_ignored.enter("done"))
+    expect counts(done) == counts(never_found.enter("done"))
+    expect done.next == plain.next and without_counts(done) == without_counts(plain)
+  }
+
+  expect session.enter("ignores").lines
+    == if ignored.is_empty() { ["Nothing is ignored."] } else { ignored.keys().sorted() }
 }

@@ -39,6 +39,19 @@ eval "build $flags"
 expect_leaks '/apple /apple/name.h '
 grep -qF ./main.c out/main.o
 
+# A check fails until the build is clean, even if a folder above the build's is ignored.
+expect_check() {
+  status=0
+  "$PROGRAM" --check --known "$top/app" --ignore-from allowed out > left || status=$?
+  [ $status = "$1" ] || { echo "expected --check to exit with $1, but got $status"; cat left; exit 1; }
+}
+
+printf '# Harmless\n%s\n/usr\n' "$top" > allowed
+expect_check 0
+build
+expect_check 1
+grep -qF "  1. $top/app  (" left
+
 # A build in a lone folder leaks just that folder, which can come first in its section.
 for n in $(seq 60); do
   echo "int f$n(void) { return $n; }" > header_$n.h
