@@ -193,12 +193,7 @@ fn without_counts(reply: Reply) -> List<Text> {
 
 fn counts(reply: Reply) -> List<Text> { reply.lines.filter(line => line.contains("leak")) }
 
-test "ignoring is like never finding the leaks, but for the flags, conflicts and warnings" (
-  leaks: List<Leak>,
-  folder: Prefix,
-  choices: List<Choice>,
-) {
-  (leaked, known) = (leaks.map(names => path_of(names)), List.filled(1, path_of(folder)))
+fn expect_as_if_never_found(leaked: List<Text>, known: [Text], choices: [Choice]) {
   var session = session_on(leaked, known, 2), left = leaked
   var ignored = Set<Text>(), depth: Depth = 2, filter = "list", maps = List<Text>()
   for choice in choices {
@@ -261,4 +256,35 @@ test "ignoring is like never finding the leaks, but for the flags, conflicts and
 
   expect session.enter("ignores").lines
     == if ignored.is_empty() { ["Nothing is ignored."] } else { ignored.keys().sorted() }
+}
+
+test "ignoring is like never finding the leaks, but for the flags, conflicts and warnings" (
+  leaks: List<Leak>,
+  folder: Prefix,
+  choices: List<Choice>,
+) {
+  expect_as_if_never_found(leaks.map(names => path_of(names)), [path_of(folder)], choices)
+}
+
+test "that holds for any three choices that bear on each other" {
+  leaked: List<Text> = ["/a/a", "/a/a/b", "/a/b/a", "/a/b/a", "/ab/a", "/b/a/b", "/b/b"]
+  choices: List<Choice> = [
+    :ignore([:short]),
+    :ignore([:longer]),
+    :ignore([:short, :other]),
+    :ignore_groups(1, 3),
+    :unignore([:short]),
+    :depth(1),
+    :filter([:other]),
+    :map([:short], []),
+    :map([:short, :short], [:short, :other]),
+    :map([:longer], [:longer, :longer]),
+  ]
+  for first in choices {
+    for second in choices {
+      for third in choices {
+        expect_as_if_never_found(leaked, ["/a/b"], [first, second, third])
+      }
+    }
+  }
 }
