@@ -1,15 +1,44 @@
 // Which leaks the user has said are harmless.
-import ./prefixes
+import ./prefixes { ends_at_boundary, has_later_folder }
 
 pub type Ignores {
   // The known prefixes, which keep a build folder from being ignored along with what it's in.
-  known: List<Text>,
-  ignored: Set<Text> = Set(),
+  pub readonly known: List<Text>,
+  pub readonly ignored: Set<Text> = Set(),
   // Only a path's starts of these sizes are looked up, so a deep path doesn't take quadratic time.
   sizes: Set<Int> = Set(),
 }
+  claim every prefix in @ignored { @sizes.has(prefix.size) }
 
-pub fn Ignores.new(known_prefixes: [Text]) -> Ignores { Ignores { known: copy known_prefixes } }
+// Whether the path holds a known prefix of two or more folders, which ends at a folder boundary
+// beyond its first `size` bytes.
+pub spec fn holds_known_beyond(path: [u8], size: Int, known: [Text]) -> Bool {
+  any folder in known {
+    has_later_folder(folder.bytes) and any start in 0..path.size {
+      ends_at_boundary(folder.bytes, path[start..]) and start + folder.size > size
+    }
+  }
+}
+
+pub spec fn is_longest_match(size: Int, ignored: Set<Text>, path: [u8]) -> Bool {
+  (any prefix in ignored { ends_at_boundary(prefix.bytes, path) and prefix.size == size })
+    and every prefix in ignored {
+      if ends_at_boundary(prefix.bytes, path) { prefix.size <= size }
+    }
+}
+
+pub spec fn is_ignored(path: [u8], ignores: Ignores) -> Bool {
+  any size in 0..=path.size {
+    is_longest_match(size, ignores.ignored, path)
+      and not holds_known_beyond(path, size, ignores.known)
+  }
+}
+
+pub fn Ignores.new(known_prefixes: [Text]) -> Ignores {
+  claim result.known == known_prefixes and result.ignored.is_empty()
+
+  Ignores { known: copy known_prefixes }
+}
 
 pub fn Ignores.add(edit self, prefix: Str) {
   @sizes.add(prefix.size)
@@ -22,21 +51,49 @@ pub fn Ignores.remove(edit self, prefix: Str) -> Bool { @ignored.swap_remove(pre
 pub fn Ignores.in_order(self) -> List<Text> { @ignored.keys().sorted() }
 
 pub fn Ignores.hides(self, path: Str) -> Bool {
+  claim result == is_ignored(path.bytes, self)
+
+  // A leak in a build folder is only hidden by ignoring that folder, or something inside it.
+  claim every folder in @known {
+    if result and has_later_folder(folder.bytes) and ends_at_boundary(folder.bytes, path.bytes) {
+      any prefix in @ignored { ends_at_boundary(folder.bytes, prefix.bytes) }
+    }
+  }
+
   @longest_match(path) is some(size) and not @has_known_beyond(path, size)
 }
 
 // Returns the size of the longest ignored prefix that matches the path.
-fn Ignores.longest_match(self, path: Str) -> Int? {
+fn Ignores.longest_match(self, path: Str) -> Size? {
+  claim if result is some(size) { is_longest_match(size, @ignored, path.bytes) }
+  claim if result is none {
+    every prefix in @ignored { not ends_at_boundary(prefix.bytes, path.bytes) }
+  }
+
   if @ignored.is_empty() { return none }
   for end in reverse 0..path.size + 1 {
+    invariant every prefix in @ignored {
+      if ends_at_boundary(prefix.bytes, path.bytes) { prefix.size < end }
+    }
+
     if is_boundary(path, end) and @sizes.has(end) and @ignored.has(path[..end]) { return end }
   }
 
   none
 }
 
-fn Ignores.has_known_beyond(self, path: Str, size: Int) -> Bool {
+fn Ignores.has_known_beyond(self, path: Str, size: Size) -> Bool {
+  claim result == holds_known_beyond(path.bytes, size, @known)
+
   for end in size + 1..path.size + 1 {
+    invariant every folder in @known {
+      every start in 0..path.size {
+        if has_later_folder(folder.bytes) and ends_at_boundary(folder.bytes, path.bytes[start..]) {
+          not (size < start + folder.size < end)
+        }
+      }
+    }
+
     if is_boundary(path, end) and @known.any(known => {
       path[..end].ends_with(known) and prefixes.has_two_folders(known.bytes)
     }) {
