@@ -3,7 +3,9 @@ import printf
 import extra/fuzzy
 import ./findings { Findings }
 import ./groups { Depth, Group }
-import ./ignoring { Ignores }
+import ./ignoring { Ignores, is_ignored }
+
+part proofs/listing
 
 // A list that the user is reading through names only this many files for each group.
 const max_brief_files = 5
@@ -51,9 +53,32 @@ pub spec fn describes(entry: Entry, group: Group, findings: Findings) -> Bool {
 }
 
 fn paths_left(findings: Findings, ignores: Ignores) -> List<Text> {
+  claim every path: Text {
+    result.has(path) == (findings.counts.has(path) and not is_ignored(path.bytes, ignores))
+  }
+
+  claim result.all_distinct(path => path)
+
   var paths = findings.counts.keys()
   paths.retain(path => not ignores.hides(path))
   paths
+}
+
+// Whether each path that was found is either ignored or in exactly one entry, and the entries hold
+// nothing else.
+pub spec fn hold_what_is_left(all: [Entry], findings: Findings, ignores: Ignores) -> Bool {
+  (every path: Text {
+    (any entry in all { entry.paths.has(path) })
+      == (findings.counts.has(path) and not is_ignored(path.bytes, ignores))
+  }) and are_apart(all)
+}
+
+pub spec fn are_apart(all: [Entry]) -> Bool {
+  every later in 0..all.size {
+    every earlier in 0..later {
+      every path in all[earlier].paths { not all[later].paths.has(path) }
+    }
+  }
 }
 
 // Returns an entry for each group of the leaks that aren't ignored, with the highest count first.
@@ -68,19 +93,33 @@ pub fn entries(findings: Findings, ignores: Ignores, depth: Depth) -> List<Entry
     any group in found { describes(entry, group, findings) }
   }
 
+  claim hold_what_is_left(result, findings, ignores)
+  claim every entry in result { not entry.paths.is_empty() }
   claim every index, entry in result { entry.number == index + 1 }
   claim every index in 1..result.size { result[index - 1].count >= result[index].count }
 
   var all =
     groups.group(paths_left(findings, ignores), depth).map(group => entry_for(group, findings))
+  prove all.all_distinct(entry => entry.prefix)
   all.sort_by(entry => (-entry.count, entry.prefix[..]))
+  prove all.all_distinct(entry => entry.prefix)
   for index, edit entry in all { entry.number = index + 1 }
+  prove all.all_distinct(entry => entry.prefix)
+  proof entries_are_apart(all, found, findings)
   all
+}
+
+fn count_ignored(findings: Findings, ignores: Ignores) -> Int {
+  claim result == findings.counts.entry_list().sum(leak => {
+    if is_ignored(leak.key.bytes, ignores) { leak.value.values().sum() } else { 0 }
+  })
+
+  findings.count_where(path => ignores.hides(path))
 }
 
 // Returns the line that ends a listing, if any leaks are ignored.
 pub fn ignored_line(findings: Findings, ignores: Ignores) -> Text? {
-  count = findings.count_where(path => ignores.hides(path))
+  count = count_ignored(findings, ignores)
   if count == 0 { none } else { "Ignored {count.with_noun("leak")}." }
 }
 

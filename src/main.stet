@@ -9,7 +9,7 @@ import ./dialog
 import ./findings { Findings }
 import ./groups
 import ./ignore_file
-import ./ignoring { Ignores }
+import ./ignoring { Ignores, is_ignored }
 import ./listing
 import ./outputs
 import ./prefixes
@@ -75,6 +75,11 @@ fn report_ignored(findings: Findings, ignores: Ignores) {
 }
 
 fn check(findings: Findings, ignores: Ignores, depth: groups.Depth) -> u8 {
+  spec is_clean = every path, _ in findings.counts { is_ignored(path.bytes, ignores) }
+  claim if succeeds {
+    result == if not is_clean { 1 } else if not findings.gaps.is_empty() { 3 } else { 0 }
+  }
+
   left = listing.entries(findings, ignores, depth)
   for entry in left { print_lines(entry.detailed_lines(findings)) }
   report_ignored(findings, ignores)

@@ -17,6 +17,8 @@ pub type Session {
   filter: Text = "",
   chosen: List<Mapping> = [],
 }
+  // The groups are never out of date.
+  claim @entries == listing.entries(@findings, @ignores, @depth)
 
 // What happens after a reply's lines have been shown.
 pub type Next = ask_again | rejected | print_flags(Flags) | leave
@@ -79,6 +81,14 @@ pub fn Session.run<E>(
   }
 
   claim identical(@findings, old @findings)
+
+  // Ignoring keeps the other choices, and changes nothing if it's refused.
+  claim if command is :ignore(_) | :unignore(_) {
+    @chosen == old @chosen
+      and @depth == old @depth
+      and @filter == old @filter
+      and (succeeds or identical(self, old self))
+  }
 
   // Finishing leaves the mappings as they are, and gives one of those two if there are any.
   claim if command is :done {
@@ -218,6 +228,16 @@ fn Session.finish(self) -> Reply {
   }
 
   Reply { lines, next: :print_flags(printed) }
+}
+
+// Whatever is ignored, the same mappings give the same flags, and the same lines but for the count.
+pub proof fn ignoring_changes_no_flag(one: Session, other: Session) {
+  require identical(one.findings, other.findings), one.chosen == other.chosen
+  claim one.finish().next == other.finish().next
+  claim one.finish().lines.size == other.finish().lines.size
+  claim every index, line in one.finish().lines {
+    line == other.finish().lines[index] or line.bytes.starts_with("These flags match ".bytes)
+  }
 }
 
 // GCC's assembler applies the flags again, and no flag can keep a mapping from its own result.
