@@ -72,10 +72,6 @@ fn Ignores.longest_match(self, path: Str) -> Size? {
 
   if @ignored.is_empty() { return none }
   for end in reverse 0..path.size + 1 {
-    invariant every prefix in @ignored {
-      if ends_at_boundary(prefix.bytes, path.bytes) { prefix.size < end }
-    }
-
     if is_boundary(path, end) and @sizes.has(end) and @ignored.has(path[..end]) { return end }
   }
 

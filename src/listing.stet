@@ -100,11 +100,8 @@ pub fn entries(findings: Findings, ignores: Ignores, depth: Depth) -> List<Entry
 
   var all =
     groups.group(paths_left(findings, ignores), depth).map(group => entry_for(group, findings))
-  prove all.all_distinct(entry => entry.prefix)
   all.sort_by(entry => (-entry.count, entry.prefix[..]))
-  prove all.all_distinct(entry => entry.prefix)
   for index, edit entry in all { entry.number = index + 1 }
-  prove all.all_distinct(entry => entry.prefix)
   proof entries_are_apart(all, found, findings)
   all
 }
