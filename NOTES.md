@@ -1,7 +1,10 @@
 # Notes
 
 ## Open questions
-None.
+- **Should a known prefix with a space in it be found further into a path?** Ignoring doesn't change
+  the search, where such a path still ends at the space. So with `--ignore /usr` and
+  `--known '/usr/src/my app'`, `/usr/lib/debug/usr/src/my app/a.dbg` is found as
+  `/usr/lib/debug/usr/src/my`, which holds no known prefix. It's ignored, and `--check` succeeds.
 
 ## Rules that must always hold
 1. I'm never given flags in which one rewrite changes whether or how another matches, on any path.
@@ -44,6 +47,7 @@ None.
 - `unignore` takes one prefix, and no number. `ignores` goes to standard error, as every reply does.
 - In a file of prefixes, white space is Unicode's, and a byte-order mark at the start is dropped. A
   line that isn't UTF-8 is wrong, unless it's a comment. Only the first wrong line is named.
+- A prefix that ends in a space can be ignored by an option or a command, but not from a file.
 - A member of an archive is named as in `lib.a(main.o)`. Unpacking stops 32 levels deep, and says so.
 - A payload counts as a level. It can be an ELF file, but not another script.
 - An ELF file whose segments run past its end has no payload, and isn't reported for that.

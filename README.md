@@ -2,7 +2,8 @@
 
 Finds absolute paths that leaked into a build's outputs, groups them by their leading folders, and
 turns the prefixes that you pick into `-ffile-prefix-map` flags for GCC and Clang. It rejects a set
-of mappings in which one rewrite would change whether or how another matches.
+of mappings in which one rewrite would change whether or how another matches. A script can
+then check that a rebuild leaks nothing but the paths that you ignore.
 
 ## Running it
 Build it with `stet build -o tmp/pathtriage`, and give it files or folders. It only reads them.
@@ -31,6 +32,8 @@ Build it with `stet build -o tmp/pathtriage`, and give it files or folders. It o
 | `list`, `filter TEXT` | Lists all the groups, or those that match part of a path |
 | `show NUMBER` | Lists all of a group's files and paths |
 | `depth N` | Regroups by the first N folders. It starts at 2, or at `--depth` |
+| `ignore GROUP...`, `unignore PREFIX` | Hides the leaks below some prefixes, or drops an ignored prefix, and regroups |
+| `ignores` | Shows the ignored prefixes, as lines for `--ignore-from` |
 | `pick` | Opens a menu of the listed groups. Type to filter, Tab to mark, and Enter to go on |
 | `map GROUP NEW`, `unmap GROUP` | Sets or drops a mapping. GROUP is a number or any prefix. Quote as in a shell |
 | `maps` | Shows the mappings and their conflicts |
@@ -52,8 +55,70 @@ to `/build/pkg` does, the set is still accepted, but `done` warns you:
 Each such mapping gets one line, in the order of `maps`, which names its first such path in byte
 order.
 
-It exits with 1 if the set is rejected, with 2 for a wrong argument or a piped command that's
-refused, and with 3 if some of the outputs couldn't be searched.
+It exits with 1 if the set is rejected or `--check` finds a leak, with 2 for a wrong argument or a
+piped command that's refused, and with 3 if some of the outputs couldn't be searched.
+
+## From triage to a checked rebuild
+First ignore the groups that are harmless, and map your build folder. Here that's `/usr/src/app`.
+
+    $ cd /usr/src/app && make
+    $ pathtriage out > flags
+      1. /usr/include  (4 leaks in 1 file)
+              4  out/app
+      2. /proc/self/exe  (3 leaks in 1 file)
+              3  out/app
+      3. /usr/src/app  (2 leaks in 1 file)
+              2  out/app
+    Type pick to choose prefixes, done to print the flags, or help for more.
+    > ignore 1 /proc
+      1. /usr/src/app  (2 leaks in 1 file)
+              2  out/app
+    Ignored 7 leaks.
+    > map 1 .
+    /usr/src/app -> .  (matches 2 leaks)
+    > ignores
+    /proc
+    /usr/include
+    > done
+    These flags match 2 of 2 leaks.
+
+Paste what `ignores` showed into a file, and keep it with your sources:
+
+    $ cat allow.txt
+    # The system's own
+    /proc
+    /usr/include
+
+Then rebuild with the flags, and have a script check the result:
+
+    $ make clean && make CFLAGS="-g $(cat flags)"
+    $ pathtriage --check --ignore-from allow.txt out
+    Ignored 7 leaks.
+
+`--check` reads no commands, and can't be given with `--list`. It prints each group that's left to
+standard output, with its files and paths, and exits with 1 if there's any. Otherwise it exits with
+3 if something wasn't fully searched, whatever you ignore, and else with 0.
+
+### What's ignored
+`--ignore PREFIX` ignores one prefix, and `--ignore-from FILE` the prefix on each line of a file,
+with no quoting. White space at a line's ends is dropped, and then empty lines and those that begin
+`#` are skipped. An unreadable file or a wrong line exits with 2 before any search. Both options can
+be repeated, and they add up. They don't change what the search finds, so a prefix with a space in
+it has to be `--known` too.
+
+A leak is ignored if an ignored prefix matches it, up to a folder boundary. One exception protects
+your build folder. The leak stays if it holds a known prefix of two or more folders, at its start or
+further in, that ends at a folder boundary beyond the longest ignored prefix that matches. So with
+`--ignore /usr --known /usr/src/app`, both `/usr/src/app/a.c` and `/usr/lib/debug/usr/src/app/a.dbg`
+stay. Ignoring `/usr/src/app` too hides only the first.
+
+`$PWD`, `$HOME` and `$TMPDIR` are known too, so give `--known` in a script that may run outside the
+build folder. Further into a path, a known prefix with a space in it protects nothing, since the
+leak ends at the space.
+
+The groups, filters, menu and "match" counts are as if the ignored leaks had never been found, and
+each listing ends with their count, on standard error. An ignored prefix can still be mapped, and
+ignored paths still get lookalike flags and warnings.
 
 ## What it finds
 It looks inside gzip, zip, tar and ar files, and compressed ELF sections. It names any xz, zstd,
@@ -127,9 +192,21 @@ Flags:
   mapping would change it again. Then the reply that gives the flags has a warning.
 - A warning is made for a mapping exactly when it would rewrite a path that was found twice.
 
+Ignoring:
+- A path is ignored by just the rule above. So one that starts with a known prefix of two or more
+  folders is only ignored if that prefix is, or one inside it.
+- The count of ignored leaks is the sum of just those paths' counts.
+- If `--check` can write its output, it gives 1 if any leak isn't ignored, and otherwise 3 if
+  anything was recorded as not searched, and else 0.
+- Whatever is ignored, the same mappings get the same flags or rejection from `done`, and the same
+  lines but for "These flags match".
+- `ignore` and `unignore` keep the depth, the filter and the mappings, and change nothing if they're
+  refused. A session's groups are always those for its depth and its ignored prefixes.
+
 Groups:
-- Each path that was found is in exactly one group, whose prefix matches it. No group is empty, no
-  two have one prefix, and no longer prefix of another group matches the path.
+- Each path that was found is either ignored and in no group, or in exactly one, whose prefix
+  matches it. No group is empty, no two have one prefix, and no longer prefix of another group
+  matches the path.
 - Two paths share a group exactly when their folders have the same first N names, and the group's
   prefix is the longest folder that its paths share.
 - A group's count is the sum of its paths' counts. Its files are just those that its paths were
@@ -138,10 +215,11 @@ Groups:
 The compiler also checks that no file is written.
 
 ### Where the proofs stop
-They start from the paths and counts that the search found, and from the mappings that a session
-holds. They take as given the guess at whether a path's last name is a file's. They end at the list
-of groups, the lines of a reply and the list of flags. That's before the groups are laid out,
-the lines are shown and the flags are quoted. That GCC and Clang act as above isn't proved.
+They start from the paths, counts and gaps that the search found, and from the mappings and the
+ignored and known prefixes that are held. They take as given the guess at whether a path's last name
+is a file's. They end at the list of groups, the count of ignored leaks, the lines of a reply, the
+list of flags and the code that `--check` chooses. That's before the groups are laid out, the lines
+are shown and the flags are quoted. That GCC and Clang act as above isn't proved.
 
 ### Checked at run time
 The paths that are grouped are absolute and have no final slash, and neither side of a printed flag
@@ -154,6 +232,9 @@ holds `=` or a control character. The program stops if one of those is false.
   payload. Scripts try real archives and installers, and GCC's `-flto`.
 - The commands, the filter, the menu, the "matches" counts, and the rest of a conflict's wording. A
   generated session is compared with a plain model, so no pair is named that doesn't conflict.
+- Which prefixes the options, files and commands ignore, the `Ignored` line, and what `--check`
+  prints. Generated sessions are compared with ones that never found the ignored leaks, and with
+  ones that ignore nothing. A script checks a real rebuild with GCC.
 - That a reply has just those warnings, their order and their wording. They're compared with a plain
   model, and one with what GCC writes.
 - How groups are laid out, and that an output's names and text can't act on the terminal.
