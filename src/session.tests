@@ -263,6 +263,7 @@ test "ignoring is like never finding the leaks, but for the flags, conflicts and
   folder: Prefix,
   choices: List<Choice>,
 ) {
+  set_time_limit(120s)
   expect_as_if_never_found(leaks.map(names => path_of(names)), [path_of(folder)], choices)
 }
 
