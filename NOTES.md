@@ -20,13 +20,19 @@
 8. Every path in an installer's payload is listed, or I'm told that it wasn't fully searched.
 9. A script or program with no payload is never reported on account of one.
 10. If a mapping would rewrite one of my leaked paths twice, I'm warned, and otherwise I'm not.
+    rustc applies the flags only once, so `--rustc` never warns.
 11. `--check` succeeds exactly when everything was searched and every leak is ignored.
 12. Whatever I ignore, the same mappings give the same flags, conflicts and warnings.
+13. When I'm given flags for rustc, there's exactly one for each of my mappings, and no other.
+14. Nothing that's done for rustc changes a run without `--rustc`, but for the help.
 
 ## Other rules
 - A prefix matches only from a path's start. So `/home/ann` conflicts with `/home/ann/build`, but
   `/build` doesn't.
 - Paths are Unix paths in UTF-8, compared as they're spelled. `..` and links aren't resolved.
+- With `--rustc`, conflicts alone are judged as rustc compares paths, passing over extra slashes and
+  lone `.` names, since rule 1 would fail otherwise. So `/a//b` and `/a/./b` are two mappings that
+  conflict, and `/.` conflicts with any other. A flag still has each side as it was typed.
 - A name is made of letters, digits, `. _ - + @ ~ %` and printable characters outside ASCII. Slashes
   and full stops at a path's end are dropped.
 - The known prefixes are `/home`, `/Users`, `/root`, `/tmp`, each `--known`, and `$HOME`, `$TMPDIR`
@@ -59,8 +65,8 @@
 - A mapping can't conflict with itself, and two can have the same replacement.
 - Slashes at the end of a prefix or a replacement are dropped. Neither can hold `=` or a control
   character, and `/` can't be a prefix.
-- Compilers ignore folder boundaries. So if `/home/ann` is mapped and `/home/anna` leaked, a later
-  flag maps `/home/anna` to itself. The flags' order matters, and a folder that didn't leak into the
-  searched outputs gets no such flag.
+- GCC and Clang ignore folder boundaries. So without `--rustc`, if `/home/ann` is mapped and
+  `/home/anna` leaked, a later flag maps `/home/anna` to itself. The flags' order matters, and a
+  folder that didn't leak into the searched outputs gets no such flag.
 - GCC's assembler applies the flags a second time. So a lookalike folder in a replacement, or in
   what a leaked path becomes, gets such a flag too.
