@@ -1,10 +1,7 @@
 # Notes
 
 ## Open questions
-- **Should a known prefix with a space in it be found further into a path?** Ignoring doesn't change
-  the search, where such a path still ends at the space. So with `--ignore /usr` and
-  `--known '/usr/src/my app'`, `/usr/lib/debug/usr/src/my app/a.dbg` is found as
-  `/usr/lib/debug/usr/src/my`, which holds no known prefix. It's ignored, and `--check` succeeds.
+None.
 
 ## Rules that must always hold
 1. I'm never given flags in which one rewrite changes whether or how another matches, on any path.

@@ -114,7 +114,9 @@ stay. Ignoring `/usr/src/app` too hides only the first.
 
 `$PWD`, `$HOME` and `$TMPDIR` are known too, so give `--known` in a script that may run outside the
 build folder. Further into a path, a known prefix with a space in it protects nothing, since the
-leak ends at the space.
+leak ends at the space. So with `--ignore /usr --known '/usr/src/my app'`, the path
+`/usr/lib/debug/usr/src/my app/a.dbg` is found as `/usr/lib/debug/usr/src/my`. That's ignored, and
+`--check` succeeds.
 
 The groups, filters, menu and "match" counts are as if the ignored leaks had never been found, and
 each listing ends with their count, on standard error. An ignored prefix can still be mapped, and
