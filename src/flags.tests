@@ -1,5 +1,5 @@
 fn line_for(pairs: [(Str, Str)], leaked_paths: [Text]) -> Text {
-  set = mappings.check(pairs.map(((prefix, replacement)) => Mapping { prefix, replacement }))
+  set = mappings.check(:gcc, pairs.map(((prefix, replacement)) => Mapping { prefix, replacement }))
   Flags.new(set, leaked_paths).line()
 }
 

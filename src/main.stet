@@ -117,7 +117,7 @@ fn run(options: Options) -> u8 {
     return finished
   }
 
-  match dialog.run(Session.new(findings, ignores, options.depth)) {
+  match dialog.run(Session.new(:gcc, findings, ignores, options.depth)) {
     :finished => finished
     :rejected => exit_rejected
     :mistake => exit_failed

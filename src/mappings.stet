@@ -1,4 +1,5 @@
 // Mappings, and the check that a set of them is free of conflicts.
+import ./compilers { Compiler, as_compared }
 import ./prefixes { ends_at_boundary, matches }
 
 pub data Mapping { prefix: Text, replacement: Text }
@@ -59,20 +60,27 @@ fn disturbed_path(first: Mapping, second: Mapping) -> Text? {
   none
 }
 
-// `first` disturbs `second` on the path `example`.
-pub data Conflict { first: Mapping, second: Mapping, example: Text }
-
-fn find_conflict(one: Mapping, other: Mapping) -> Conflict? {
-  if disturbed_path(one, other) is some(example) {
-    return Conflict { first: one, second: other, example }
-  }
-
-  Conflict { first: other, second: one, example: try disturbed_path(other, one) }
+// Returns the mapping with each side spelled as the compiler compares it.
+fn Mapping.compared_by(self, compiler: Compiler) -> Mapping {
+  Mapping { prefix: compiler.compared(@prefix), replacement: compiler.compared(@replacement) }
 }
 
-pub spec fn are_independent(one: Mapping, other: Mapping) -> Bool {
+// Whether `first` disturbs `second` on this path, when the compiler does the comparing.
+pub spec fn disturbs_for(compiler: Compiler, first: Mapping, second: Mapping, path: [u8]) -> Bool {
+  compared = as_compared(compiler, path)
+  prefix = as_compared(compiler, first.prefix.bytes)
+  other = as_compared(compiler, second.prefix.bytes)
+  if not ends_at_boundary(prefix, compared) { return false }
+  made = first.replacement.bytes + compared[prefix.size..]
+  ends_at_boundary(other, compared) or ends_at_boundary(other, as_compared(compiler, made))
+}
+
+// `first` disturbs `second` on the path `example`, which is spelled as the compiler compares it.
+pub data Conflict { first: Mapping, second: Mapping, example: Text }
+
+pub spec fn are_independent(compiler: Compiler, one: Mapping, other: Mapping) -> Bool {
   every path: List<u8> {
-    not disturbs(one, other, path) and not disturbs(other, one, path)
+    not disturbs_for(compiler, one, other, path) and not disturbs_for(compiler, other, one, path)
   }
 }
 
@@ -81,48 +89,54 @@ pub spec fn is_about(conflict: Conflict, one: Mapping, other: Mapping) -> Bool {
     or (conflict.first == other and conflict.second == one)
 }
 
-pub spec fn is_free_of_conflicts(set: [Mapping]) -> Bool {
+pub spec fn is_free_of_conflicts(compiler: Compiler, set: [Mapping]) -> Bool {
   every later in 0..set.size {
-    every earlier in 0..later { are_independent(set[earlier], set[later]) }
+    every earlier in 0..later { are_independent(compiler, set[earlier], set[later]) }
   }
 }
 
 // Each of these conflicts is real, and is between two of the set's mappings.
-pub spec fn are_real(found: [Conflict], set: [Mapping]) -> Bool {
+pub spec fn are_real(compiler: Compiler, found: [Conflict], set: [Mapping]) -> Bool {
   every conflict in found {
-    disturbs(conflict.first, conflict.second, conflict.example.bytes) and any later in 0..set.size {
-      any earlier in 0..later { is_about(conflict, set[earlier], set[later]) }
-    }
+    disturbs_for(compiler, conflict.first, conflict.second, conflict.example.bytes)
+      and any later in 0..set.size {
+        any earlier in 0..later { is_about(conflict, set[earlier], set[later]) }
+      }
   }
 }
 
-pub spec fn miss_no_pair(found: [Conflict], set: [Mapping]) -> Bool {
+pub spec fn miss_no_pair(compiler: Compiler, found: [Conflict], set: [Mapping]) -> Bool {
   every later in 0..set.size {
     every earlier in 0..later {
-      are_independent(set[earlier], set[later])
+      are_independent(compiler, set[earlier], set[later])
         or any conflict in found { is_about(conflict, set[earlier], set[later]) }
     }
   }
 }
 
 // Returns one conflict for each pair of mappings that has any.
-pub fn conflicts(set: [Mapping]) -> List<Conflict> {
-  claim are_real(result, set)
-  claim miss_no_pair(result, set)
+pub fn conflicts(compiler: Compiler, set: [Mapping]) -> List<Conflict> {
+  claim are_real(compiler, result, set)
+  claim miss_no_pair(compiler, result, set)
 
+  compared = set.map(mapping => mapping.compared_by(compiler))
   var found = List<Conflict>()
   for later in 0..set.size {
     // The invariants only make the proof quick.
-    invariant miss_no_pair(found, set[..later])
+    invariant miss_no_pair(compiler, found, set[..later])
 
     for earlier in 0..later {
-      invariant miss_no_pair(found, set[..later])
+      invariant miss_no_pair(compiler, found, set[..later])
       invariant every done in 0..earlier {
-        are_independent(set[done], set[later])
+        are_independent(compiler, set[done], set[later])
           or any conflict in found { is_about(conflict, set[done], set[later]) }
       }
 
-      if find_conflict(set[earlier], set[later]) is some(conflict) { found.push(conflict) }
+      if disturbed_path(compared[earlier], compared[later]) is some(example) {
+        found.push(Conflict { first: set[earlier], second: set[later], example })
+      } else if disturbed_path(compared[later], compared[earlier]) is some(example) {
+        found.push(Conflict { first: set[later], second: set[earlier], example })
+      }
     }
   }
 
@@ -130,25 +144,25 @@ pub fn conflicts(set: [Mapping]) -> List<Conflict> {
 }
 
 // A set that has passed the check. Only `check` can make one.
-pub type CheckedSet { pub readonly mappings: List<Mapping> }
-  claim is_free_of_conflicts(@mappings)
+pub type CheckedSet { pub readonly compiler: Compiler, pub readonly mappings: List<Mapping> }
+  claim is_free_of_conflicts(@compiler, @mappings)
 
 pub data Rejected { conflicts: List<Conflict> }
 
-pub fn check(set: [Mapping]) -> CheckedSet {
-  claim succeeds == is_free_of_conflicts(set)
-  claim if succeeds { result.mappings == set }
+pub fn check(compiler: Compiler, set: [Mapping]) -> CheckedSet {
+  claim succeeds == is_free_of_conflicts(compiler, set)
+  claim if succeeds { result.compiler == compiler and result.mappings == set }
   claim if fails rejected {
-    are_real(rejected.conflicts, set) and miss_no_pair(rejected.conflicts, set)
+    are_real(compiler, rejected.conflicts, set) and miss_no_pair(compiler, rejected.conflicts, set)
   }
 
-  found = conflicts(set)
+  found = conflicts(compiler, set)
   if not found.is_empty() { fail Rejected { conflicts: found } }
-  CheckedSet { mappings: copy set }
+  CheckedSet { compiler, mappings: copy set }
 }
 
 // The harm that the check is there to prevent: a result that depends on the order of the rewrites.
 pub proof fn order_is_irrelevant(one: Mapping, other: Mapping, path: List<u8>) {
-  require are_independent(one, other)
+  require are_independent(:gcc, one, other)
   claim rewritten(other, rewritten(one, path)) == rewritten(one, rewritten(other, path))
 }

@@ -1,6 +1,7 @@
 // The user's choices, and what each command does to them. It uses no ports.
 import shlex
 import ./commands { Command, Refused, Target }
+import ./compilers { Compiler }
 import ./findings { Findings }
 import ./flags { Flags, is_compiled_as_mapped, is_compiled_twice, is_rewritten_once }
 import ./groups { Depth }
@@ -10,6 +11,7 @@ import ./mappings { Conflict, Mapping, are_independent, is_free_of_conflicts, re
 import ./prefixes
 
 pub type Session {
+  compiler: Compiler,
   findings: Findings,
   ignores: Ignores,
   depth: Depth,
@@ -25,9 +27,14 @@ pub type Next = ask_again | rejected | print_flags(Flags) | leave
 
 pub data Reply { lines: List<Text>, next: Next = :ask_again }
 
-pub fn Session.new(take findings: Findings, take ignores: Ignores, depth: Depth) -> Session {
+pub fn Session.new(
+  compiler: Compiler,
+  take findings: Findings,
+  take ignores: Ignores,
+  depth: Depth,
+) -> Session {
   entries = listing.entries(findings, ignores, depth)
-  Session { findings, ignores, depth, entries }
+  Session { compiler, findings, ignores, depth, entries }
 }
 
 spec fn names_conflict(line: Text, first: Mapping, second: Mapping) -> Bool {
@@ -40,10 +47,10 @@ spec fn names_conflict(line: Text, first: Mapping, second: Mapping) -> Bool {
   )
 }
 
-spec fn names_each_conflict(lines: [Text], set: [Mapping]) -> Bool {
+spec fn names_each_conflict(compiler: Compiler, lines: [Text], set: [Mapping]) -> Bool {
   every later in 0..set.size {
     every earlier in 0..later {
-      are_independent(set[earlier], set[later]) or any line in lines {
+      are_independent(compiler, set[earlier], set[later]) or any line in lines {
         names_conflict(line, set[earlier], set[later])
           or names_conflict(line, set[later], set[earlier])
       }
@@ -63,7 +70,7 @@ pub fn Session.run<E>(
 ) -> Reply {
   // Whichever command gives flags, they're right for the user's mappings and for all that leaked.
   claim if succeeds and result.next is :print_flags(printed) {
-    is_free_of_conflicts(@chosen) and every path, _ in @findings.counts {
+    is_free_of_conflicts(@compiler, @chosen) and every path, _ in @findings.counts {
       is_compiled_as_mapped(printed.in_order, @chosen, path.bytes)
         and every mapping in @chosen { is_rewritten_once(printed.in_order, mapping, path.bytes) }
     }
@@ -77,10 +84,11 @@ pub fn Session.run<E>(
   }
 
   claim if succeeds and result.next is :rejected {
-    not is_free_of_conflicts(@chosen) and names_each_conflict(result.lines, @chosen)
+    not is_free_of_conflicts(@compiler, @chosen)
+      and names_each_conflict(@compiler, result.lines, @chosen)
   }
 
-  claim identical(@findings, old @findings)
+  claim identical(@findings, old @findings) and @compiler == old @compiler
 
   // Ignoring keeps the other choices, and changes nothing if it's refused.
   claim if command is :ignore(_) | :unignore(_) {
@@ -187,9 +195,9 @@ fn Session.choose(edit self, mapping: Mapping) {
 
 fn Session.map(edit self, mapping: Mapping) -> List<Text> {
   @choose(mapping)
-  involved = mappings.conflicts(@chosen)
+  involved = mappings.conflicts(@compiler, @chosen)
     .filter(conflict => conflict.first == mapping or conflict.second == mapping)
-  [@describe(mapping)] + involved.map(conflict => describe_conflict(conflict))
+  [@describe(mapping)] + involved.map(conflict => describe_conflict(@compiler, conflict))
 }
 
 fn Session.unmap(edit self, prefix: Text) -> Text {
@@ -202,13 +210,13 @@ fn Session.unmap(edit self, prefix: Text) -> Text {
 fn Session.maps(self) -> List<Text> {
   if @chosen.is_empty() { return ["Nothing is mapped."] }
   @chosen.map(mapping => @describe(mapping))
-    + mappings.conflicts(@chosen).map(conflict => describe_conflict(conflict))
+    + mappings.conflicts(@compiler, @chosen).map(conflict => describe_conflict(@compiler, conflict))
 }
 
 fn Session.finish(self) -> Reply {
   if @chosen.is_empty() { return Reply { lines: ["Nothing is mapped."], next: :leave } }
-  set = mappings.check(@chosen) catch rejected {
-    conflicts = rejected.conflicts.map(conflict => describe_conflict(conflict))
+  set = mappings.check(@compiler, @chosen) catch rejected {
+    conflicts = rejected.conflicts.map(conflict => describe_conflict(@compiler, conflict))
     return Reply { lines: conflicts + ["The mappings are rejected."], next: :rejected }
   }
 
@@ -233,6 +241,7 @@ fn Session.finish(self) -> Reply {
 // Whatever is ignored, the same mappings give the same flags, and the same lines but for the count.
 pub proof fn ignoring_changes_no_flag(one: Session, other: Session) {
   require identical(one.findings, other.findings), one.chosen == other.chosen
+  require one.compiler == other.compiler
   claim one.finish().next == other.finish().next
   claim one.finish().lines.size == other.finish().lines.size
   claim every index, line in one.finish().lines {
@@ -259,14 +268,17 @@ fn Session.describe(self, mapping: Mapping) -> Text {
   "{mapping.prefix} -> {shlex.quote(mapping.replacement)}  (matches {count.with_noun("leak")})"
 }
 
-fn describe_conflict(conflict: Conflict) -> Text {
+fn describe_conflict(compiler: Compiler, conflict: Conflict) -> Text {
   claim names_conflict(result, conflict.first, conflict.second)
 
   Conflict { first, second, example } = conflict
-  reason = if prefixes.matches(second.prefix, example) {
+  reason = if example.is_empty() {
+    "both match /"  // To rustc, a prefix such as /. is the root.
+  } else if prefixes.matches(compiler.compared(second.prefix), example) {
     "both match {example}"
   } else {
-    "{example} becomes {first.replacement}{example[first.prefix.size..]}, which {second.prefix} matches"
+    rest = example[compiler.compared(first.prefix).size..]
+    "{example} becomes {first.replacement}{rest}, which {second.prefix} matches"
   }
 
   "Conflict between {first.prefix} and {second.prefix}: {reason}."

@@ -70,7 +70,7 @@ fn named_pairs(reply: Reply) -> List<List<Text>> {
 fn Session.enter(edit self, line: Str) -> Reply { @run(commands.parse(line), _ => []) }
 
 test "a session names just the pairs that conflict, or gives the latest mappings" (steps: Steps) {
-  var session = Session.new(Findings.new([]), Ignores.new([]), 2), model = Map<Text, Text>()
+  var session = Session.new(:gcc, Findings.new([]), Ignores.new([]), 2), model = Map<Text, Text>()
   for step in steps {
     (prefix, replacement) = match step {
       :map(from, to) => (path_of(from), path_of(to))
@@ -129,7 +129,7 @@ fn expected_warnings(set: [Mapping], leaked: [Text]) -> List<Text> {
 fn expect_right_warnings(set: [Mapping], leaked: [Text]) {
   var findings = Findings.new(Name.all.map(name => "{name.text}"))
   findings.search("out", leaked.join("\n"))
-  var session = Session.new(findings, Ignores.new([]), 2)
+  var session = Session.new(:gcc, findings, Ignores.new([]), 2)
   for mapping in set {
     _ = session.enter("map {mapping.prefix} '{mapping.replacement}'")
   }
@@ -184,7 +184,7 @@ type Number = Int where 1 <= it <= 3
 fn session_on(leaked: [Text], known: [Text], depth: Depth) -> Session {
   var findings = Findings.new(Name.all.map(name => "{name.text}"))
   findings.search("out", leaked.join("\n"))
-  Session.new(findings, Ignores.new(known), depth)
+  Session.new(:gcc, findings, Ignores.new(known), depth)
 }
 
 fn without_counts(reply: Reply) -> List<Text> {
@@ -288,4 +288,19 @@ test "that holds for any three choices that bear on each other" {
       }
     }
   }
+}
+
+test "a conflict for rustc names the prefixes as they were typed" {
+  (first, second, expected) = each(
+    ("/a//b x", "/a/./b/c y", "/a//b and /a/./b/c: both match /a/b/c."),
+    ("/./a /b/.", "/b//c y", "/./a and /b//c: /a/c becomes /b/./c, which /b//c matches."),
+    ("/. x", "//. y", "/. and //.: both match /."),
+  )
+  var session = Session.new(:rustc, Findings.new([]), Ignores.new([]), 2)
+  _ = session.enter("map {first}")
+  conflict = "Conflict between {expected}"
+  expect session.enter("map {second}").lines[1..] == [conflict]
+  expect session.enter("maps").lines[2..] == [conflict]
+  expect session.enter("done")
+    == Reply { lines: [conflict, "The mappings are rejected."], next: :rejected }
 }
