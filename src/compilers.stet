@@ -1,8 +1,11 @@
 // The compilers that flags are printed for, and how each compares paths.
 import ./prefixes { ends_at_boundary }
 
-// Clang takes GCC's flags.
-pub type Compiler = gcc | rustc
+// Clang takes GCC's flags. Given an empty replacement, rustc would drop the slash after the prefix.
+pub table Compiler | option: Str           | empty_replacement: Str {
+  gcc              | "-ffile-prefix-map"   | ""
+  rustc            | "--remap-path-prefix" | "/"
+}
 
 // The path without each slash that leads to no name, or to a lone full stop. So the root is empty,
 // as no prefix has a final slash, and a relative path stays relative.

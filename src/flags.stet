@@ -1,16 +1,18 @@
-// Turns a checked set into flags for GCC and Clang.
+// Turns a checked set into flags for GCC and Clang, or for rustc.
 //
-// Those compilers know nothing of folder boundaries, so a flag for /home/ann also rewrites
+// GCC and Clang know nothing of folder boundaries, so a flag for /home/ann also rewrites
 // /home/anna. They do use the last flag that matches. So a later flag that maps /home/anna to
 // itself protects it. What a mapping makes of a path needs that too, since GCC passes the flags on
-// to its assembler, which applies them again.
+// to its assembler, which applies them again. rustc compares whole names and applies the flags
+// once, so it needs none of that.
 import shlex
+import ./compilers { Compiler }
 import ./mappings { CheckedSet, Mapping, disturbs, rewrites_twice, rewritten }
 import ./prefixes { ends_at_boundary }
 
 part proofs/flags
 
-// What a compiler makes of a path. It uses the last flag whose prefix the path starts with,
+// What GCC makes of a path. It uses the last flag whose prefix the path starts with,
 // wherever that ends.
 pub spec fn compiled(flags: [Mapping], path: [u8]) -> [u8] {
   at = flags.find_last_where(flag => path.starts_with(flag.prefix.bytes)) else return path
@@ -49,14 +51,23 @@ pub spec fn is_compiled_twice(flags: [Mapping], path: [u8]) -> Bool {
   compiled(flags, compiled(flags, path)) != compiled(flags, path)
 }
 
-// Only `Flags.new` can make these, and it takes a set that has passed the check.
+// These can only be made from a set that has passed the check for their compiler.
 pub type Flags {
+  pub readonly compiler: Compiler,
   pub readonly in_order: List<Mapping>,
   // The folders that have a flag just to keep them as they are.
   pub readonly lookalikes: List<Text>,
 }
 
-pub fn Flags.new(set: CheckedSet, leaked_paths: [Text]) -> Flags {
+pub fn Flags.for_rustc(set: CheckedSet) -> Flags {
+  proved require set.compiler is :rustc
+
+  in_order = set.mappings.sorted_by(mapping => mapping.prefix[..])
+  Flags { compiler: :rustc, in_order, lookalikes: [] }
+}
+
+pub fn Flags.for_gcc(set: CheckedSet, leaked_paths: [Text]) -> Flags {
+  proved require set.compiler is :gcc
   claim every path in leaked_paths {
     is_compiled_as_mapped(result.in_order, set.mappings, path.bytes)
   }
@@ -127,7 +138,7 @@ pub fn Flags.new(set: CheckedSet, leaked_paths: [Text]) -> Flags {
     replacement_protects_results(in_order, set, lookalikes, mapping)
   }
 
-  Flags { in_order, lookalikes }
+  Flags { compiler: :gcc, in_order, lookalikes }
 }
 
 // Returns each replacement, and what the mappings make of the leaked paths.
@@ -184,13 +195,18 @@ fn lookalike(prefix: Str, path: Str) -> Text? {
 }
 
 // Returns the flags as one line for a shell.
-pub fn Flags.line(self) -> Text { @in_order.map(mapping => flag(mapping)).join(" ") }
+pub fn Flags.line(self) -> Text { @in_order.map(mapping => flag(@compiler, mapping)).join(" ") }
 
 // The sides are quoted separately so that an ordinary flag has no quotes, and also works in $(…).
-fn flag(mapping: Mapping) -> Text {
+fn flag(compiler: Compiler, mapping: Mapping) -> Text {
   // An = would move the place where a compiler splits the flag, which the claims take for granted.
   require prefixes.fits_in_flag(mapping.prefix) and prefixes.fits_in_flag(mapping.replacement)
 
-  replacement = if mapping.replacement.is_empty() { "" } else { shlex.quote(mapping.replacement) }
-  "-ffile-prefix-map={shlex.quote(mapping.prefix)}={replacement}"
+  replacement = if mapping.replacement.is_empty() {
+    compiler.empty_replacement
+  } else {
+    shlex.quote(mapping.replacement)
+  }
+
+  "{compiler.option}={shlex.quote(mapping.prefix)}={replacement}"
 }

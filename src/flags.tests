@@ -1,6 +1,6 @@
 fn line_for(pairs: [(Str, Str)], leaked_paths: [Text]) -> Text {
   set = mappings.check(:gcc, pairs.map(((prefix, replacement)) => Mapping { prefix, replacement }))
-  Flags.new(set, leaked_paths).line()
+  Flags.for_gcc(set, leaked_paths).line()
 }
 
 test "each mapping is one word for a shell" {
@@ -102,4 +102,10 @@ test "a compiler rewrites leaked paths only at folder boundaries" (
 
     expect as_gcc_would(flags, path) == expected
   }
+}
+
+test "a shell and rustc read back each side as it was" (name: Side, replacement: Side) {
+  set = mappings.check(:rustc, [Mapping { prefix: "/{name}", replacement }])
+  expect shlex.split(Flags.for_rustc(set).line())
+    == ["--remap-path-prefix=/{name}={if replacement.is_empty() { "/" } else { replacement }}"]
 }

@@ -68,17 +68,21 @@ pub fn Session.run<E>(
   command: Command,
   pick: fn([Entry]) -> List<Mapping> fails E | Refused,
 ) -> Reply {
-  // Whichever command gives flags, they're right for the user's mappings and for all that leaked.
+  // Whichever command gives flags, they're for the user's compiler, and a set with no conflict.
   claim if succeeds and result.next is :print_flags(printed) {
-    is_free_of_conflicts(@compiler, @chosen) and every path, _ in @findings.counts {
+    printed.compiler == @compiler and is_free_of_conflicts(@compiler, @chosen)
+  }
+
+  // GCC's are right for the user's mappings and for all that leaked.
+  claim if @compiler is :gcc and succeeds and result.next is :print_flags(printed) {
+    every path, _ in @findings.counts {
       is_compiled_as_mapped(printed.in_order, @chosen, path.bytes)
         and every mapping in @chosen { is_rewritten_once(printed.in_order, mapping, path.bytes) }
     }
   }
 
-  // They come with a warning if a compiler that applies them again would change a leaked path
-  // again.
-  claim if succeeds and result.next is :print_flags(printed) {
+  // They come with a warning if applying them again would change a leaked path again.
+  claim if @compiler is :gcc and succeeds and result.next is :print_flags(printed) {
     has_warning(result.lines)
       or every path, _ in @findings.counts { not is_compiled_twice(printed.in_order, path.bytes) }
   }
@@ -222,11 +226,18 @@ fn Session.finish(self) -> Reply {
 
   // Ignored paths are among these, since a compiler would rewrite them all the same.
   leaked_paths = @findings.counts.keys()
-  printed = Flags.new(set, leaked_paths)
+  printed = match @compiler {
+    :gcc => Flags.for_gcc(set, leaked_paths)
+    :rustc => Flags.for_rustc(set)
+  }
+
   var lines = printed.lookalikes.map(
     folder => "{folder} gets a flag that keeps it as it is, since compilers ignore folder boundaries."
   )
-  lines.extend(@chosen.filter_map(mapping => warning(mapping, leaked_paths)))
+  if @compiler is :gcc {
+    lines.extend(@chosen.filter_map(mapping => warning(mapping, leaked_paths)))
+  }
+
   total = @findings.count_where(path => not @ignores.hides(path))
   lines.push(
     "These flags match {@count_matched(@chosen).with_commas()} of {total.with_noun("leak")}."
