@@ -304,3 +304,89 @@ test "a conflict for rustc names the prefixes as they were typed" {
   expect session.enter("done")
     == Reply { lines: [conflict, "The mappings are rejected."], next: :rejected }
 }
+
+// A name can be typed in several ways that are all the same to rustc.
+table Padding | text: Str {
+  bare        | ""
+  slash       | "/"
+  full_stop   | "/."
+}
+
+data Spelling { names: Replacement, paddings: [Padding; 2], has_final_stop: Bool }
+type SpelledSet = List<(Spelling, Spelling, Bool)> where it.size <= 4
+
+fn Spelling.typed(self) -> Text {
+  var text = ""
+  for index, name in @names { text.add("{@paddings[index].text}{name.text}") }
+  if @has_final_stop { text + "/." } else { text }
+}
+
+// Each mapping is given as it's typed, and then in its plain spelling.
+fn expect_right_for_rustc(given: [(Mapping, Mapping)]) {
+  var findings = Findings.new(Name.all.map(name => "{name.text}"))
+  findings.search("out", "/a/a/a\n/a//b\n/ab/a\n/b/./b\n/b/b/b")
+  var session = Session.new(:rustc, findings, Ignores.new([]), 2)
+  var for_gcc = Session.new(:gcc, findings, Ignores.new([]), 2)
+  var latest = Map<Text, (Mapping, Mapping)>()
+  for (typed, plain) in given {
+    line = "map {typed.prefix} '{typed.replacement}'"
+    expect session.enter(line).lines[0] == for_gcc.enter(line).lines[0]
+    latest[typed.prefix] = (typed, plain)
+  }
+
+  set = latest.values()
+  var pairs = List<List<Text>>()
+  for later, (typed, plain) in set {
+    for (other_typed, other_plain) in set[..later] {
+      if not conflicting_pairs([plain, other_plain]).is_empty() {
+        pairs.push([typed.prefix, other_typed.prefix].sorted())
+      }
+    }
+  }
+
+  reply = session.enter("done")
+  expect named_pairs(reply) == pairs.sorted()
+  match reply.next {
+    :rejected => expect not pairs.is_empty()
+    :print_flags(printed) => {
+      expect pairs.is_empty() and reply.lines == for_gcc.enter("done").lines.last_items(1)
+      flags = latest.keys().sorted().map(prefix => {
+        replacement = latest[prefix].0.replacement
+        "--remap-path-prefix={prefix}={if replacement == "" { "/" } else { replacement }}"
+      })
+
+      expect printed.line() == flags.join(" ")
+    }
+    :leave | :ask_again => expect set.is_empty()
+  }
+}
+
+test "rustc gets one flag for each mapping, unless their plain spellings conflict" (
+  set: SpelledSet,
+) {
+  expect_right_for_rustc(set.map(((from, to, is_relative)) => {
+    // The root can only be typed with a full stop.
+    prefix = if from.names.is_empty() { "/." } else { from.typed() }
+    start = if is_relative { "." } else { "" }
+    (
+      Mapping { prefix, replacement: start + to.typed() },
+      Mapping { prefix: path_of(from.names), replacement: start + path_of(to.names) },
+    )
+  }))
+}
+
+test "that holds for any two mappings of a few spellings" {
+  prefixes = [("/a", "/a"), ("//a/.", "/a"), ("/a/./b", "/a/b"), ("/./ab", "/ab"), ("/.", "")]
+  var mappings = List<(Mapping, Mapping)>()
+  for (prefix, plain_prefix) in prefixes {
+    for (replacement, plain) in prefixes[..] + [("", ""), (".", "."), (".//a", "./a")] {
+      mappings.push(
+        (Mapping { prefix, replacement }, Mapping { prefix: plain_prefix, replacement: plain })
+      )
+    }
+  }
+
+  for one in mappings {
+    for other in mappings { expect_right_for_rustc([one, other]) }
+  }
+}
