@@ -1,6 +1,8 @@
 // The compilers that flags are printed for, and how each compares paths.
 import ./prefixes { ends_at_boundary }
 
+part proofs/compilers
+
 // Clang takes GCC's flags. Given an empty replacement, rustc would drop the slash after the prefix.
 pub table Compiler | option: Str           | empty_replacement: Str {
   gcc              | "-ffile-prefix-map"   | ""
@@ -27,8 +29,14 @@ pub fn Compiler.compared(self, path: Str) -> Text {
 
   if self is :gcc { return path }
   var kept: Text = path.cut('/').0, at = kept.size
+  proof name_is_kept(kept.bytes, path.bytes[at..])
   while at < path.size {
+    decreases path.size - at
+    invariant at <= path.size and is_tail(path.bytes[at..])
+    invariant kept.bytes + without_extras(path.bytes[at..]) == without_extras(path.bytes)
+
     name = path[at + 1..].cut('/').0
+    proof name_is_kept(name.bytes, path.bytes[at + 1 + name.size..])
     if name != "" and name != "." { kept.add("/{name}") }
     at += 1 + name.size
   }

@@ -6,8 +6,10 @@
 // to its assembler, which applies them again. rustc compares whole names and applies the flags
 // once, so it needs none of that.
 import shlex
-import ./compilers { Compiler }
-import ./mappings { CheckedSet, Mapping, disturbs, rewrites_twice, rewritten }
+import ./compilers { Compiler, without_extras }
+import ./mappings {
+  CheckedSet, Mapping, disturbs_for, is_free_of_conflicts, rewrites_twice, rewritten,
+}
 import ./prefixes { ends_at_boundary }
 
 part proofs/flags
@@ -51,6 +53,17 @@ pub spec fn is_compiled_twice(flags: [Mapping], path: [u8]) -> Bool {
   compiled(flags, compiled(flags, path)) != compiled(flags, path)
 }
 
+// Whether there's exactly one flag for each mapping, and no other.
+pub spec fn is_one_for_each(flags: [Mapping], set: [Mapping]) -> Bool {
+  flags.size == set.size
+    and (every mapping in set { flags.count(flag => flag == mapping) == 1 })
+    and every flag in flags { set.has(flag) }
+}
+
+spec fn rustc_matches(flag: Mapping, path: [u8]) -> Bool {
+  ends_at_boundary(without_extras(flag.prefix.bytes), without_extras(path))
+}
+
 // These can only be made from a set that has passed the check for their compiler.
 pub type Flags {
   pub readonly compiler: Compiler,
@@ -61,8 +74,33 @@ pub type Flags {
 
 pub fn Flags.for_rustc(set: CheckedSet) -> Flags {
   proved require set.compiler is :rustc
+  claim is_one_for_each(result.in_order, set.mappings) and result.lookalikes.is_empty()
+  claim result.in_order.map(flag => flag.prefix).is_sorted()
+
+  // A path that a mapping matches is matched by its flag, and by no other that rustc could prefer.
+  claim every mapping in set.mappings {
+    every path: List<u8> {
+      if ends_at_boundary(mapping.prefix.bytes, path) {
+        every flag in result.in_order { rustc_matches(flag, path) == (flag == mapping) }
+      }
+    }
+  }
 
   in_order = set.mappings.sorted_by(mapping => mapping.prefix[..])
+  prove every mapping in set.mappings { set.mappings.count(flag => flag == mapping) == 1 } by {
+    mapping_is_there_once(set.compiler, set.mappings, mapping)
+  }
+
+  prove every mapping in set.mappings {
+    every path: List<u8> {
+      if ends_at_boundary(mapping.prefix.bytes, path) {
+        every flag in in_order { rustc_matches(flag, path) == (flag == mapping) }
+      }
+    }
+  } by {
+    only_own_flag_matches(set, mapping, path)
+  }
+
   Flags { compiler: :rustc, in_order, lookalikes: [] }
 }
 

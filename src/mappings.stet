@@ -2,6 +2,8 @@
 import ./compilers { Compiler, as_compared }
 import ./prefixes { ends_at_boundary, matches }
 
+part proofs/mappings
+
 pub data Mapping { prefix: Text, replacement: Text }
 
 pub spec fn rewritten(mapping: Mapping, path: [u8]) -> [u8] {
@@ -132,6 +134,20 @@ pub fn conflicts(compiler: Compiler, set: [Mapping]) -> List<Conflict> {
           or any conflict in found { is_about(conflict, set[done], set[later]) }
       }
 
+      proof answer_holds_as_typed(
+        compiler,
+        set[earlier],
+        set[later],
+        compared[earlier],
+        compared[later],
+      )
+      proof answer_holds_as_typed(
+        compiler,
+        set[later],
+        set[earlier],
+        compared[later],
+        compared[earlier],
+      )
       if disturbed_path(compared[earlier], compared[later]) is some(example) {
         found.push(Conflict { first: set[earlier], second: set[later], example })
       } else if disturbed_path(compared[later], compared[earlier]) is some(example) {
@@ -162,7 +178,10 @@ pub fn check(compiler: Compiler, set: [Mapping]) -> CheckedSet {
 }
 
 // The harm that the check is there to prevent: a result that depends on the order of the rewrites.
-pub proof fn order_is_irrelevant(one: Mapping, other: Mapping, path: List<u8>) {
-  require are_independent(:gcc, one, other)
+pub proof fn order_is_irrelevant(compiler: Compiler, one: Mapping, other: Mapping, path: List<u8>) {
+  require are_independent(compiler, one, other)
   claim rewritten(other, rewritten(one, path)) == rewritten(one, rewritten(other, path))
+
+  prove not disturbs(one, other, path) by { spelling_disturbs_too(compiler, one, other, path) }
+  prove not disturbs(other, one, path) by { spelling_disturbs_too(compiler, other, one, path) }
 }

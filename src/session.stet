@@ -3,7 +3,9 @@ import shlex
 import ./commands { Command, Refused, Target }
 import ./compilers { Compiler }
 import ./findings { Findings }
-import ./flags { Flags, is_compiled_as_mapped, is_compiled_twice, is_rewritten_once }
+import ./flags {
+  Flags, is_compiled_as_mapped, is_compiled_twice, is_one_for_each, is_rewritten_once,
+}
 import ./groups { Depth }
 import ./ignoring { Ignores }
 import ./listing { Entry }
@@ -71,6 +73,11 @@ pub fn Session.run<E>(
   // Whichever command gives flags, they're for the user's compiler, and a set with no conflict.
   claim if succeeds and result.next is :print_flags(printed) {
     printed.compiler == @compiler and is_free_of_conflicts(@compiler, @chosen)
+  }
+
+  // rustc's are one for each of the user's mappings, and no other.
+  claim if @compiler is :rustc and succeeds and result.next is :print_flags(printed) {
+    is_one_for_each(printed.in_order, @chosen) and not has_warning(result.lines)
   }
 
   // GCC's are right for the user's mappings and for all that leaked.
@@ -238,6 +245,10 @@ fn Session.finish(self) -> Reply {
     lines.extend(@chosen.filter_map(mapping => warning(mapping, leaked_paths)))
   }
 
+  prove @compiler is :rustc
+    or has_warning(lines)
+    or every path in leaked_paths { not is_compiled_twice(printed.in_order, path.bytes) }
+
   total = @findings.count_where(path => not @ignores.hides(path))
   lines.push(
     "These flags match {@count_matched(@chosen).with_commas()} of {total.with_noun("leak")}."
@@ -288,8 +299,8 @@ fn describe_conflict(compiler: Compiler, conflict: Conflict) -> Text {
   } else if prefixes.matches(compiler.compared(second.prefix), example) {
     "both match {example}"
   } else {
-    rest = example[compiler.compared(first.prefix).size..]
-    "{example} becomes {first.replacement}{rest}, which {second.prefix} matches"
+    made = Mapping { ..first, prefix: compiler.compared(first.prefix) }.apply(example)
+    "{example} becomes {made}, which {second.prefix} matches"
   }
 
   "Conflict between {first.prefix} and {second.prefix}: {reason}."

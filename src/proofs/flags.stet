@@ -41,6 +41,7 @@ proof fn mapped_path_is_rewritten(
   lookalikes: [Text],
   path: [u8],
 ) {
+  require set.compiler is :gcc
   require is_longest_last(flags), is_made_of(flags, set.mappings, lookalikes)
   require every folder in lookalikes { not is_mapped(set.mappings, folder.bytes) }
   require is_mapped(set.mappings, path)
@@ -63,7 +64,7 @@ proof fn protected_result_is_kept(
   path: [u8],
 ) {
   require is_longest_last(flags), is_made_of(flags, set.mappings, lookalikes)
-  require set.mappings.has(mapping)
+  require set.compiler is :gcc, set.mappings.has(mapping)
   require not ends_at_boundary(mapping.prefix.bytes, path)
     or is_mapped(set.mappings, rewritten(mapping, path))
     or is_protected(rewritten(mapping, path), set.mappings, lookalikes)
@@ -78,7 +79,7 @@ proof fn protected_result_is_kept(
 
 // Another prefix that reached past the replacement would conflict on a start of this path.
 proof fn prefix_ends_in_replacement(set: CheckedSet, mapping: Mapping, other: Mapping, path: [u8]) {
-  require set.mappings.has(mapping), set.mappings.has(other)
+  require set.compiler is :gcc, set.mappings.has(mapping), set.mappings.has(other)
   require ends_at_boundary(mapping.prefix.bytes, path)
   require not ends_at_boundary(mapping.replacement.bytes, mapping.prefix.bytes)
   claim if rewritten(mapping, path).starts_with(other.prefix.bytes) {
@@ -89,7 +90,7 @@ proof fn prefix_ends_in_replacement(set: CheckedSet, mapping: Mapping, other: Ma
   if rewritten(mapping, path).starts_with(other.prefix.bytes) and beyond > 0 {
     start = path[..mapping.prefix.size + beyond]
     prove rewritten(mapping, start) == other.prefix.bytes
-    prove disturbs(mapping, other, start)  // A checked set rules this out.
+    prove disturbs_for(:gcc, mapping, other, start)  // A checked set rules this out.
   }
 }
 
@@ -102,7 +103,7 @@ proof fn replacement_protects_results(
   mapping: Mapping,
 ) {
   require is_longest_last(flags), is_made_of(flags, set.mappings, lookalikes)
-  require set.mappings.has(mapping)
+  require set.compiler is :gcc, set.mappings.has(mapping)
   require not ends_at_boundary(mapping.replacement.bytes, mapping.prefix.bytes)
   require is_mapped(set.mappings, mapping.replacement.bytes)
     or is_protected(mapping.replacement.bytes, set.mappings, lookalikes)
@@ -119,6 +120,32 @@ proof fn replacement_protects_results(
       }
 
       protected_result_is_kept(flags, set, lookalikes, mapping, path)
+    }
+  }
+}
+
+// A mapping would conflict with a copy of itself.
+proof fn mapping_is_there_once(compiler: Compiler, set: [Mapping], mapping: Mapping) {
+  require is_free_of_conflicts(compiler, set)
+  claim set.count(flag => flag == mapping) == if set.has(mapping) { 1 } else { 0 }
+
+  prove disturbs_for(compiler, mapping, mapping, mapping.prefix.bytes)
+
+  if not set.is_empty() {
+    mapping_is_there_once(compiler, set[..set.size - 1], mapping)
+  }
+}
+
+proof fn only_own_flag_matches(set: CheckedSet, mapping: Mapping, path: [u8]) {
+  require set.compiler is :rustc, set.mappings.has(mapping)
+  claim if ends_at_boundary(mapping.prefix.bytes, path) {
+    every flag in set.mappings { rustc_matches(flag, path) == (flag == mapping) }
+  }
+
+  if ends_at_boundary(mapping.prefix.bytes, path) {
+    compilers.rest_is_compared_alone(:rustc, mapping.prefix.bytes, path, [])
+    prove every flag in set.mappings {
+      flag == mapping or not disturbs_for(:rustc, mapping, flag, path)
     }
   }
 }
