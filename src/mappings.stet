@@ -182,6 +182,7 @@ pub proof fn order_is_irrelevant(compiler: Compiler, one: Mapping, other: Mappin
   require are_independent(compiler, one, other)
   claim rewritten(other, rewritten(one, path)) == rewritten(one, rewritten(other, path))
 
+  // Neither disturbs the other as they're spelled, since either compiler would see that.
   prove not disturbs(one, other, path) by { spelling_disturbs_too(compiler, one, other, path) }
   prove not disturbs(other, one, path) by { spelling_disturbs_too(compiler, other, one, path) }
 }

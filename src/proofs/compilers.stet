@@ -39,9 +39,6 @@ proof fn no_extra_is_left(path: [u8]) {
     no_extra_is_left(path[1..])
     if path[0] == '/' and not ends_at_boundary(['/'], path) {
       prove without_extras(path[1..]) == [path[1]] + without_extras(path[2..])
-      if path[1] == '.' {
-        prove without_extras(path[2..]) == [path[2]] + without_extras(path[3..])
-      }
     }
   }
 }
@@ -62,10 +59,9 @@ pub proof fn rest_is_compared_alone(compiler: Compiler, prefix: [u8], path: [u8]
     == as_compared(compiler, start) + as_compared(compiler, path[prefix.size..])
 
   rest = path[prefix.size..]
-  prove path == prefix + rest
   tail_stays_tail(rest)
   extras_split_at_slash(prefix, rest)
-  extras_split_at_slash(start, rest)
+  extras_split_at_slash(start, rest)  // The same goes for what takes the prefix's place.
 }
 
 // So if the prefix and the path have no extras, the rest has none.

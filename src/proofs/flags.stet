@@ -129,8 +129,6 @@ proof fn mapping_is_there_once(compiler: Compiler, set: [Mapping], mapping: Mapp
   require is_free_of_conflicts(compiler, set)
   claim set.count(flag => flag == mapping) == if set.has(mapping) { 1 } else { 0 }
 
-  prove disturbs_for(compiler, mapping, mapping, mapping.prefix.bytes)
-
   if not set.is_empty() {
     mapping_is_there_once(compiler, set[..set.size - 1], mapping)
   }

@@ -19,7 +19,6 @@ proof fn disturbs_as_compared(
     == disturbs(one, other, as_compared(compiler, path))
 
   compilers.comparing_again_changes_nothing(compiler, path)
-  compilers.comparing_again_changes_nothing(compiler, first.prefix.bytes)
   if ends_at_boundary(one.prefix.bytes, as_compared(compiler, path)) {
     compilers.rest_has_no_extras(
       compiler,
@@ -73,7 +72,6 @@ proof fn spelling_disturbs_too(compiler: Compiler, first: Mapping, second: Mappi
   if ends_at_boundary(first.prefix.bytes, path) {
     compilers.rest_is_compared_alone(compiler, first.prefix.bytes, path, first.replacement.bytes)
     compilers.comparing_again_changes_nothing(compiler, path)
-    compilers.comparing_again_changes_nothing(compiler, first.prefix.bytes)
     compilers.rest_has_no_extras(
       compiler,
       as_compared(compiler, first.prefix.bytes),
