@@ -5,6 +5,16 @@ set -eu
 awk 'BEGIN { for (i = 0; i < 500000; i++) printf "/home/u%d/app/f%d.c\n", i % 100000, i }' > many
 printf 'filter u9999\nmap /home/u7 .\n' | "$PROGRAM" many > flags 2> replies
 grep -qx 'These flags match 5 of 500,000 leaks.' replies
+printf 'map /home/u7 .\n' | "$PROGRAM" --rustc many > flags 2> replies
+grep -qx 'These flags match 5 of 500,000 leaks.' replies
+grep -qxe '--remap-path-prefix=/home/u7=.' flags
+
+# rustc passes over any number of extra slashes and full stops in a prefix.
+status=0
+printf 'map /a%s/b x\nmap /a/b y\n' "$(yes //. | head -n 1000000 | tr -d '\n')" |
+  timeout 60 "$PROGRAM" --rustc flags 2> replies || status=$?
+[ $status = 1 ]
+grep -qF ' and /a/b: both match /a/b.' replies
 
 # Ignoring takes about as long with many prefixes, or many numbers, as with a few.
 awk 'BEGIN { for (i = 1; i < 100000; i++) printf "/home/u%d\n", i }' > allowed
