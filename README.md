@@ -1,9 +1,10 @@
 # pathtriage
 
 Finds absolute paths that leaked into a build's outputs, groups them by their leading folders, and
-turns the prefixes that you pick into `-ffile-prefix-map` flags for GCC and Clang. It rejects a set
-of mappings in which one rewrite would change whether or how another matches. A script can
-then check that a rebuild leaks nothing but the paths that you ignore.
+turns the prefixes that you pick into `-ffile-prefix-map` flags for GCC and Clang, or
+`--remap-path-prefix` flags for rustc. It rejects a set of mappings in which one rewrite would
+change whether or how another matches. A script can then check that a rebuild leaks nothing but the
+paths that you ignore.
 
 ## Running it
 Build it with `stet build -o tmp/pathtriage`, and give it files or folders. It only reads them.
@@ -43,12 +44,12 @@ Only the flags go to standard output, and the end of input counts as `done`, so
 `echo 'map /home/ann/app .' | pathtriage out > flags` works. `pathtriage --list out` just prints
 the groups.
 
-Keep the flags in their order. Compilers ignore folder boundaries, so if you map `/home/ann` and
+Keep the flags in their order. GCC and Clang ignore folder boundaries, so if you map `/home/ann` and
 `/home/anna` leaked too, an extra flag maps that one to itself. So does one for a replacement such
 as `/home/anna`, since GCC's assembler applies the flags a second time.
 
-No flag can keep a mapping from its own result. If one would change a leaked path again, as `/build`
-to `/build/pkg` does, the set is still accepted, but `done` warns you:
+With GCC, no flag can keep a mapping from its own result. If one would change a leaked path again,
+as `/build` to `/build/pkg` does, the set is still accepted, but `done` warns you:
 
     Warning: GCC may rewrite /build/a.c twice, to /build/pkg/pkg/a.c.
 
@@ -122,6 +123,34 @@ The groups, filters, menu and "match" counts are as if the ignored leaks had nev
 each listing ends with their count, on standard error. An ignored prefix can still be mapped, and
 ignored paths still get lookalike flags and warnings.
 
+## A Rust rebuild
+With `--rustc`, you get one `--remap-path-prefix` flag for each mapping, in byte order of the
+prefixes. With `--list` or `--check`, the option changes nothing.
+
+    $ cd /home/ann/app && cargo build
+    $ printf 'map /home/ann/app .\nmap /home/ann/.cargo cargo\n' |
+        pathtriage --rustc target/debug/app > flags
+    $ cat flags
+    --remap-path-prefix=/home/ann/.cargo=cargo --remap-path-prefix=/home/ann/app=.
+    $ RUSTFLAGS="$(cat flags)" cargo build
+    $ pathtriage --check --ignore-from allow.txt target/debug/app
+
+Rust's own library leaks paths too, such as those in `/rustc`, so list those in `allow.txt`.
+
+Cargo splits `RUSTFLAGS` at spaces, and leaves any quotes in. So if the flags have quotes, as they
+do for a name with a space or a letter outside ASCII, have a shell read them first:
+
+    $ eval "set -- $(cat flags)"
+    $ CARGO_ENCODED_RUSTFLAGS=$(IFS=$(printf '\037'); printf %s "$*") cargo build
+
+rustc compares whole folder names, and applies the flags once. So there are no lookalike flags, and
+no warning of a second rewrite. An empty replacement is printed as `/`, since rustc would otherwise
+drop the slash that follows the prefix.
+
+It also passes over extra slashes and lone `.` names, so with `--rustc` the check for conflicts does
+too. `/srv//sdk` then conflicts with `/srv/sdk`, as a prefix or as a replacement. The groups and the
+"match" counts still go by spelling, so rustc may rewrite a leak that isn't counted as matched.
+
 ## What it finds
 It looks inside gzip, zip, tar and ar files, and compressed ELF sections. It names any xz, zstd,
 bzip2, LZ4, lzip, 7z, RPM or SquashFS file or member as not searched, so unpack those first. Each
@@ -178,14 +207,22 @@ is passed over there.
 ### Proved
 Conflicts:
 - A prefix matches a path exactly when it's the whole path or is followed there by a slash.
-- A set is accepted exactly when no rewrite changes whether or how another matches, on any path. Two
-  rewrites from such a set give the same result in either order.
+- A set is accepted exactly when no rewrite changes whether or how another matches, on any path. For
+  rustc, paths are compared there without their extra slashes and lone `.` names. Two rewrites from
+  an accepted set, applied to a path as it's spelled, give the same result in either order.
 - If anything is mapped, `done` gives either flags or a rejection. A rejection's reply has a line
   that names each pair of prefixes that conflicts. Each conflict that the check finds has a path
   that shows it.
 
-Flags:
-- They're given only for a set with no conflict.
+Flags are given only for a set with no conflict for their compiler.
+
+Flags for rustc:
+- There's exactly one for each mapping, and no other. They're in byte order of their prefixes, and
+  the reply that gives them has no warning.
+- Any path that a mapping matches, found or not, is matched by that mapping's flag and by no other,
+  as rustc compares paths.
+
+Flags for GCC and Clang:
 - Take a compiler that ignores folder boundaries and uses the last flag that matches. With the flags
   in their order, it rewrites each path that a mapping matches just as that mapping says, and leaves
   every other path that was found alone. Of the paths that weren't found, it can only wrongly
@@ -217,11 +254,12 @@ Groups:
 The compiler also checks that no file is written.
 
 ### Where the proofs stop
-They start from the paths, counts and gaps that the search found, and from the mappings and the
-ignored and known prefixes that are held. They take as given the guess at whether a path's last name
-is a file's. They end at the list of groups, the count of ignored leaks, the lines of a reply, the
-list of flags and the code that `--check` chooses. That's before the groups are laid out, the lines
-are shown and the flags are quoted. That GCC and Clang act as above isn't proved.
+They start from the paths, counts and gaps that the search found, and from the compiler, the
+mappings and the ignored and known prefixes that are held. They take as given the guess at whether a
+path's last name is a file's. They end at the list of groups, the count of ignored leaks, the lines
+of a reply, the list of flags and the code that `--check` chooses. That's before the groups are laid
+out, the lines are shown and the flags are spelled and quoted. That GCC, Clang and rustc act as
+above isn't proved.
 
 ### Checked at run time
 The paths that are grouped are absolute and have no final slash, and neither side of a printed flag
@@ -240,4 +278,7 @@ holds `=` or a control character. The program stops if one of those is false.
 - That a reply has just those warnings, their order and their wording. They're compared with a plain
   model, and one with what GCC writes.
 - How groups are laid out, and that an output's names and text can't act on the terminal.
-- The flags' text, which scripts give to a real shell and to GCC. Clang hasn't been tried.
+- That `--rustc` chooses rustc, and the rest of its replies. Generated sessions, with extra slashes
+  and full stops, are compared with a plain model.
+- The flags' text, which scripts give to a real shell, to GCC and to rustc. Clang hasn't been tried,
+  and Cargo only by hand.
