@@ -28,14 +28,14 @@ type TypedPrefix = Text
 
 // Finds absolute paths that leaked into a build's outputs, and helps you to map them away.
 data Options {
-  outputs: Outputs,  // a file, or a folder to search all of
-  known: List<TypedPrefix>,  // a folder to find even inside other text
-  ignore: List<TypedPrefix>,  // a folder whose leaks are harmless
-  ignore_from: List<cli.File>,  // a file with such a folder on each line
+  outputs: Outputs,                            // a file, or a folder to search all of
+  known: List<TypedPrefix>,                    // a folder to find even inside other text
+  ignore: List<TypedPrefix>,                   // a folder whose leaks are harmless
+  ignore_from: List<cli.File>,                 // a file with such a folder on each line
   depth: groups.Depth = groups.default_depth,  // how many leading folders a group's paths share
-  list: Bool,  // print the groups, and don't ask for commands
-  check: Bool,  // print the groups in full, and fail if any is left
-  rustc: Bool,  // print the flags for rustc, and not for GCC or Clang
+  list: Bool,                                  // print the groups, and don't ask for commands
+  check: Bool,                                 // print the groups in full, and fail if any is left
+  rustc: Bool,                                 // print the flags for rustc, not for GCC or Clang
 } where not (list and check), "--check can't be given with --list"
 
 Options is cli.Cli {
