@@ -205,61 +205,61 @@ is passed over there.
 
 ## What's proved and what's tested
 ### Proved
+Finding paths, counting them and noticing what wasn't searched are only tested. So nothing here
+proves that an output has no other leak.
+
 Conflicts:
 - A prefix matches a path exactly when it's the whole path or is followed there by a slash.
-- A set is accepted exactly when no rewrite changes whether or how another matches, on any path. For
-  rustc, paths are compared there without their extra slashes and lone `.` names. Two rewrites from
-  an accepted set, applied to a path as it's spelled, give the same result in either order.
-- If anything is mapped, `done` gives either flags or a rejection. A rejection's reply has a line
-  that names each pair of prefixes that conflicts. Each conflict that the check finds has a path
-  that shows it.
-
-Flags are given only for a set with no conflict for their compiler.
+- A set is accepted exactly when no rewrite changes whether or how another matches, on any path.
+  With `--rustc`, extra slashes and lone `.` names are passed over in judging that.
+- Two rewrites from an accepted set give the same result in either order, on a path as it's spelled.
+- If anything is mapped, `done` gives flags or a rejection, and flags only if there's no conflict.
+- A rejection names every pair of prefixes that conflicts. Each conflict that's found is real, and
+  has a path that shows it.
 
 Flags for rustc:
 - There's exactly one for each mapping, and no other. They're in byte order of their prefixes, and
-  the reply that gives them has no warning.
+  come with no warning.
 - Any path that a mapping matches, found or not, is matched by that mapping's flag and by no other,
   as rustc compares paths.
 
-Flags for GCC and Clang:
-- Take a compiler that ignores folder boundaries and uses the last flag that matches. With the flags
-  in their order, it rewrites each path that a mapping matches just as that mapping says, and leaves
-  every other path that was found alone. Of the paths that weren't found, it can only wrongly
-  rewrite one in a lookalike folder, such as `/home/anna` if `/home/ann` is mapped.
-- Applying the flags a second time changes what a path that was found became exactly when its own
-  mapping would change it again. Then the reply that gives the flags has a warning.
-- A warning is made for a mapping exactly when it would rewrite a path that was found twice.
+Flags for GCC and Clang, which ignore folder boundaries and use the last flag that matches:
+- With the flags in their order, any path that a mapping matches is rewritten as that mapping says.
+- Every other path that was found is left alone. So is one that wasn't found, unless it's in a
+  lookalike folder, such as `/home/anna` if `/home/ann` is mapped.
+- If the flags are applied twice, a path that was found changes again exactly when its own mapping
+  would change it again. Just those mappings are judged to need a warning, and if there's any, the
+  flags come with at least one.
 
 Ignoring:
-- A path is ignored by just the rule above. So one that starts with a known prefix of two or more
-  folders is only ignored if that prefix is, or one inside it.
+- A path is ignored exactly as "What's ignored" says. So one that starts with a known prefix of two
+  or more folders is only ignored if that prefix is, or one inside it. A build folder of one name,
+  such as `/build`, has no such protection.
 - The count of ignored leaks is the sum of just those paths' counts.
-- If `--check` can write its output, it gives 1 if any leak isn't ignored, and otherwise 3 if
-  anything was recorded as not searched, and else 0.
-- Whatever is ignored, the same mappings get the same flags or rejection from `done`, and the same
-  lines but for "These flags match".
+- `--check` gives 1 if any path that was found isn't ignored. Otherwise it gives 3 if anything was
+  recorded as not searched, and else 0. That's so long as it can write its output.
+- Whatever you ignore, the same mappings get the same flags, conflicts and warnings from `done`.
 - `ignore` and `unignore` keep the depth, the filter and the mappings, and change nothing if they're
   refused. A session's groups are always those for its depth and its ignored prefixes.
 
 Groups:
 - Each path that was found is either ignored and in no group, or in exactly one, whose prefix
-  matches it. No group is empty, no two have one prefix, and no longer prefix of another group
-  matches the path.
-- Two paths share a group exactly when their folders have the same first N names, and the group's
-  prefix is the longest folder that its paths share.
+  matches it. If several groups' prefixes match it, it's in the one with the longest.
+- No group is empty, and no two have the same prefix.
+- At depth N, two paths share a group exactly when their folders have the same first N names. A
+  group's prefix is the longest folder that its paths share.
 - A group's count is the sum of its paths' counts. Its files are just those that its paths were
   found in, each once and with its own count. Groups are numbered from the highest count.
 
 The compiler also checks that no file is written.
 
 ### Where the proofs stop
-They start from the paths, counts and gaps that the search found, and from the compiler, the
-mappings and the ignored and known prefixes that are held. They take as given the guess at whether a
-path's last name is a file's. They end at the list of groups, the count of ignored leaks, the lines
-of a reply, the list of flags and the code that `--check` chooses. That's before the groups are laid
-out, the lines are shown and the flags are spelled and quoted. That GCC, Clang and rustc act as
-above isn't proved.
+- They don't cover reading your options and commands. So they speak of the mappings, the compiler
+  and the ignored and known prefixes as the program understood them.
+- They don't cover printing: laying out the groups, spelling and quoting the flags, and passing on
+  the exit code.
+- Whether a path's last name is a file's or a folder's is a guess, which they take as given.
+- That GCC, Clang and rustc act as described here isn't proved.
 
 ### Checked at run time
 The paths that are grouped are absolute and have no final slash, and neither side of a printed flag
@@ -275,8 +275,8 @@ holds `=` or a control character. The program stops if one of those is false.
 - Which prefixes the options, files and commands ignore, the `Ignored` line, and what `--check`
   prints. Generated sessions are compared with ones that never found the ignored leaks, and with
   ones that ignore nothing. A script checks a real rebuild with GCC.
-- That a reply has just those warnings, their order and their wording. They're compared with a plain
-  model, and one with what GCC writes.
+- That `done` prints one warning for each mapping that needs it and no other, and their order and
+  wording. They're compared with a plain model, and one with what GCC writes.
 - How groups are laid out, and that an output's names and text can't act on the terminal.
 - That `--rustc` chooses rustc, and the rest of its replies. Generated sessions, with extra slashes
   and full stops, are compared with a plain model.
