@@ -850,3 +850,47 @@ test "--rustc changes nothing with --list or --check, and the help lists it" wit
     expect run_command("--help").stdout.contains("--rustc")
   })
 }
+
+// Returns what --check prints for a group whose leaks are all in one file.
+fn checked_group(number: Int, prefix: Str, file: Str, paths: [(Int, Str)]) -> Text {
+  total = paths.sum(((count, _)) => count)
+  "  {number}. {prefix}  ({total.with_noun("leak")} in 1 file)\n          {total}  {file}\n"
+    + "     Paths:\n"
+    + paths.map(((count, path)) => "          {count}  {path}\n").join("")
+}
+
+test "a known prefix of two folders is found with text joined to its end" with scenarios {
+  with_build(() => {
+    write_file(
+      "app",
+      "\0no name/srv/ci/appassets\0errors/srv/ci/appsrc/main.rs\0no name/builder\0no name/srv/ci/ap\0",
+    )
+    paths = [(1, "/srv/ci/appassets"), (1, "/srv/ci/appsrc/main.rs")]
+    expect run_command("--check --known /srv/ci/app --known /build app")
+      == CommandResult { exit_code: 1, stdout: checked_group(1, "/srv/ci", "app", paths) }
+  })
+}
+
+test "such a leak isn't ignored with what it's in, but can be by its own name" with scenarios {
+  with_build(() => {
+    (alone, inner) = ("/usr/src/appN", "/usr/share/data/usr/src/appassets")
+    write_file("app", "\0{alone}\0{inner}\0/usr/src/apple/z.c\0/usr/include/stdio.h\0")
+    expect run_command("--check --known /usr/src/app --ignore /usr --ignore /usr/src/apple app")
+      == CommandResult {
+        exit_code: 1,
+        stdout: checked_group(1, inner, "app", [(1, inner)])
+          + checked_group(2, alone, "app", [(1, alone)]),
+        stderr: "Ignored 2 leaks.\n",
+      }
+  })
+}
+
+test "such a leak isn't matched by mapping the known prefix" with scenarios {
+  with_build(() => {
+    write_file("app", "\0/srv/ci/app/a.c\0no name/srv/ci/apple/b.c\0")
+    result = run_command("--known /srv/ci/app app", input: "map /srv/ci/app .\n")
+    expect result.exit_code == 0 and result.stderr.ends_with("These flags match 1 of 2 leaks.\n")
+    expect result.stdout
+      == "-ffile-prefix-map=/srv/ci/app=. -ffile-prefix-map=/srv/ci/apple=/srv/ci/apple\n"
+  })
+}
