@@ -1,8 +1,10 @@
-fn paths_in(bytes: [u8], known: [Text] = []) -> List<Text> {
+fn Finder.paths_in(self, bytes: [u8]) -> List<Text> {
   var paths = List<Text>()
-  Finder.new(known).each_path(bytes, path => paths.push(path))
+  @each_path(bytes, path => paths.push(path))
   paths
 }
+
+fn paths_in(bytes: [u8], known: [Text] = []) -> List<Text> { Finder.new(known).paths_in(bytes) }
 
 test "a path that starts a word is found" {
   expect paths_in("\0/opt/app/main.c\0/opt/app\0") == ["/opt/app/main.c", "/opt/app"]
@@ -137,13 +139,55 @@ table Piece | text: Str {
   scheme    | "file:"
   space     | " "
   nul       | "\0"
+  url       | "https:/"
+  build     | "/srv/ci"
+}
+
+fn text_of(pieces: [Piece]) -> Text { pieces.map(piece => piece.text).join("") }
+
+// Returns each text of up to two pieces.
+fn short_texts() -> List<Text> {
+  texts = Piece.all.map(piece => "{piece.text}") + [""]
+  Set.of(texts.flat_map(first => texts.map(second => first + second))).keys()
 }
 
 test "what's found is absolute, and is in the input in that order" (pieces: List<Piece>) {
-  text = pieces.map(piece => piece.text).join("")
+  text = text_of(pieces)
   var rest = text[..]
   for path in paths_in(text) {
     expect prefixes.parse(path) == path
     rest = rest.cut_text(path).1 else panic("{path} isn't in the rest of the input")
+  }
+}
+
+// Returns how many times the bytes spell the prefix, even if those overlap.
+fn spellings(bytes: [u8], prefix: Str) -> Int {
+  List.filled_by(bytes.size, at => at).count(at => bytes[at..].starts_with(prefix))
+}
+
+// The paths don't overlap, so the counts agree only if each spelling is wholly in one of them.
+fn Finder.expect_each_spelling_found(self, bytes: [u8], prefix: Str) {
+  expect @paths_in(bytes).sum(path => spellings(path, prefix)) == spellings(bytes, prefix)
+}
+
+test "each spelling of a known prefix of two folders is in a path that's found" (
+  pieces: List<Piece>,
+) {
+  Finder.new(["/srv/ci"]).expect_each_spelling_found(text_of(pieces), "/srv/ci")
+}
+
+test "that holds between any two short texts, and before any byte" {
+  prefix = "/srv/ci"
+  (finder, texts) = (Finder.new([prefix]), short_texts())
+  for before in texts {
+    for after in texts {
+      finder.expect_each_spelling_found(before + prefix + after, prefix)
+    }
+  }
+
+  for before in Piece.all {
+    for byte in 0..=255 {
+      finder.expect_each_spelling_found(concat([before.text, prefix, [u8(byte)]]), prefix)
+    }
   }
 }

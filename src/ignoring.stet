@@ -60,6 +60,20 @@ pub fn Ignores.hides(self, path: Str) -> Bool {
     }
   }
 
+  // Wherever a path spells a build folder, and whatever follows, only a prefix that reaches as far
+  // can hide it.
+  claim every folder in @known {
+    every start in 0..path.size {
+      if result
+          and has_later_folder(folder.bytes)
+          and path.bytes[start..].starts_with(folder.bytes) {
+        any prefix in @ignored {
+          ends_at_boundary(prefix.bytes, path.bytes) and prefix.size >= start + folder.size
+        }
+      }
+    }
+  }
+
   @longest_match(path) is some(size) and not @has_known_beyond(path, size)
 }
 
