@@ -8,8 +8,8 @@ None.
 2. My set is rejected only for a real conflict, and I'm told each pair of prefixes involved.
 3. A prefix matches only up to a folder boundary, so mapping `/home/ann` leaves `/home/anna` alone.
 4. Each leak is either counted as ignored, or is in exactly one group, whose prefix matches it. It's
-   ignored just when an ignored prefix matches it, and it holds no known prefix of two or more
-   folders that ends at a folder boundary beyond the longest such match.
+   ignored just when an ignored prefix matches it, and it spells no known prefix of two or more
+   folders that ends beyond the longest such match.
 5. If some of my outputs couldn't be searched, I'm told which, and the run doesn't end as a success.
    That includes any data that can't be searched inside a format that the program looks inside.
 6. An output that was searched in full is never reported as unsearched.
@@ -22,6 +22,9 @@ None.
 12. Whatever I ignore, the same mappings give the same flags, conflicts and warnings.
 13. When I'm given flags for rustc, there's exactly one for each of my mappings, and no other.
 14. Nothing that's done for rustc changes a run without `--rustc`, but for the help.
+15. If searched data spells a known prefix of two or more folders, whatever follows it, `--check`
+    fails unless I ignored a prefix that reaches at least as far into that path. The one exception
+    is a prefix with a space in it, further into a path.
 
 ## Other rules
 - A prefix matches only from a path's start. So `/home/ann` conflicts with `/home/ann/build`, but

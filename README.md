@@ -108,10 +108,10 @@ be repeated, and they add up. They don't change what the search finds, so a pref
 it has to be `--known` too.
 
 A leak is ignored if an ignored prefix matches it, up to a folder boundary. One exception protects
-your build folder. The leak stays if it holds a known prefix of two or more folders, at its start or
-further in, that ends at a folder boundary beyond the longest ignored prefix that matches. So with
-`--ignore /usr --known /usr/src/app`, both `/usr/src/app/a.c` and `/usr/lib/debug/usr/src/app/a.dbg`
-stay. Ignoring `/usr/src/app` too hides only the first.
+your build folder. The leak stays if it spells a known prefix of two or more folders, at its start or
+further in, that ends beyond the longest ignored prefix that matches. So with
+`--ignore /usr --known /usr/src/app`, all of `/usr/src/app/a.c`, `/usr/src/appN` and
+`/usr/lib/debug/usr/src/app/a.dbg` stay. Ignoring `/usr/src/app` too hides only the first.
 
 `$PWD`, `$HOME` and `$TMPDIR` are known too, so give `--known` in a script that may run outside the
 build folder. Further into a path, a known prefix with a space in it protects nothing, since the
@@ -197,6 +197,13 @@ a folder known, add `--known '/srv/my build'`. NOTES.md lists those that are kno
 - A known prefix after a name like a file's starts a new path. So `/home/ann.lee/tmp/build` is
   listed as `/home/ann.lee` and `/tmp/build`, unless `/home/ann.lee` is known.
 
+Rust, Go and `.pyc` files join other text to a string's end, so a known prefix of two or more folders
+counts whatever follows it. The leak is listed as it's spelled. With `--known /srv/ci/app`,
+`no name/srv/ci/appassets` gives `/srv/ci/appassets`. A real lookalike, such as `/srv/ci/apple`, is
+listed too, and ignoring it by its own name quiets it. A joined leak isn't counted as matched by a
+mapping of `/srv/ci/app`, since mapped and ignored prefixes have to end at a folder boundary. So does
+a known prefix of one folder.
+
 A known prefix of two or more folders also starts a leak in a URL, and anywhere in a path that
 begins `./` or `../`. So with `--known /home/ann/app`, `../../home/ann/app/a.js` is listed as
 `/home/ann/app/a.js`. A flag may not mend such a leak, though it's counted as matched, since a
@@ -232,9 +239,9 @@ Flags for GCC and Clang, which ignore folder boundaries and use the last flag th
   flags come with at least one.
 
 Ignoring:
-- A path is ignored exactly as "What's ignored" says. So one that starts with a known prefix of two
-  or more folders is only ignored if that prefix is, or one inside it. A build folder of one name,
-  such as `/build`, has no such protection.
+- A path is ignored exactly as "What's ignored" says. So if it spells a known prefix of two or more
+  folders, anywhere and whatever follows, it's only ignored by a prefix that reaches at least as far.
+  A build folder of one name, such as `/build`, has no such protection.
 - The count of ignored leaks is the sum of just those paths' counts.
 - `--check` gives 1 if any path that was found isn't ignored. Otherwise it gives 3 if anything was
   recorded as not searched, and else 0. That's so long as it can write its output.

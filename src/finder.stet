@@ -51,12 +51,17 @@ fn name_before(bytes: [u8], end: Int) -> [u8] {
   bytes[start..end]
 }
 
-// Maps each offset at which a known prefix starts to the end of the longest one there.
+// Maps each offset at which a known prefix starts to the end of the longest one there. Only a
+// prefix of one folder has to end a name, since strings are joined at their ends too.
 fn Finder.known_spans(self, bytes: [u8]) -> Map<Int, Int> {
   var spans = Map<Int, Int>()
   @known.each_end(bytes, (end, index) => {
+    start = end - @known.needle_size(index)
+
     // Matches come in order of their ends, so a longer one replaces a shorter one.
-    if name_char_size(bytes, end) is none { spans[end - @known.needle_size(index)] = end }
+    if name_char_size(bytes, end) is none or prefixes.has_two_folders(bytes[start..end]) {
+      spans[start] = end
+    }
   })
 
   spans
@@ -65,11 +70,10 @@ fn Finder.known_spans(self, bytes: [u8]) -> Map<Int, Int> {
 // Returns where the path that continues at `from` ends. A known prefix that follows a file's name
 // is the start of the next path.
 fn path_end(bytes: [u8], from: Int, known_spans: Map<Int, Int>) -> Int {
-  var end = from
+  var end = name_end(bytes, from)
   while bytes.get(end) == '/' {
-    name_start = end + 1
-    end = name_end(bytes, name_start)
-    if prefixes.looks_like_file(bytes[name_start..end]) and known_spans.has(end) { break }
+    if end > from and prefixes.looks_like_file(bytes[..end]) and known_spans.has(end) { break }
+    end = name_end(bytes, end + 1)
   }
 
   end

@@ -48,7 +48,11 @@ test "a known prefix is found when it's joined to other text" {
   expect paths_in("called unwrap/home/ann/a.rs") == ["/home/ann/a.rs"]
   expect paths_in("/opt/a.rs/home/ann/b.rs") == ["/opt/a.rs", "/home/ann/b.rs"]
   expect paths_in("/var/tmp/build") == ["/var/tmp/build"]
-  expect paths_in("Z/srv/ci/a.py Z/srv/city/b.py", ["/srv/ci"]) == ["/srv/ci/a.py"]
+  expect paths_in("Z/srv/ci/a.py Z/srv/city/b.py", ["/srv/ci"])
+    == ["/srv/ci/a.py", "/srv/city/b.py"]
+  expect paths_in("/opt/a.rs/srv/cimain.rs/tmp/b.rs", ["/srv/ci"])
+    == ["/opt/a.rs", "/srv/cimain.rs", "/tmp/b.rs"]
+  expect paths_in("/srv/a.b/tmp/b.rs", ["/srv/a.b"]) == ["/srv/a.b/tmp/b.rs"]
 }
 
 test "a known prefix is found after a length byte that spells a full stop, as in a .pyc" {
@@ -81,7 +85,7 @@ test "a longer or shorter relative path in text is still passed over" {
 test "a known prefix can hold spaces" {
   known: List<Text> = ["/Users/Ann Lee"]
   expect paths_in("/Users/Ann Lee/a.c /Users/Ann Leeds", known)
-    == ["/Users/Ann Lee/a.c", "/Users/Ann"]
+    == ["/Users/Ann Lee/a.c", "/Users/Ann Leeds"]
 }
 
 // Returns each path of up to four of these names.
@@ -100,8 +104,8 @@ test "a URL or a relative path leaks from its first known prefix of two folders,
   known: List<Text> = ["/srv/ci", "/src", "//src"]
   for folders in short_paths(["srv", "ci", "city", "src", "tmp", ".."]) {
     path = folders + "/a.c"
-    leaks: List<Text> = if path.cut_text("/srv/ci/").1 is some(rest) {
-      ["/srv/ci/{rest}"]
+    leaks: List<Text> = if path.cut_text("/srv/ci").1 is some(rest) {
+      ["/srv/ci{rest}"]
     } else {
       []
     }

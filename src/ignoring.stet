@@ -10,12 +10,12 @@ pub type Ignores {
 }
   claim every prefix in @ignored { @sizes.has(prefix.size) }
 
-// Whether the path holds a known prefix of two or more folders, which ends at a folder boundary
-// beyond its first `size` bytes.
+// Whether the path spells a known prefix of two or more folders, which ends beyond its first `size`
+// bytes.
 pub spec fn holds_known_beyond(path: [u8], size: Int, known: [Text]) -> Bool {
   any folder in known {
     has_later_folder(folder.bytes) and any start in 0..path.size {
-      ends_at_boundary(folder.bytes, path[start..]) and start + folder.size > size
+      path[start..].starts_with(folder.bytes) and start + folder.size > size
     }
   }
 }
@@ -95,23 +95,16 @@ fn Ignores.longest_match(self, path: Str) -> Size? {
 fn Ignores.has_known_beyond(self, path: Str, size: Size) -> Bool {
   claim result == holds_known_beyond(path.bytes, size, @known)
 
-  for end in size + 1..path.size + 1 {
-    invariant every folder in @known {
-      every start in 0..path.size {
-        if has_later_folder(folder.bytes) and ends_at_boundary(folder.bytes, path.bytes[start..]) {
-          not (size < start + folder.size < end)
-        }
-      }
-    }
+  @known.any(folder => prefixes.has_two_folders(folder.bytes) and ends_beyond(folder, path, size))
+}
 
-    if is_boundary(path, end) and @known.any(known => {
-      path[..end].ends_with(known) and prefixes.has_two_folders(known.bytes)
-    }) {
-      return true
-    }
+// Whether the path spells the folder anywhere that ends beyond its first `size` bytes.
+fn ends_beyond(folder: Str, path: Str, size: Size) -> Bool {
+  claim result == any start in 0..=path.size {
+    path.bytes[start..].starts_with(folder.bytes) and start + folder.size > size
   }
 
-  false
+  path.bytes.find_last_bytes(folder.bytes) is some(start) and start + folder.size > size
 }
 
 fn is_boundary(path: Str, at: Int) -> Bool { at == path.size or path[at] == '/' }

@@ -17,7 +17,8 @@ test "a known prefix that ends beyond the longest ignored one keeps a leak" {
   (source, debug) = ("/usr/src/app/a.c", "/usr/lib/debug/usr/src/app/a.dbg")
   system = ignores_of(["/usr"], known: ["/usr/src/app"])
   expect not system.hides(each(source, debug, "/usr/src/app", "/usr/../usr/src/app"))
-  expect system.hides(each("/usr/src/apple/a.c", "/usr/src", "/usr/lib/myusr/src/app"))
+  expect not system.hides("/usr/src/apple/a.c")
+  expect system.hides(each("/usr/src/ap", "/usr/src", "/usr/lib/myusr/src/app"))
 
   both = ignores_of(["/usr/src/app", "/usr"], known: ["/usr/src/app"])
   expect both.hides(source) and not both.hides(debug)

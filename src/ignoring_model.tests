@@ -6,9 +6,7 @@ pub fn should_hide(path: Str, ignored: [Text], known: [Text]) -> Bool {
   for folder in known {
     if folder.split('/').filter(name => not name.is_empty()).size < 2 { continue }
     for start in 0..path.size {
-      if "{path[start..]}/".starts_with("{folder}/") and start + folder.size > longest {
-        return false
-      }
+      if path[start..].starts_with(folder) and start + folder.size > longest { return false }
     }
   }
 

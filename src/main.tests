@@ -61,7 +61,7 @@ test "a known prefix of two folders is found in a URL, and after ./ or ../" with
     command =
       each("--list --known /home/ann/app --known /src a.map", "PWD=/home/ann/app --list a.map")
     expect run_command(command)
-      == CommandResult { stdout: "  1. /home/ann/app  (3 leaks in 1 file)\n          3  a.map\n" }
+      == CommandResult { stdout: "  1. /home/ann  (4 leaks in 1 file)\n          4  a.map\n" }
   })
 }
 
@@ -685,17 +685,18 @@ test "--check shows each group that's left, and exits with 1 even if there's a g
       == CommandResult {
         exit_code: 1,
         stdout: """
-            1. /usr/src/app  (2 leaks in 1 file)
-                    2  new/app
+            1. /usr/src  (3 leaks in 1 file)
+                    3  new/app
                Paths:
                     2  /usr/src/app/a.c
+                    1  /usr/src/apple/z.c
             2. /usr/lib/debug/usr/src/app  (1 leak in 1 file)
                     1  new/app
                Paths:
                     1  /usr/lib/debug/usr/src/app/a.dbg
 
           """,
-        stderr: disk_warning + "Ignored 3 leaks.\n",
+        stderr: disk_warning + "Ignored 2 leaks.\n",
       }
   })
 }
