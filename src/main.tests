@@ -895,3 +895,17 @@ test "such a leak isn't matched by mapping the known prefix" with scenarios {
       == "-ffile-prefix-map=/srv/ci/app=. -ffile-prefix-map=/srv/ci/apple=/srv/ci/apple\n"
   })
 }
+
+test "a known prefix further into a path is kept whole, unless it has a space" with scenarios {
+  with_build(() => {
+    folder = each("/usr/src/app(1)", "/usr/src/app.", "/srv/ann.lee/tmp/app")
+    path = "/usr/lib/debug{folder}"
+    write_file("app", "\0{path}\0")
+    expect run_command("--check --known '{folder}' --ignore /usr --ignore /tmp app").stdout
+      .ends_with("Paths:\n          1  {path}\n")
+
+    write_file("app", "\0/usr/lib/debug/usr/src/my app/a.dbg\0")
+    expect run_command("--check --known '/usr/src/my app' --ignore /usr app")
+      == CommandResult { stderr: "Ignored 1 leak.\n" }
+  })
+}
