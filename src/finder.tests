@@ -145,6 +145,7 @@ table Piece | text: Str {
   nul       | "\0"
   url       | "https:/"
   build     | "/srv/ci"
+  comma     | ","
 }
 
 fn text_of(pieces: [Piece]) -> Text { pieces.map(piece => piece.text).join("") }
@@ -174,10 +175,28 @@ fn Finder.expect_each_spelling_found(self, bytes: [u8], prefix: Str) {
   expect @paths_in(bytes).sum(path => spellings(path, prefix)) == spellings(bytes, prefix)
 }
 
+// Returns the prefix that's a slash and this text, if a user could give it.
+fn prefix_of(text: Str) -> Text? { "{try prefixes.parse("/{text}")}" }
+
+// README.md gives a limit for a prefix with a space.
+fn is_always_found(prefix: Str) -> Bool {
+  prefix.split('/').filter(name => not name.is_empty()).size >= 2 and not prefix.has(' ')
+}
+
 test "each spelling of a known prefix of two folders is in a path that's found" (
   pieces: List<Piece>,
+  spans: List<(u8, u8)>,
 ) {
-  Finder.new(["/srv/ci"]).expect_each_spelling_found(text_of(pieces), "/srv/ci")
+  // The prefixes are taken from the text, so that they're in it, and may overlap.
+  known = spans.filter_map(((skipped, size)) => {
+    rest = pieces.last_items(Int(skipped) % (pieces.size + 1))
+    prefix_of(try text_of(rest.first_items(Int(size) % 8)).cut('/').1)
+  })
+
+  finder = Finder.new(known)
+  for prefix in known {
+    if is_always_found(prefix) { finder.expect_each_spelling_found(text_of(pieces), prefix) }
+  }
 }
 
 test "that holds between any two short texts, and before any byte" {
@@ -192,6 +211,30 @@ test "that holds between any two short texts, and before any byte" {
   for before in Piece.all {
     for byte in 0..=255 {
       finder.expect_each_spelling_found(concat([before.text, prefix, [u8(byte)]]), prefix)
+    }
+  }
+}
+
+test "that holds for a prefix with any short text in it, even if a longer one has a space" {
+  for text in short_texts() {
+    for prefix in ["opt/{text}", "{text}/opt"].filter_map(names => prefix_of(names)) {
+      if not is_always_found(prefix) { continue }
+      finder = Finder.new([prefix, "{prefix} opt"])
+      for before in Piece.all {
+        for after in ["", " opt", "/opt", prefix] {
+          finder.expect_each_spelling_found("{before.text}{prefix}{after}", prefix)
+        }
+      }
+    }
+  }
+}
+
+test "that holds if the prefix starts at a byte that could be a path's length" {
+  prefix = "//home/ann"
+  for size in 12..=60 {
+    path = "{prefix}/".pad_end(size, 'c')
+    for before in [".", "file:"] {
+      Finder.new([prefix]).expect_each_spelling_found(before + path, prefix)
     }
   }
 }
