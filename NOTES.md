@@ -34,7 +34,8 @@ None.
   lone `.` names, since rule 1 would fail otherwise. So `/a//b` and `/a/./b` are two mappings that
   conflict, and `/.` conflicts with any other. A flag still has each side as it was typed.
 - A name is made of letters, digits, `. _ - + @ ~ %` and printable characters outside ASCII. Slashes
-  and full stops at a path's end are dropped.
+  and full stops at a path's end are dropped. But a path isn't cut or divided inside a known prefix
+  that starts it, or inside one of two or more folders that has no space.
 - The known prefixes are `/home`, `/Users`, `/root`, `/tmp`, each `--known`, and `$HOME`, `$TMPDIR`
   and `$PWD` if they're at least two folders deep. One of a single folder doesn't count in a URL or
   after `./` or `../`, unless a file's name comes just before it, or a byte that gives the path's

@@ -277,6 +277,8 @@ holds `=` or a control character. The program stops if one of those is false.
   Generated outputs, with a path planted in each piece of their data, test that a file is reported
   exactly when a path in it was missed. They include installers, and scripts and programs with no
   payload. Scripts try real archives and installers, and GCC's `-flto`.
+- That each spelling of a known prefix of two or more folders, with no space, is wholly in a path
+  that's found. Both the texts and the prefixes are generated.
 - The commands, the filter, the menu, the "matches" counts, and the rest of a conflict's wording. A
   generated session is compared with a plain model, so no pair is named that doesn't conflict.
 - Which prefixes the options, files and commands ignore, the `Ignored` line, and what `--check`

@@ -51,25 +51,38 @@ fn name_before(bytes: [u8], end: Int) -> [u8] {
   bytes[start..end]
 }
 
-// Maps each offset at which a known prefix starts to the end of the longest one there. Only a
-// prefix of one folder has to end a name, since strings are joined at their ends too.
-fn Finder.known_spans(self, bytes: [u8]) -> Map<Int, Int> {
-  var spans = Map<Int, Int>()
+// The known prefixes that start at one offset.
+data Span {
+  end: Int,  // Where the longest ends.
+  // Where the longest ends that has two or more folders and no space. No path stops inside that.
+  unbroken_end: Int? = none,
+}
+
+// Maps each offset at which a known prefix starts to its span. Only a prefix of one folder has to
+// end a name, since strings are joined at their ends too.
+fn Finder.known_spans(self, bytes: [u8]) -> Map<Int, Span> {
+  var spans = Map<Int, Span>()
   @known.each_end(bytes, (end, index) => {
     start = end - @known.needle_size(index)
+    has_two_folders = prefixes.has_two_folders(bytes[start..end])
+    if not has_two_folders and name_char_size(bytes, end) is not none { return }
 
     // Matches come in order of their ends, so a longer one replaces a shorter one.
-    if name_char_size(bytes, end) is none or prefixes.has_two_folders(bytes[start..end]) {
-      spans[start] = end
-    }
+    edit span = spans.get_or_insert(start, Span { end })
+    span.end = end
+    if has_two_folders and not bytes[start..end].has(' ') { span.unbroken_end = end }
   })
 
   spans
 }
 
+fn starts_two_known_folders(bytes: [u8], at: Int, known_spans: Map<Int, Span>) -> Bool {
+  known_spans.get(at) is some(span) and prefixes.has_two_folders(bytes[at..span.end])
+}
+
 // Returns where the path that continues at `from` ends. A known prefix that follows a file's name
 // is the start of the next path.
-fn path_end(bytes: [u8], from: Int, known_spans: Map<Int, Int>) -> Int {
+fn path_end(bytes: [u8], from: Int, known_spans: Map<Int, Span>) -> Int {
   var end = name_end(bytes, from)
   while bytes.get(end) == '/' {
     if end > from and prefixes.looks_like_file(bytes[..end]) and known_spans.has(end) { break }
@@ -81,10 +94,10 @@ fn path_end(bytes: [u8], from: Int, known_spans: Map<Int, Int>) -> Int {
 
 // Whether a known prefix starts at this offset, and the byte before it is that path's length, as in
 // a .pyc or a Java class. The lengths 46 and 47 spell a full stop and a slash.
-fn follows_its_length(bytes: [u8], start: Int, known_spans: Map<Int, Int>) -> Bool {
-  known_end = known_spans.get(start) else return false
+fn follows_its_length(bytes: [u8], start: Int, known_spans: Map<Int, Span>) -> Bool {
+  span = known_spans.get(start) else return false
   length = Int(bytes.get(start - 1) else return false)
-  size = path_end(bytes, known_end, known_spans) - start
+  size = path_end(bytes, span.end, known_spans) - start
 
   // The bytes after a path can look like more of it. Then only a tag that isn't text shows a
   // length.
@@ -127,12 +140,27 @@ fn has_path_shape(bytes: [u8], start: Int, end: Int) -> Bool {
 
 const path_trailers = ascii_set("./")
 
+// Returns where the path that starts at this slash ends, without the slashes and full stops at its
+// end. It takes in the whole of a known prefix, which may have punctuation or end with a full stop.
+fn trimmed_end(bytes: [u8], start: Int, known_spans: Map<Int, Span>) -> Int {
+  var known_end = known_spans.get(start)?.end else start
+  var end = path_end(bytes, known_end, known_spans), at = start
+  while at < end {
+    if bytes[at] == '/' and known_spans.get(at)?.unbroken_end is some(unbroken_end) {
+      known_end = max(known_end, unbroken_end)
+      if known_end > end { end = path_end(bytes, known_end, known_spans) }
+    }
+
+    at += 1
+  }
+
+  known_end + bytes[known_end..end].trim_end_chars(path_trailers).size
+}
+
 // Calls `found` if a path starts at this slash. Returns where the search goes on.
-fn read_path(bytes: [u8], start: Int, known_spans: Map<Int, Int>, found: fn(Str)) -> Int {
-  known_end = known_spans.get(start) else start
-  rest = bytes[known_end..path_end(bytes, known_end, known_spans)]
-  end = known_end + rest.trim_end_chars(path_trailers).size
-  if known_end == start and not has_path_shape(bytes, start, end) { return start + 1 }
+fn read_path(bytes: [u8], start: Int, known_spans: Map<Int, Span>, found: fn(Str)) -> Int {
+  end = trimmed_end(bytes, start, known_spans)
+  if not known_spans.has(start) and not has_path_shape(bytes, start, end) { return start + 1 }
   found(bytes[start..end].utf8() else panic("prefixes and names are whole characters"))
   end
 }
@@ -144,13 +172,11 @@ fn read_known_within(
   bytes: [u8],
   start: Int,
   end: Int,
-  known_spans: Map<Int, Int>,
+  known_spans: Map<Int, Span>,
   found: fn(Str),
 ) -> Int {
   for at in start..end {
-    if bytes[at] == '/'
-        and known_spans.get(at) is some(known_end)
-        and prefixes.has_two_folders(bytes[at..known_end]) {
+    if bytes[at] == '/' and starts_two_known_folders(bytes, at, known_spans) {
       return read_path(bytes, at, known_spans, found)
     }
   }
@@ -165,7 +191,9 @@ pub fn Finder.each_path(self, bytes: [u8], found: fn(Str)) {
   while bytes[at..].find('/') is some(offset) {
     start = at + offset
     at = match classify(bytes, start) {
-      :relative | :url_host if follows_its_length(bytes, start + 1, known_spans) => start + 1
+      :relative | :url_host
+        if follows_its_length(bytes, start + 1, known_spans)
+          and not starts_two_known_folders(bytes, start, known_spans) => start + 1
       :relative if not follows_its_length(bytes, start, known_spans) => {
         read_known_within(bytes, start, path_end(bytes, start, known_spans), known_spans, found)
       }

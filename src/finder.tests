@@ -88,6 +88,11 @@ test "a known prefix can hold spaces" {
     == ["/Users/Ann Lee/a.c", "/Users/Ann Leeds"]
 }
 
+test "one of two folders can hold other punctuation, further into a path too" {
+  expect paths_in("/home-I/srv/cifile:", ["/srv/cifile:"]) == ["/home-I/srv/cifile:"]
+  expect paths_in("/opt/srv/a,b/c.c,d", ["/srv/a,b"]) == ["/opt/srv/a,b/c.c"]
+}
+
 // Returns each path of up to four of these names.
 fn short_paths(names: [Str]) -> List<Text> {
   var paths = List<Text>(), longest: List<Text> = [""]
