@@ -909,3 +909,17 @@ test "a known prefix further into a path is kept whole, unless it has a space" w
       == CommandResult { stderr: "Ignored 1 leak.\n" }
   })
 }
+
+test "a known folder is found before a full stop" with scenarios {
+  with_build(() => {
+    write_file(
+      "log",
+      "Built in /build.\nCompiling in /build...\nBuilt in /root.\nKept /build.old and ./build.\n",
+    )
+    expect run_command("--check --known /build log") == CommandResult {
+      exit_code: 1,
+      stdout: checked_group(1, "/build", "log", [(2, "/build")])
+        + checked_group(2, "/root", "log", [(1, "/root")]),
+    }
+  })
+}
