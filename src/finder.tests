@@ -243,3 +243,43 @@ test "that holds if the prefix starts at a byte that could be a path's length" {
     }
   }
 }
+
+// Each way to end a path with up to three slashes and full stops.
+const trailers: List<Text> = [
+  ".", "/", "..", "./", "/.", "//", "...", "../", "./.", ".//", "/..", "/./", "//.", "///",
+]
+
+const some_known: List<Text> = ["/build", "/my build", "/srv/ci", "/srv/my ci"]
+
+fn Finder.expect_trailers_change_nothing(self, text: Str) {
+  for after in ["\n", " opt"] {
+    paths = @paths_in("{text}{after}")
+    for trailer in trailers { expect @paths_in("{text}{trailer}{after}") == paths }
+  }
+}
+
+// These are too short for a full stop or a slash to be taken for a path's length.
+type FewPieces = List<Piece> where it.size <= 6
+
+test "slashes and full stops at a path's end don't change what's found" (pieces: FewPieces) {
+  Finder.new(some_known).expect_trailers_change_nothing(text_of(pieces))
+}
+
+test "that holds for each kind of path, after any short text" {
+  finder = Finder.new(some_known)
+  for path in some_known + ["/tmp", "/opt", "/opt/a.c", "/opt/a.c/tmp"] {
+    for before in short_texts() { finder.expect_trailers_change_nothing(before + path) }
+  }
+}
+
+test "nor do they hide a path that follows its length, whether or not that counts them" {
+  finder = Finder.new([])
+  for size in 40..=50 {
+    path = "/home/ann/a.c".pad_end(size, 'c')
+    for trailer in trailers {
+      for length in size..=size + trailer.size {
+        expect finder.paths_in(concat([[u8(0), u8(length)], path, trailer, "\0"])) == [path]
+      }
+    }
+  }
+}
