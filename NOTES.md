@@ -25,6 +25,7 @@ None.
 15. If searched data spells a known prefix of two or more folders, whatever follows it, `--check`
     fails unless I ignored a prefix that reaches at least as far into that path. The one exception
     is a prefix with a space in it, further into a path.
+16. Slashes and full stops at the end of a path never keep it from being found.
 
 ## Other rules
 - A prefix matches only from a path's start. So `/home/ann` conflicts with `/home/ann/build`, but

@@ -202,7 +202,8 @@ counts whatever follows it. The leak is listed as it's spelled. With `--known /s
 `no name/srv/ci/appassets` gives `/srv/ci/appassets`. A real lookalike, such as `/srv/ci/apple`, is
 listed too, and ignoring it by its own name quiets it. A joined leak isn't counted as matched by a
 mapping of `/srv/ci/app`, since mapped and ignored prefixes have to end at a folder boundary. So does
-a known prefix of one folder.
+a known prefix of one folder, though full stops may end the path. So `--known /build` finds
+`Built in /build.`, but `/build.old` is another name.
 
 A known prefix of two or more folders also starts a leak in a URL, and anywhere in a path that
 begins `./` or `../`. So with `--known /home/ann/app`, `../../home/ann/app/a.js` is listed as
@@ -278,7 +279,8 @@ holds `=` or a control character. The program stops if one of those is false.
   exactly when a path in it was missed. They include installers, and scripts and programs with no
   payload. Scripts try real archives and installers, and GCC's `-flto`.
 - That each spelling of a known prefix of two or more folders, with no space, is wholly in a path
-  that's found. Both the texts and the prefixes are generated.
+  that's found. Both the texts and the prefixes are generated. Generated texts also test that
+  slashes and full stops at a path's end hide nothing.
 - The commands, the filter, the menu, the "matches" counts, and the rest of a conflict's wording. A
   generated session is compared with a plain model, so no pair is named that doesn't conflict.
 - Which prefixes the options, files and commands ignore, the `Ignored` line, and what `--check`

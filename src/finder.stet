@@ -15,6 +15,9 @@ const ascii_name_bytes = ascii_set_where(
   byte => byte is 'a'..='z' | 'A'..='Z' | '0'..='9' | '.' | '_' | '-' | '+' | '@' | '~' | '%'
 )
 
+// These are dropped from a path's end.
+const path_trailers = ascii_set("./")
+
 pub type Finder { known: multi_search.Searcher }
 
 pub fn Finder.new(extra_prefixes: [Text]) -> Finder {
@@ -51,6 +54,11 @@ fn name_before(bytes: [u8], end: Int) -> [u8] {
   bytes[start..end]
 }
 
+// Whether a name ends at this offset, apart from any full stops that end the whole path.
+fn is_name_end(bytes: [u8], at: Int) -> Bool {
+  [at, bytes.skip(at, path_trailers)].any(next => name_char_size(bytes, next) is none)
+}
+
 // The known prefixes that start at one offset.
 data Span {
   end: Int,  // Where the longest ends.
@@ -65,7 +73,7 @@ fn Finder.known_spans(self, bytes: [u8]) -> Map<Int, Span> {
   @known.each_end(bytes, (end, index) => {
     start = end - @known.needle_size(index)
     has_two_folders = prefixes.has_two_folders(bytes[start..end])
-    if not has_two_folders and name_char_size(bytes, end) is not none { return }
+    if not has_two_folders and not is_name_end(bytes, end) { return }
 
     // Matches come in order of their ends, so a longer one replaces a shorter one.
     edit span = spans.get_or_insert(start, Span { end })
@@ -97,11 +105,11 @@ fn path_end(bytes: [u8], from: Int, known_spans: Map<Int, Span>) -> Int {
 fn follows_its_length(bytes: [u8], start: Int, known_spans: Map<Int, Span>) -> Bool {
   span = known_spans.get(start) else return false
   length = Int(bytes.get(start - 1) else return false)
-  size = path_end(bytes, span.end, known_spans) - start
+  beyond = bytes.slice(start + length, path_end(bytes, span.end, known_spans)) else return false
 
-  // The bytes after a path can look like more of it. Then only a tag that isn't text shows a
-  // length.
-  size == length or (size > length and bytes.get(start - 2) is some(0x80..=0xff))
+  // The bytes after a path can look like more of it. Unless they're just slashes and full stops,
+  // only a tag that isn't text then shows a length.
+  beyond.all(byte => path_trailers.has(byte)) or bytes.get(start - 2) is some(0x80..=0xff)
 }
 
 // What a slash is, judging by the text around it.
@@ -137,8 +145,6 @@ fn has_path_shape(bytes: [u8], start: Int, end: Int) -> Bool {
   // the folder that it ran in. The start and the end of the data bound a string too.
   end - start >= 4 and [start - 1, end].all(at => bytes.get(at) is none | some(0))
 }
-
-const path_trailers = ascii_set("./")
 
 // Returns where the path that starts at this slash ends, without the slashes and full stops at its
 // end. It takes in the whole of a known prefix, which may have punctuation or end with a full stop.

@@ -44,6 +44,11 @@ test "a lone folder counts as a C string, or if it's known" {
   expect paths_in("cd /src", ["/src"]) == ["/src"]
 }
 
+test "a full stop ends a known folder's name only at the path's end" {
+  expect paths_in("in/tmp. in/tmp../") == ["/tmp", "/tmp"]
+  expect paths_in("in/tmp.old in/tmp./a.c in/tmp..é").is_empty()
+}
+
 test "a known prefix is found when it's joined to other text" {
   expect paths_in("called unwrap/home/ann/a.rs") == ["/home/ann/a.rs"]
   expect paths_in("/opt/a.rs/home/ann/b.rs") == ["/opt/a.rs", "/home/ann/b.rs"]
