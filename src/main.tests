@@ -923,3 +923,14 @@ test "a known folder is found before a full stop" with scenarios {
     }
   })
 }
+
+test "a lone folder is found if it's short, or has a final slash" with scenarios {
+  with_build(() => {
+    write_file("app", "\0/io\0/workspace/\0/workspace/.\0/w\0/w/\0in /ws/ now\0")
+    expect run_command("--check app") == CommandResult {
+      exit_code: 1,
+      stdout: checked_group(1, "/workspace", "app", [(2, "/workspace")])
+        + checked_group(2, "/io", "app", [(1, "/io")]),
+    }
+  })
+}

@@ -30,3 +30,5 @@ ln -s "$(pwd -P)/elsewhere/app" out/leaky
 mkdir lone
 ln -s /workspace lone/link
 "$PROGRAM" --list lone | grep -qF '/workspace  (1 leak in 1 file)'
+ln -s /workspace/ lone/slashed
+"$PROGRAM" --list lone | grep -qF '/workspace  (2 leaks in 2 files)'
