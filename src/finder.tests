@@ -44,6 +44,24 @@ test "a lone folder counts as a C string, or if it's known" {
   expect paths_in("cd /src", ["/src"]) == ["/src"]
 }
 
+test "that takes a name of two bytes or more, with a zero byte or an edge on each side" {
+  (finder, sides) = (Finder.new([]), ["", "\0", " ", "\n"])
+  for size in 1..=8 {
+    folder = "/" + "w".repeat(size)
+    for before in sides {
+      for after in sides {
+        is_found = size >= 2 and [before, after].all(side => side is "" | "\0")
+        expected: List<Text> = if is_found { [folder] } else { [] }
+        for trailer in trailers + [""] {
+          expect finder.paths_in("{before}{folder}{trailer}{after}") == expected
+        }
+      }
+    }
+  }
+
+  expect paths_in("\0/w\0", ["/w"]) == ["/w"]
+}
+
 test "a full stop ends a known folder's name only at the path's end" {
   expect paths_in("in/tmp. in/tmp../") == ["/tmp", "/tmp"]
   expect paths_in("in/tmp.old in/tmp./a.c in/tmp..é").is_empty()
@@ -257,7 +275,7 @@ const trailers: List<Text> = [
 const some_known: List<Text> = ["/build", "/my build", "/srv/ci", "/srv/my ci"]
 
 fn Finder.expect_trailers_change_nothing(self, text: Str) {
-  for after in ["\n", " opt"] {
+  for after in ["", "\0", "\n", " opt"] {
     paths = @paths_in("{text}{after}")
     for trailer in trailers { expect @paths_in("{text}{trailer}{after}") == paths }
   }
