@@ -42,8 +42,9 @@ None.
   after `./` or `../`, unless a file's name comes just before it, or a byte that gives the path's
   length. A longer one counts there, and after `lib/../` too.
 - Any other path has to start a word or follow an option such as `-I`, begin with an ASCII letter or
-  `_`, and have two names and six bytes. A lone folder such as `/src` counts if it has a zero byte
-  or the data's edge on each side. Each ELF section and each link's text is data of its own.
+  `_`, and have two names and six bytes. A lone folder such as `/src` counts if its name has two
+  bytes or more, and it has a zero byte or the data's edge on each side. Slashes and full stops may
+  come before the second. Each ELF section and each link's text is data of its own.
 - A count is of occurrences, and groups are numbered from the highest count. A filter keeps the
   numbers, and `depth` changes them.
 - A group's prefix is the longest folder that its paths share. If groups nest, as `/src` and

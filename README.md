@@ -191,7 +191,10 @@ and the code that GCC's `-fopenmp` keeps in `.gnu.offload_lto_` sections.
 Nothing marks a path in a binary, so it goes by shape, and may list text that only looks like one.
 A path is missed if it's joined to the text before it, unless it starts with a known prefix. To make
 a folder known, add `--known '/srv/my build'`. NOTES.md lists those that are known already.
-`--known` is also the remedy for these two limits:
+`--known` is also the remedy for these limits:
+- A lone folder, such as `/io` or `/workspace/`, is only found as a whole string or a link's text,
+  and its name needs two bytes. One such as `/w` has to be known, since machine code often spells
+  a name of one byte.
 - A path ends at a space. So `/opt/app (copy)/a.c` counts as `/opt/app`, unless `/opt/app (copy)` is
   known.
 - A known prefix after a name like a file's starts a new path. So `/home/ann.lee/tmp/build` is

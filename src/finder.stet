@@ -10,6 +10,7 @@ const usual_prefixes: List<Text> = ["/home", "/Users", "/root", "/tmp"]
 
 // Shorter paths are mostly machine code or compressed data that happens to spell one.
 const min_path_bytes = 6
+const min_lone_folder_bytes = 3
 
 const ascii_name_bytes = ascii_set_where(
   byte => byte is 'a'..='z' | 'A'..='Z' | '0'..='9' | '.' | '_' | '-' | '+' | '@' | '~' | '%'
@@ -143,7 +144,8 @@ fn has_path_shape(bytes: [u8], start: Int, end: Int) -> Bool {
 
   // A lone folder such as /src counts only as a whole C string, which is how a compiler records
   // the folder that it ran in. The start and the end of the data bound a string too.
-  end - start >= 4 and [start - 1, end].all(at => bytes.get(at) is none | some(0))
+  end - start >= min_lone_folder_bytes
+    and [start - 1, bytes.skip(end, path_trailers)].all(at => bytes.get(at) is none | some(0))
 }
 
 // Returns where the path that starts at this slash ends, without the slashes and full stops at its
