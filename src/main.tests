@@ -1,9 +1,10 @@
 // These tests run the real main on a simulated machine.
+import gzip
 import extra/tui
 import server/scenarios {
   CommandResult, HostProcess, becomes_true, main_host, run_command, start_command, write_file,
 }
-import ./samples { Section, ar_member, elf_of, gzip_of, section, tar_end, tar_member }
+import ./samples { Section, ar_member, elf_of, gzip_of, section, tar_end, tar_member, zip_of }
 
 fn with_build(scene: fn()) {
   files: List<(Str, [u8])> = [
@@ -931,6 +932,22 @@ test "a lone folder is found if it's short, or has a final slash" with scenarios
       exit_code: 1,
       stdout: checked_group(1, "/workspace", "app", [(2, "/workspace")])
         + checked_group(2, "/io", "app", [(1, "/io")]),
+    }
+  })
+}
+
+test "a damaged zip is reported after a jmod's mark, a split zip's or a launcher" with scenarios {
+  with_build(() => {
+    start = each("JM\u{1}\0", "PK\u{7}\u{8}", "@echo off\r\njava -jar \"%~f0\" %*\r\nexit\r\n")
+    packed = gzip.compress("/home/ann/app/a.c\0".repeat(4), format: :raw)
+    whole = concat([start, zip_of(packed, 8)])
+    write_file("app", whole)
+    expect run_command("--check app").stdout.contains("4  app(a.o)\n")
+
+    write_file("app", each(copy whole[..whole.size - 10], concat([whole, "\n"])))
+    expect run_command("--check app") == CommandResult {
+      exit_code: 3,
+      stderr: "pathtriage: app wasn't fully searched: it can't be read as zip\n",
     }
   })
 }

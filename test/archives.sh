@@ -51,10 +51,22 @@ cat script plain.zip > adjusted.zip
 zip -q -A adjusted.zip
 for zip in plain zip64 streamed appended adjusted; do expect_found $zip.zip "$zip.zip($object)"; done
 
+# expect_reported OUTPUT: OUTPUT is named as not fully searched.
+expect_reported() {
+  code=0
+  "$PROGRAM" --list "$1" > listed 2> reported || code=$?
+  [ $code = 3 ] || { echo "$1 gave $code, not 3"; exit 1; }
+  grep -qF "$1 wasn't fully searched" reported
+}
+
 # Only the second of two joined zips can be read, so the file mustn't be called clean.
 echo clean | zip -q clean.zip -
 cat plain.zip clean.zip > joined.zip
-code=0
-"$PROGRAM" --list joined.zip 2> reported || code=$?
-[ $code = 3 ]
-grep -qF "joined.zip wasn't fully searched" reported
+expect_reported joined.zip
+
+# Nor can one whose end is damaged, or is in another piece.
+{ cat appended.zip; echo; } > longer.zip
+expect_reported longer.zip
+head -c 100000 /dev/zero > filler
+zip -q -0 -s 64k split.zip $object filler
+expect_reported split.z01
