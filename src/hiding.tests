@@ -31,6 +31,20 @@ type Holder =
   | object(List<SectionKind>, ElfForm)
   | program(ElfForm, is_table_last: Bool, zeros: u8)
 
+// What a zip can follow. A split zip has the second of its marks if it fitted in one piece.
+type Lead = nothing | jmod_mark | split_mark | one_piece_mark | blank_line | batch | latin1_batch
+
+type Cut = Int where 1 <= it <= 75  // That's up to the whole of the directory, and four bytes more.
+type Damage = cut(Cut) | added(u8)
+
+// Places where a zip's mark doesn't begin a zip.
+type Spelling =
+  | in_text
+  | inside_a_line
+  | after_binary_lines
+  | after_another_mark
+  | after_a_later_mark
+
 type Output =
   | text
   | text_like_tar
@@ -41,6 +55,10 @@ type Output =
   | gzip(Output, GzipFields)
   | joined_gzips(Output, GzipFields, GzipFields)  // Each has half of the data.
   | zip(Output)
+  | zip_after(Lead, Output)
+  | damaged_zip(Lead, Damage)
+  | damaged_and_whole_zips(Lead, Cut, Output)
+  | spelled_zip_mark(Spelling)
   | joined_zips(Output)
   | zip_with_unlisted_member(Output)
   | ar(Output, Output)
@@ -125,11 +143,45 @@ fn Builder.holder(edit self, file: Str, holder: Holder) -> List<u8> {
   }
 }
 
+table lead_bytes(lead: Lead) -> [u8] {
+  :nothing        => ""
+  :jmod_mark      => "JM\u{1}\0"
+  :split_mark     => "PK\u{7}\u{8}"
+  :one_piece_mark => "PK00"
+  :blank_line     => "\n"
+  :batch          => "@echo off\r\nrem PK\u{3}\u{4}\r\njava -jar \"%~f0\" %*\r\n"
+  :latin1_batch   => ['r', 'e', 'm', ' ', 0xe9, '\n']
+}
+
+fn Builder.damaged_zip(edit self, file: Str, lead: Lead, damage: Damage) -> List<u8> {
+  whole = concat([lead_bytes(lead), zip_of(@encoded(file), 8)])
+  match damage {
+    :cut(size) => copy whole[..whole.size - size]
+    :added(byte) => whole + [byte]
+  }
+}
+
+fn Builder.spelled_zip_mark(edit self, file: Str, spelling: Spelling) -> List<u8> {
+  header = concat([zip_member(""), "\0"])
+  match spelling {
+    :in_text => concat(["notes\nPK\u{3}\u{4} marks a zip\n", @script(file)])
+    :inside_a_line => concat(["notes\non ", header, @plain(file)])
+    :after_binary_lines => concat(["\0notes\n", header, @plain(file)])
+    :after_another_mark => concat(["JM\u{2}\0", header, @plain(file)])
+    :after_a_later_mark => concat(["notes\nJM\u{1}\0", header, @plain(file)])
+  }
+}
+
 // An output that isn't in a payload's format is compressed, so that it is.
 fn Builder.payload(edit self, file: Str, output: Output) -> List<u8> {
   bytes = @build(file, output)
-  is_format =
-    output is not :text | :text_like_tar | :script_with_marks | :holder_alone(_) | :installer(_, _)
+  is_format = match output {
+    :text | :text_like_tar | :script_with_marks | :holder_alone(_) | :installer(_, _) => false
+    :spelled_zip_mark(_) => false
+    :damaged_zip(lead, _) | :damaged_and_whole_zips(lead, _, _) => not lead_bytes(lead).has('\n')
+    else => true
+  }
+
   if is_format { bytes } else { gzip_of(bytes) }
 }
 
@@ -148,6 +200,12 @@ fn Builder.build(edit self, file: Str, output: Output) -> List<u8> {
       @gzip(file, contents[..half], first) + @gzip(file, contents[half..], second)
     }
     :zip(inner) => zip_of(@build("{file}(a.o)", inner), 0)
+    :zip_after(lead, inner) => concat([lead_bytes(lead), @build(file, :zip(inner))])
+    :damaged_zip(lead, damage) => @damaged_zip(file, lead, damage)
+    :damaged_and_whole_zips(lead, size, inner) => {
+      @damaged_zip(file, lead, :cut(size)) + @build(file, :zip(inner))
+    }
+    :spelled_zip_mark(spelling) => @spelled_zip_mark(file, spelling)
     :joined_zips(inner) => zip_of(@encoded(file), 8) + @build(file, :zip(inner))
     :zip_with_unlisted_member(inner) => {
       unlisted = zip_member(@encoded(file))
@@ -244,5 +302,24 @@ test "that holds for each format of payload, after each kind of holder, in an ar
       expect_honest_search(installer, is_bare)
       expect_honest_search(:tar(installer, :script_with_marks), is_bare)
     }
+  }
+}
+
+test "that holds for a whole or a damaged zip after each lead, and for each spelling of its mark" {
+  var outputs = Spelling.all.map(spelling => Output.spelled_zip_mark(spelling))
+  for lead in Lead.all {
+    outputs.push(:zip_after(lead, :text))
+    outputs.push(:damaged_zip(lead, :added('\n')))
+    outputs.push(:damaged_and_whole_zips(lead, 10, :text))
+    for size in 1..=75 { outputs.push(:damaged_zip(lead, :cut(size))) }
+  }
+
+  is_bare = each(false, true)
+  for output in outputs {
+    expect_honest_search(output, is_bare)
+    expect_honest_search(:zip(output), is_bare)
+    expect_honest_search(:tar(output, output), is_bare)
+    expect_honest_search(:installer(:script, output), is_bare)
+    expect_honest_search(:installer(:object([], ElfForm {}), output), is_bare)
   }
 }
