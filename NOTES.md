@@ -26,6 +26,8 @@ None.
     fails unless I ignored a prefix that reaches at least as far into that path. The one exception
     is a prefix with a space in it, further into a path.
 16. Slashes and full stops at the end of a path never keep it from being found.
+17. A file that only spells a zip's mark, where README.md doesn't take a zip to be, isn't reported
+    for that.
 
 ## Other rules
 - A prefix matches only from a path's start. So `/home/ann` conflicts with `/home/ann/build`, but
@@ -59,6 +61,9 @@ None.
 - A prefix that ends in a space can be ignored by an option or a command, but not from a file.
 - A member of an archive is named as in `lib.a(main.o)`. Unpacking stops 32 levels deep, and says so.
 - A payload counts as a level. It can be an ELF file, but not another script.
+- The lines before a damaged zip count as text if they have no zero byte, so they needn't be UTF-8.
+  What follows them is a member's header if it has the mark, and a zero byte in its first 30 bytes.
+- A split zip begins with `PK` and the bytes 7 and 8, or with `PK00`. It or a jmod can be a payload.
 - An ELF file whose segments run past its end has no payload, and isn't reported for that.
 - An ELF file is reported once for all of its `.gnu.lto_` sections, and again for any other reason.
   If its sections' names are damaged, it's reported if such a name is anywhere in its bytes.

@@ -176,6 +176,15 @@ Compressed data anywhere else is searched as plain bytes, so its paths can be mi
 That includes a compressed file in a program's own data, or inside the second of two joined gzip
 files. The same goes for a format that it doesn't know, such as `.lzma` or PNG.
 
+A zip is found by its end, whatever comes before it. If that end is damaged, or is in another piece
+of a split zip, the file is named as not fully searched, in an archive too. That's so long as a
+member's header starts the file or a payload, or follows one of these:
+- Whole lines of text at the file's start, such as a `.bat` launcher.
+- The four-byte mark that begins a jmod or a split zip.
+
+Anywhere else, a damaged zip is missed without a word. That includes one that follows a Windows or
+macOS program, other binary data or an unfinished line, and the middle pieces of a split zip.
+
 If gzip files are joined into one, each header is searched, and their data is searched as one file.
 Of zips that are joined, only the last is unpacked, and the file is named as not fully searched. So
 is a zip with a member that its directory leaves out, as one that was patched in place may have. So
@@ -279,8 +288,8 @@ holds `=` or a control character. The program stops if one of those is false.
 ### Only tested
 - Finding paths, reading folders and archives, reporting what wasn't searched, and the exit codes.
   Generated outputs, with a path planted in each piece of their data, test that a file is reported
-  exactly when a path in it was missed. They include installers, and scripts and programs with no
-  payload. Scripts try real archives and installers, and GCC's `-flto`.
+  exactly when a path in it was missed. They include installers, damaged zips, and files that only
+  spell a format's mark, or have no payload. Scripts try real archives and installers, and GCC's `-flto`.
 - That each spelling of a known prefix of two or more folders, with no space, is wholly in a path
   that's found. Both the texts and the prefixes are generated. Generated texts also test that
   slashes and full stops at a path's end hide nothing.

@@ -49,7 +49,8 @@ fn payload(start: Size?, end: Size) -> List<Part> {
   if start is some(at) { [Part { name: none, start: at, size: end - at }] } else { [] }
 }
 
-// A payload is data in a known format that follows a script or a program, as in an installer.
+// A payload is data in a known format that follows a script or a program, as in an installer. So
+// is a zip that follows a mark or any launcher, which is how one with a damaged end is noticed.
 fn payload_start(bytes: [u8]) -> Size? {
   if elf.is_elf(bytes) {
     end = try elf.end(bytes)
@@ -57,7 +58,11 @@ fn payload_start(bytes: [u8]) -> Size? {
     return if begins_payload(bytes[start..]) { start } else { none }
   }
 
-  if not bytes.starts_with("#!") or is_text(bytes) { return none }
+  if not bytes.starts_with("#!") {
+    return zip.member_after_mark(bytes) else zip.member_after_lines(bytes)
+  }
+
+  if is_text(bytes) { return none }
   var start: Size = 0
   while bytes[start..].find('\n') is some(line_size) {
     start += line_size + 1
@@ -76,6 +81,7 @@ fn begins_payload(bytes: [u8]) -> Bool {
     or bytes.starts_with(packing.gzip_magic)
     or opaque_format(bytes) is not none
     or zip.begins_with_member(bytes)
+    or zip.member_after_mark(bytes) is not none
     or elf.is_elf(bytes)
 }
 

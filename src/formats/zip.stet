@@ -6,12 +6,16 @@ const local_magic = "PK\u{3}\u{4}"
 const entry_magic = "PK\u{1}\u{2}"
 const end_magic = "PK\u{5}\u{6}"
 const end64_magic = "PK\u{6}\u{6}"
+const local_bytes = 30
 const end_bytes = 22
 const end64_bytes = 56 + 20  // The Zip64 record, and the locator that follows it.
 const see_zip64 = 0xffff_ffff
 
 // A member that was streamed is followed by its checksum and sizes, in one of four forms.
 const descriptor_sizes: List<Int> = [0, 12, 16, 20, 24]
+
+// These begin a jmod, a split zip, and a zip that was to be split but fitted in one piece.
+const lead_marks: List<Text> = ["JM\u{1}\0", "PK\u{7}\u{8}", "PK00"]
 
 data Member { header_at: Int, contents: Part }
 
@@ -20,6 +24,20 @@ data Member { header_at: Int, contents: Part }
 pub data Archive { start: Size, parts: List<Part> }
 
 pub fn begins_with_member(bytes: [u8]) -> Bool { bytes.starts_with(local_magic) }
+
+// Returns where the first member starts, if it follows the mark of a jmod or a split zip.
+pub fn member_after_mark(bytes: [u8]) -> Size? {
+  mark = try lead_marks.first_where(mark => bytes.starts_with(mark))
+  if begins_with_member(bytes[mark.size..]) { mark.size } else { none }
+}
+
+// Returns where the first member starts, if it follows whole lines of text in any 8-bit encoding.
+// Text has no zero byte, and a member's header always has one, so the first is in that header.
+pub fn member_after_lines(bytes: [u8]) -> Size? {
+  zero = try bytes.find(0)
+  from = max(zero - local_bytes, 0)
+  from + (try bytes[from..zero].find_bytes("\n{local_magic}")) + 1
+}
 
 // A zip can follow other data, such as a launcher script, so its end is what marks it.
 pub fn is_zip(bytes: [u8]) -> Bool { begins_with_member(bytes) or find_end(bytes) is not none }
@@ -95,7 +113,7 @@ fn read_member(edit directory: cursor.Cursor, bytes: [u8], origin: Int) -> Membe
   size = widened(entry.load_le32(20), edit zip64)
   local_at = origin + at_most(widened(entry.load_le32(42), edit zip64), bytes.size - origin)
 
-  local = bytes.slice(local_at, local_at + 30) else fail damaged()
+  local = bytes.slice(local_at, local_at + local_bytes) else fail damaged()
   if not local.starts_with(local_magic) { fail damaged() }
   start = local_at + local.size + Int(local.load_le16(26)) + Int(local.load_le16(28))
   contents = Part {
