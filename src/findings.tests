@@ -305,6 +305,11 @@ test "a payload starts at the first line that begins one, and runs to the end" {
     == [in_script, "/opt/app/a.c 4 out", "out: its compressed data can't be read to the end"]
 }
 
+test "a script that's all text has none, so a path in an ar of text is put down to the script" {
+  expect found_in(concat([script, "!<arch>\n", ar_member("a/", leaky)]))
+    == [in_script, "/opt/app/a.c 4 out"]
+}
+
 test "compressed data anywhere else isn't a payload" {
   expect found_in(concat([script, "exit ", gzip_of(leaky)])) == [in_script]
   expect found_in(concat(["no script\n", gzip_of(leaky)])) == []

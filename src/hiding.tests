@@ -222,7 +222,13 @@ fn Builder.build(edit self, file: Str, output: Output) -> List<u8> {
     :v7_tar(inner) => concat([v7_tar_member("a", @build("{file}(a)", inner)), tar_end])
     :script_with_marks => concat([@script(file), "hsqs\nBZh91AY&SY\n!<arch>\ncafé\n"])
     :holder_alone(holder) => @holder(file, holder)
-    :installer(holder, inner) => @holder(file, holder) + @payload(file, inner)
+    :installer(holder, inner) => {
+      (start, payload) = (@holder(file, holder), @payload(file, inner))
+
+      // A script that's all text has no payload, and an ar of scripts can be all text.
+      is_text = (start + payload).utf8() is some(text) and not text.has('\0')
+      start + if is_text { gzip_of(payload) } else { payload }
+    }
   }
 }
 
