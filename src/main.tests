@@ -951,3 +951,16 @@ test "a damaged zip is reported after a jmod's mark, a split zip's or a launcher
     }
   })
 }
+
+test "a relative path that's joined to an option isn't a leak of one known folder" with scenarios {
+  with_build(() => {
+    write_file(
+      "config",
+      "cc -I./src/inc -I../tmp/gen -I/src/gen -I../../srv/ci/app/inc\n\0mark PK\u{3}\u{4}\0",
+    )
+    expect run_command("--list --known /src --known /srv/ci/app config") == CommandResult {
+      stdout: "  1. /src/gen  (1 leak in 1 file)\n          1  config\n"
+        + "  2. /srv/ci/app/inc  (1 leak in 1 file)\n          1  config\n",
+    }
+  })
+}
