@@ -306,3 +306,26 @@ test "nor do they hide a path that follows its length, whether or not that count
     }
   }
 }
+
+fn Finder.expect_as_with_a_space(self, before: Str, rest: Str) {
+  for option in ["-I", "-L", "-isystem", "-"] {
+    for lead in ["/", "./", "../"] {
+      expect @paths_in("{before}{option}{lead}{rest}") == @paths_in("{before}{option} {lead}{rest}")
+    }
+  }
+}
+
+test "a path that's joined to an option is judged as it is after a space" (pieces: List<Piece>) {
+  Finder.new(some_known).expect_as_with_a_space("cc ", text_of(pieces))
+}
+
+test "that holds for each short path, and for one of any length" {
+  (finder, before) = (Finder.new(some_known), each("", "\0", "-Wl,", "CFLAGS=\""))
+  for path in short_paths(["srv", "ci", "build", "a.c", ".."]) {
+    finder.expect_as_with_a_space(before, path[1..])
+  }
+
+  for size in 10..=60 {
+    finder.expect_as_with_a_space(before, "home/ann/".pad_end(size, 'c'))
+  }
+}
