@@ -43,6 +43,8 @@ None.
   and `$PWD` if they're at least two folders deep. One of a single folder doesn't count in a URL or
   after `./` or `../`, unless a file's name comes just before it, or a byte that gives the path's
   length. A longer one counts there, and after `lib/../` too.
+- A path that begins `./` or `../` just after an option, which is `-` and any letters, is judged as
+  it is after a space.
 - Any other path has to start a word or follow an option such as `-I`, begin with an ASCII letter or
   `_`, and have two names and six bytes. A lone folder such as `/src` counts if its name has two
   bytes or more, and it has a zero byte or the data's edge on each side. Slashes and full stops may

@@ -221,7 +221,7 @@ A known prefix of two or more folders also starts a leak in a URL, and anywhere 
 begins `./` or `../`. So with `--known /home/ann/app`, `../../home/ann/app/a.js` is listed as
 `/home/ann/app/a.js`. A flag may not mend such a leak, though it's counted as matched, since a
 compiler only rewrites the start of a path. A known prefix of one folder, such as `/src` or `/tmp`,
-is passed over there.
+is passed over there, even if the path is joined to an option, as in `-I./src`.
 
 ## What's proved and what's tested
 ### Proved

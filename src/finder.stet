@@ -116,7 +116,7 @@ fn follows_its_length(bytes: [u8], start: Int, known_spans: Map<Int, Span>) -> B
 // What a slash is, judging by the text around it.
 type Slash =
   | root      // It starts a word, or follows an option such as -I.
-  | relative  // It follows . or .., as in a path that has been mapped already.
+  | relative  // It follows . or .., as in a path that has been mapped already, or -I../inc.
   | url_host  // It's the first of the two in https://.
   | unclear   // It's inside a word, or follows a variable, a glob or the start of a tag.
 
@@ -128,10 +128,16 @@ fn classify(bytes: [u8], at: Int) -> Slash {
   }
 
   name = name_before(bytes, at)
-  if name.trim_start_chars(".").is_empty() and 1 <= name.size <= 2 { return :relative }
+  rest = without_option(name)
+  if rest.trim_start_chars(".").is_empty() and 1 <= rest.size <= 2 { return :relative }
   if bytes.get(at - name.size - 1) is some('/' | ')' | '}' | '*' | '<') { return :unclear }
-  is_option = name.strip_prefix("-") is some(letters) and letters.all(byte => byte.is_letter())
-  if name.is_empty() or is_option { :root } else { :unclear }
+  if rest.is_empty() { :root } else { :unclear }
+}
+
+// Drops the option, such as -I or -isystem, that a name begins with, if it has one.
+fn without_option(name: [u8]) -> [u8] {
+  rest = name.strip_prefix("-") else return name
+  rest[rest.find_where(byte => not byte.is_letter()) else rest.size..]
 }
 
 // Whether the text from `start` to `end` has enough of a path's shape to count as one.
