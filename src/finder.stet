@@ -19,6 +19,10 @@ const ascii_name_bytes = ascii_set_where(
 // These are dropped from a path's end.
 const path_trailers = ascii_set("./")
 
+// No path stops inside a run of just these.
+const plain_path_bytes =
+  ascii_set_where(byte => byte is 'a'..='z' | 'A'..='Z' | '0'..='9' | '_' | '-' | '/')
+
 pub type Finder { known: multi_search.Searcher }
 
 pub fn Finder.new(extra_prefixes: [Text]) -> Finder {
@@ -60,41 +64,42 @@ fn is_name_end(bytes: [u8], at: Int) -> Bool {
   [at, bytes.skip(at, path_trailers)].any(next => name_char_size(bytes, next) is none)
 }
 
-// The known prefixes that start at one offset.
-data Span {
-  end: Int,  // Where the longest ends.
-  // Where the longest ends that has two or more folders and no space. No path stops inside that.
-  unbroken_end: Int? = none,
+// Each of these maps an offset at which a known prefix starts to the end of the longest one there.
+data Spans {
+  ends: Map<Int, Int> = Map(),
+  // Just those that a path could stop inside, but mustn't. They have two or more folders, some
+  // punctuation and no space.
+  punctuated_ends: Map<Int, Int> = Map(),
 }
 
-// Maps each offset at which a known prefix starts to its span. Only a prefix of one folder has to
-// end a name, since strings are joined at their ends too.
-fn Finder.known_spans(self, bytes: [u8]) -> Map<Int, Span> {
-  var spans = Map<Int, Span>()
+// Only a prefix of one folder has to end a name, since strings are joined at their ends too.
+fn Finder.known_spans(self, bytes: [u8]) -> Spans {
+  var spans = Spans {}
   @known.each_end(bytes, (end, index) => {
     start = end - @known.needle_size(index)
-    has_two_folders = prefixes.has_two_folders(bytes[start..end])
-    if not has_two_folders and not is_name_end(bytes, end) { return }
+    prefix = bytes[start..end]
+    has_two_folders = prefixes.has_two_folders(prefix)
 
     // Matches come in order of their ends, so a longer one replaces a shorter one.
-    edit span = spans.get_or_insert(start, Span { end })
-    span.end = end
-    if has_two_folders and not bytes[start..end].has(' ') { span.unbroken_end = end }
+    if has_two_folders or is_name_end(bytes, end) { spans.ends[start] = end }
+    if has_two_folders and prefix.skip(0, plain_path_bytes) < prefix.size and not prefix.has(' ') {
+      spans.punctuated_ends[start] = end
+    }
   })
 
   spans
 }
 
-fn starts_two_known_folders(bytes: [u8], at: Int, known_spans: Map<Int, Span>) -> Bool {
-  known_spans.get(at) is some(span) and prefixes.has_two_folders(bytes[at..span.end])
+fn starts_two_known_folders(bytes: [u8], at: Int, known_spans: Spans) -> Bool {
+  known_spans.ends.get(at) is some(end) and prefixes.has_two_folders(bytes[at..end])
 }
 
 // Returns where the path that continues at `from` ends. A known prefix that follows a file's name
 // is the start of the next path.
-fn path_end(bytes: [u8], from: Int, known_spans: Map<Int, Span>) -> Int {
+fn path_end(bytes: [u8], from: Int, known_spans: Spans) -> Int {
   var end = name_end(bytes, from)
   while bytes.get(end) == '/' {
-    if end > from and prefixes.looks_like_file(bytes[..end]) and known_spans.has(end) { break }
+    if end > from and prefixes.looks_like_file(bytes[..end]) and known_spans.ends.has(end) { break }
     end = name_end(bytes, end + 1)
   }
 
@@ -103,10 +108,10 @@ fn path_end(bytes: [u8], from: Int, known_spans: Map<Int, Span>) -> Int {
 
 // Whether a known prefix starts at this offset, and the byte before it is that path's length, as in
 // a .pyc or a Java class. The lengths 46 and 47 spell a full stop and a slash.
-fn follows_its_length(bytes: [u8], start: Int, known_spans: Map<Int, Span>) -> Bool {
-  span = known_spans.get(start) else return false
+fn follows_its_length(bytes: [u8], start: Int, known_spans: Spans) -> Bool {
+  known_end = known_spans.ends.get(start) else return false
   length = Int(bytes.get(start - 1) else return false)
-  beyond = bytes.slice(start + length, path_end(bytes, span.end, known_spans)) else return false
+  beyond = bytes.slice(start + length, path_end(bytes, known_end, known_spans)) else return false
 
   // The bytes after a path can look like more of it. Unless they're just slashes and full stops,
   // only a tag that isn't text then shows a length.
@@ -156,12 +161,12 @@ fn has_path_shape(bytes: [u8], start: Int, end: Int) -> Bool {
 
 // Returns where the path that starts at this slash ends, without the slashes and full stops at its
 // end. It takes in the whole of a known prefix, which may have punctuation or end with a full stop.
-fn trimmed_end(bytes: [u8], start: Int, known_spans: Map<Int, Span>) -> Int {
-  var known_end = known_spans.get(start)?.end else start
+fn trimmed_end(bytes: [u8], start: Int, known_spans: Spans) -> Int {
+  var known_end = known_spans.ends.get(start) else start
   var end = path_end(bytes, known_end, known_spans), at = start
-  while at < end {
-    if bytes[at] == '/' and known_spans.get(at)?.unbroken_end is some(unbroken_end) {
-      known_end = max(known_end, unbroken_end)
+  while at < end and not known_spans.punctuated_ends.is_empty() {
+    if bytes[at] == '/' and known_spans.punctuated_ends.get(at) is some(inner_end) {
+      known_end = max(known_end, inner_end)
       if known_end > end { end = path_end(bytes, known_end, known_spans) }
     }
 
@@ -172,9 +177,9 @@ fn trimmed_end(bytes: [u8], start: Int, known_spans: Map<Int, Span>) -> Int {
 }
 
 // Calls `found` if a path starts at this slash. Returns where the search goes on.
-fn read_path(bytes: [u8], start: Int, known_spans: Map<Int, Span>, found: fn(Str)) -> Int {
+fn read_path(bytes: [u8], start: Int, known_spans: Spans, found: fn(Str)) -> Int {
   end = trimmed_end(bytes, start, known_spans)
-  if not known_spans.has(start) and not has_path_shape(bytes, start, end) { return start + 1 }
+  if not known_spans.ends.has(start) and not has_path_shape(bytes, start, end) { return start + 1 }
   found(bytes[start..end].utf8() else panic("prefixes and names are whole characters"))
   end
 }
@@ -182,13 +187,7 @@ fn read_path(bytes: [u8], start: Int, known_spans: Map<Int, Span>, found: fn(Str
 // In a URL or a relative path, only a known prefix of two or more folders starts a leak. A lone
 // folder doesn't, so that a mapped ./src/a.c isn't a leak of /src. Returns where the search goes
 // on.
-fn read_known_within(
-  bytes: [u8],
-  start: Int,
-  end: Int,
-  known_spans: Map<Int, Span>,
-  found: fn(Str),
-) -> Int {
+fn read_known_within(bytes: [u8], start: Int, end: Int, known_spans: Spans, found: fn(Str)) -> Int {
   for at in start..end {
     if bytes[at] == '/' and starts_two_known_folders(bytes, at, known_spans) {
       return read_path(bytes, at, known_spans, found)
@@ -215,7 +214,7 @@ pub fn Finder.each_path(self, bytes: [u8], found: fn(Str)) {
         end = path_end(bytes, name_end(bytes, start + 2), known_spans)
         read_known_within(bytes, start, end, known_spans, found)
       }
-      :unclear if not known_spans.has(start) => start + 1
+      :unclear if not known_spans.ends.has(start) => start + 1
       :root | :unclear | :relative => read_path(bytes, start, known_spans, found)
     }
   }

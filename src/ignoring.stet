@@ -95,7 +95,7 @@ fn Ignores.longest_match(self, path: Str) -> Size? {
 fn Ignores.has_known_beyond(self, path: Str, size: Size) -> Bool {
   claim result == holds_known_beyond(path.bytes, size, @known)
 
-  @known.any(folder => prefixes.has_two_folders(folder.bytes) and ends_beyond(folder, path, size))
+  @known.any(folder => ends_beyond(folder, path, size) and prefixes.has_two_folders(folder.bytes))
 }
 
 // Whether the path spells the folder anywhere that ends beyond its first `size` bytes.
@@ -104,7 +104,10 @@ fn ends_beyond(folder: Str, path: Str, size: Size) -> Bool {
     path.bytes[start..].starts_with(folder.bytes) and start + folder.size > size
   }
 
-  path.bytes.find_last_bytes(folder.bytes) is some(start) and start + folder.size > size
+  // Most paths have no known folder, and `contains` is the quicker way to see that.
+  path.contains(folder)
+    and path.bytes.find_last_bytes(folder.bytes) is some(start)
+    and start + folder.size > size
 }
 
 fn is_boundary(path: Str, at: Int) -> Bool { at == path.size or path[at] == '/' }
