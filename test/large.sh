@@ -31,10 +31,23 @@ yes /a | head -n 2000000 | tr -d '\n' > deep
 timeout 60 "$PROGRAM" --check --ignore /a --known /a/b deep 2> replies
 grep -qx 'Ignored 1 leak.' replies
 
-for unit in / /a /-a /tmp ./ :// a.c/tmp/ ' /1/1' ./tmp/ ://tmp ./srv/ci/ ://srv/ci; do
-  yes "$unit" | head -n 2000000 | tr -d '\n' > repeated
-  timeout 60 "$PROGRAM" --list --known /srv/ci repeated > /dev/null
+for unit in / /a /-a /tmp ./ :// a.c/tmp/ ' /1/1' ./tmp/ ://tmp ./srv/ci/ ://srv/ci \
+    /srv/cix /srv/a,b ' /1/srv/a,b' /tmp./ a.c/tmp. -I./tmp; do
+  yes -- "$unit" | head -n 2000000 | tr -d '\n' > repeated
+  timeout 60 "$PROGRAM" --list --known /srv/ci --known /srv/a,b repeated > /dev/null
 done
+
+# A path can end with any number of slashes and full stops.
+for folder in /ws 'in /tmp'; do
+  { printf '%s' "$folder"; yes ./ | head -n 2000000 | tr -d '\n'; } > trailing
+  timeout 60 "$PROGRAM" --list trailing | grep -qF "${folder#in }  (1 leak in 1 file)"
+done
+
+# A damaged zip can follow any number of lines.
+{ yes 'rem text' | head -n 2000000; printf 'PK\003\004\024\0'; } > launcher
+status=0
+timeout 60 "$PROGRAM" --check launcher 2> replies || status=$?
+[ $status = 3 ]
 
 # Each line of a script that isn't all text is tried as the start of a payload.
 for line in '' 0000000; do
