@@ -223,6 +223,37 @@ begins `./` or `../`. So with `--known /home/ann/app`, `../../home/ann/app/a.js`
 compiler only rewrites the start of a path. A known prefix of one folder, such as `/src` or `/tmp`,
 is passed over there, even if the path is joined to an option, as in `-I./src`.
 
+## Known bugs and other limits
+These three bugs aren't mended yet:
+- A URL with a port, a password or an IPv6 host can be listed as a leak. So
+  `http://localhost:8080/home/index.html` gives `/home/index.html`.
+- A tar with a volume label (`tar -V`) is reported as unreadable, and its members aren't unpacked.
+  That can also happen to a library whose members have full paths (`ar P`).
+- A link of over 100 bytes in a tar is counted twice, once as a cut-off path that doesn't exist.
+
+`--check` can succeed though a build folder is there:
+- A known folder of one name is ignored along with the text that it's joined to. So
+  `--known /build --ignore /usr` hides `/usr/share/app/build/data`.
+- A linker can store `/build` as the end of `./build`, which is passed over as a relative path, even
+  if `/build` is known. Check the object files too.
+- These are missed unless their folder is known: `cd /build && make`, `Z/srv/ci/a.py`,
+  `//srv/ci/a.c`, `/2027/ci/a.c` and `../../home/ann/app/a.js`.
+- Curly quotes count as part of a name. So `‘/build’` is missed even if it's known, and
+  `‘/srv/ci/app’` is listed only if it's known, with its closing quote.
+- A path with JSON's escaped slashes, `\/srv\/ci\/app`, is missed even if it's known, and so is
+  anything in base64.
+- Links below an output aren't followed, so a folder of links to the real outputs passes. So does an
+  empty folder.
+- The limits above for a known prefix with a space, and for compressed data, also apply.
+
+And there are these:
+- XML's `</root>` and `</home>` are listed as leaks, and so is the relative `src/home/a.js`. Ignoring
+  `/root` or `/home` to quiet them also hides real leaks there that aren't known.
+- GCC rewrites a lookalike folder that wasn't in the searched outputs, since it gets no flag of its
+  own. With `/srv/app` mapped to `.`, a new `/srv/apple/b.c` is recorded as `.le/b.c`.
+- After a rejected `done`, unmapping everything and typing `done` again still exits with 1.
+- Naming a folder in two spellings, as in `pathtriage out ./out`, doubles its counts.
+
 ## What's proved and what's tested
 ### Proved
 Finding paths, counting them and noticing what wasn't searched are only tested. So nothing here
