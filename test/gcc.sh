@@ -47,6 +47,11 @@ expect_check() {
 }
 
 printf '# Harmless\n%s\n/usr\n' "$top" > allowed
+
+# A lookalike of the build folder has to be ignored by its own name.
+expect_check 1
+grep -qF "  1. $top/apple  (" left
+echo "$top/apple" >> allowed
 expect_check 0
 build
 expect_check 1
