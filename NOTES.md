@@ -6,7 +6,8 @@ None.
 ## Rules that must always hold
 1. I'm never given flags in which one rewrite changes whether or how another matches, on any path.
 2. My set is rejected only for a real conflict, and I'm told each pair of prefixes involved.
-3. A prefix matches only up to a folder boundary, so mapping `/home/ann` leaves `/home/anna` alone.
+3. A mapped or ignored prefix matches only up to a folder boundary, so mapping `/home/ann` leaves
+   `/home/anna` alone.
 4. Each leak is either counted as ignored, or is in exactly one group, whose prefix matches it. It's
    ignored just when an ignored prefix matches it, and it spells no known prefix of two or more
    folders that ends beyond the longest such match.

@@ -108,8 +108,8 @@ be repeated, and they add up. They don't change what the search finds, so a pref
 it has to be `--known` too.
 
 A leak is ignored if an ignored prefix matches it, up to a folder boundary. One exception protects
-your build folder. The leak stays if it spells a known prefix of two or more folders, at its start or
-further in, that ends beyond the longest ignored prefix that matches. So with
+your build folder. The leak stays if it spells a known prefix of two or more folders, at its start
+or further in, that ends beyond the longest ignored prefix that matches. So with
 `--ignore /usr --known /usr/src/app`, all of `/usr/src/app/a.c`, `/usr/src/appN` and
 `/usr/lib/debug/usr/src/app/a.dbg` stay. Ignoring `/usr/src/app` too hides only the first.
 
@@ -209,12 +209,12 @@ a folder known, add `--known '/srv/my build'`. NOTES.md lists those that are kno
 - A known prefix after a name like a file's starts a new path. So `/home/ann.lee/tmp/build` is
   listed as `/home/ann.lee` and `/tmp/build`, unless `/home/ann.lee` is known.
 
-Rust, Go and `.pyc` files join other text to a string's end, so a known prefix of two or more folders
-counts whatever follows it. The leak is listed as it's spelled. With `--known /srv/ci/app`,
+Rust, Go and `.pyc` files join other text to a string's end, so a known prefix of two or more
+folders counts whatever follows it. The leak is listed as it's spelled. With `--known /srv/ci/app`,
 `no name/srv/ci/appassets` gives `/srv/ci/appassets`. A real lookalike, such as `/srv/ci/apple`, is
 listed too, and ignoring it by its own name quiets it. A joined leak isn't counted as matched by a
-mapping of `/srv/ci/app`, since mapped and ignored prefixes have to end at a folder boundary. So does
-a known prefix of one folder, though full stops may end the path. So `--known /build` finds
+mapping of `/srv/ci/app`, since mapped and ignored prefixes have to end at a folder boundary. So
+does a known prefix of one folder, though full stops may end the path. So `--known /build` finds
 `Built in /build.`, but `/build.old` is another name.
 
 A known prefix of two or more folders also starts a leak in a URL, and anywhere in a path that
@@ -247,8 +247,8 @@ These three bugs aren't mended yet:
 - The limits above for a known prefix with a space, and for compressed data, also apply.
 
 And there are these:
-- XML's `</root>` and `</home>` are listed as leaks, and so is the relative `src/home/a.js`. Ignoring
-  `/root` or `/home` to quiet them also hides real leaks there that aren't known.
+- XML's `</root>` and `</home>` are listed as leaks, and so is the relative `src/home/a.js`.
+  Ignoring `/root` or `/home` to quiet them also hides real leaks there that aren't known.
 - GCC rewrites a lookalike folder that wasn't in the searched outputs, since it gets no flag of its
   own. With `/srv/app` mapped to `.`, a new `/srv/apple/b.c` is recorded as `.le/b.c`.
 - After a rejected `done`, unmapping everything and typing `done` again still exits with 1.
@@ -284,8 +284,8 @@ Flags for GCC and Clang, which ignore folder boundaries and use the last flag th
 
 Ignoring:
 - A path is ignored exactly as "What's ignored" says. So if it spells a known prefix of two or more
-  folders, anywhere and whatever follows, it's only ignored by a prefix that reaches at least as far.
-  A build folder of one name, such as `/build`, has no such protection.
+  folders, anywhere and whatever follows, it's only ignored by a prefix that reaches at least as
+  far. A build folder of one name, such as `/build`, has no such protection.
 - The count of ignored leaks is the sum of just those paths' counts.
 - `--check` gives 1 if any path that was found isn't ignored. Otherwise it gives 3 if anything was
   recorded as not searched, and else 0. That's so long as it can write its output.
@@ -320,7 +320,8 @@ holds `=` or a control character. The program stops if one of those is false.
 - Finding paths, reading folders and archives, reporting what wasn't searched, and the exit codes.
   Generated outputs, with a path planted in each piece of their data, test that a file is reported
   exactly when a path in it was missed. They include installers, damaged zips, and files that only
-  spell a format's mark, or have no payload. Scripts try real archives and installers, and GCC's `-flto`.
+  spell a format's mark, or have no payload. Scripts try real archives and installers, and GCC's
+  `-flto`.
 - That each spelling of a known prefix of two or more folders, with no space, is wholly in a path
   that's found. Both the texts and the prefixes are generated. Generated texts also test that
   slashes and full stops at a path's end hide nothing.
