@@ -5,30 +5,28 @@ None.
 
 ## Rules that must always hold
 1. I'm never given flags in which one rewrite changes whether or how another matches, on any path.
-2. My set is rejected only for a real conflict, and I'm told each pair of prefixes involved.
-3. A mapped or ignored prefix matches only up to a folder boundary, so mapping `/home/ann` leaves
+   My set is rejected only for such a conflict, and I'm told each pair of prefixes involved.
+2. A mapped or ignored prefix matches only up to a folder boundary, so mapping `/home/ann` leaves
    `/home/anna` alone.
-4. Each leak is either counted as ignored, or is in exactly one group, whose prefix matches it. It's
+3. Each leak is either counted as ignored, or is in exactly one group, whose prefix matches it. It's
    ignored just when an ignored prefix matches it, and it spells no known prefix of two or more
    folders that ends beyond the longest such match.
-5. If some of my outputs couldn't be searched, I'm told which, and the run doesn't end as a success.
-   That includes any data that can't be searched inside a format that the program looks inside.
-6. An output that was searched in full is never reported as unsearched.
-7. My outputs are only read, and nothing in them can act on my terminal or my shell.
-8. Every path in an installer's payload is listed, or I'm told that it wasn't fully searched.
-9. A script or program with no payload is never reported on account of one.
-10. If a mapping would rewrite one of my leaked paths twice, I'm warned, and otherwise I'm not.
-    rustc applies the flags only once, so `--rustc` never warns.
-11. `--check` succeeds exactly when everything was searched and every leak is ignored.
-12. Whatever I ignore, the same mappings give the same flags, conflicts and warnings.
-13. When I'm given flags for rustc, there's exactly one for each of my mappings, and no other.
-14. Nothing that's done for rustc changes a run without `--rustc`, but for the help.
-15. If searched data spells a known prefix of two or more folders, whatever follows it, `--check`
-    fails unless I ignored a prefix that reaches at least as far into that path. The one exception
-    is a prefix with a space in it, further into a path.
-16. Slashes and full stops at the end of a path never keep it from being found.
-17. A file that only spells a zip's mark, where README.md doesn't take a zip to be, isn't reported
-    for that.
+4. If some of my outputs couldn't be searched, I'm told which, and the run doesn't end as a success.
+   That includes any data that can't be searched inside a format that the program looks inside, and
+   any path in an installer's payload that isn't listed.
+5. An output that was searched in full is never reported as unsearched. So a script or a program
+   isn't reported for a payload that it doesn't have, and nor is a file for spelling a zip's mark
+   where README.md doesn't take a zip to be.
+6. My outputs are only read, and nothing in them can act on my terminal or my shell.
+7. If a mapping would rewrite one of my leaked paths twice, I'm warned, and otherwise I'm not.
+   rustc applies the flags only once, so `--rustc` never warns.
+8. `--check` succeeds exactly when everything was searched and every leak is ignored. So if searched
+   data spells a known prefix of two or more folders, whatever follows it, `--check` fails unless I
+   ignored a prefix that reaches at least as far into that path. The one exception is a prefix with
+   a space in it, further into a path.
+9. Whatever I ignore, the same mappings give the same flags, conflicts and warnings.
+10. When I'm given flags for rustc, there's exactly one for each of my mappings, and no other.
+11. Slashes and full stops at the end of a path never keep it from being found.
 
 ## Other rules
 - A prefix matches only from a path's start. So `/home/ann` conflicts with `/home/ann/build`, but
