@@ -6,6 +6,8 @@ import server/scenarios {
 }
 import ./samples { Section, ar_member, elf_of, gzip_of, section, tar_end, tar_member, zip_of }
 
+fn with_empty_disk(scene: fn()) { scenarios.run(main, autostart: false, scene) }
+
 fn with_build(scene: fn()) {
   files: List<(Str, [u8])> = [
     ("out/app", "\0/home/ann/app\0/home/ann/app/main.c\0/home/ann/app/main.c\0/usr/include/a.h\0"),
@@ -38,7 +40,7 @@ test "each group is listed with its count and its files" with scenarios {
 }
 
 test "known prefixes come from options and from the environment" with scenarios {
-  with_build(() => {
+  with_empty_disk(() => {
     write_file("joined", "text/srv/ci/a.rs text/src/b.rs")
     expect run_command("--list joined").stdout == ""
     expect run_command("--list joined --known /src/").stdout.starts_with("  1. /src  (1 leak")
@@ -49,7 +51,7 @@ test "known prefixes come from options and from the environment" with scenarios 
 }
 
 test "a known prefix of two folders is found in a URL, and after ./ or ../" with scenarios {
-  with_build(() => {
+  with_empty_disk(() => {
     sources = [
       "../../home/ann/app/a.js",
       "https://example.org/help/home/ann/app/b.js",
@@ -104,7 +106,7 @@ fn one_leak_in(file: Str) -> Text {
 }
 
 test "an object built with -flto is named once, and its paths are still listed" with scenarios {
-  with_build(() => {
+  with_empty_disk(() => {
     write_file("a.o", elf_of(lto_sections()))
     expect run_command("--list a.o") == CommandResult { exit_code: 3, stderr: lto_warning("a.o") }
     expect run_command("a.o").exit_code == 3
@@ -116,7 +118,7 @@ test "an object built with -flto is named once, and its paths are still listed" 
 }
 
 test "in an archive, just the member that was built with -flto is named" with scenarios {
-  with_build(() => {
+  with_empty_disk(() => {
     members =
       ar_member("a.o/", elf_of(lto_sections())) + ar_member("b.o/", elf_of([leaky_section()]))
     write_file("liba.a", concat(["!<arch>\n", members]))
@@ -143,7 +145,7 @@ test "a session with an -flto object ends as it does for any other gap" with sce
 }
 
 test "a linker, which has those sections' names among its data, isn't reported" with scenarios {
-  with_build(() => {
+  with_empty_disk(() => {
     write_file("ld", elf_of([
       section(".rodata", "\0.gnu.lto_\0.gnu.lto_.decls\0/home/ann/app/a.c\0"),
     ]))
@@ -152,7 +154,7 @@ test "a linker, which has those sections' names among its data, isn't reported" 
 }
 
 test "a path in the second header of two joined gzip files is listed" with scenarios {
-  with_build(() => {
+  with_empty_disk(() => {
     write_file("a.gz", gzip_of("a", name: "a") + gzip_of("b", name: "/home/ann/app/b"))
     expect run_command("--list a.gz")
       == CommandResult { stdout: "  1. /home/ann/app/b  (1 leak in 1 file)\n          1  a.gz\n" }
@@ -164,7 +166,7 @@ const installer_script = "#!/bin/sh\ntail -n +4 \"$0\" | tar x\nexit 0\n"
 fn shell_in(file: Str) -> Text { "/bin/sh  (1 leak in 1 file)\n          1  {file}\n" }
 
 test "the members of an installer's payload are listed" with scenarios {
-  with_build(() => {
+  with_empty_disk(() => {
     tar = concat([tar_member("app", "0", "\0/home/ann/app/a.c\0/home/ann/app/b.c\0"), tar_end])
     write_file("setup.sh", concat([installer_script, each(tar, gzip_of(tar))]))
     expect run_command("--list setup.sh") == CommandResult {
@@ -175,7 +177,7 @@ test "the members of an installer's payload are listed" with scenarios {
 }
 
 test "a script or a program whose payload can't be unpacked is reported" with scenarios {
-  with_build(() => {
+  with_empty_disk(() => {
     write_file("setup.sh", installer_script + "BZh91AY&SY\0\u{1}\u{2}")
     expect run_command("--list setup.sh") == CommandResult {
       exit_code: 3,
@@ -193,7 +195,7 @@ test "a script or a program whose payload can't be unpacked is reported" with sc
 }
 
 test "a script or a program that only spells a format's mark isn't reported" with scenarios {
-  with_build(() => {
+  with_empty_disk(() => {
     write_file(
       "check.sh",
       "#!/bin/sh\ncat <<END\nhsqs marks SquashFS\nBZh91AY&SY marks bzip2\nEND\n",
@@ -208,7 +210,7 @@ test "a script or a program that only spells a format's mark isn't reported" wit
 }
 
 test "a file's name can't act on the terminal" with scenarios {
-  with_build(() => {
+  with_empty_disk(() => {
     write_file("out/a\u{1b}[2J\nb", "/opt/app/a.c")
     expect run_command("--list out").stdout.contains("1  out/a\u{fffd}[2J\u{fffd}b\n")
   })
@@ -219,7 +221,7 @@ fn is_safe_to_show(result: CommandResult) -> Bool {
 }
 
 test "nor can a member's name or an output's text, in a warning or in any reply" with scenarios {
-  with_build(() => {
+  with_empty_disk(() => {
     control = each("\u{1b}[2J", "\r", "\u{9b}", "\u{202e}")
     members = ar_member("a{control}/", "/opt/app{control}/a.c /opt/apple{control}")
       + ar_member("b{control}/", "BZh91AY&SY")
@@ -314,7 +316,7 @@ test "a prefix that ends inside a name matches nothing" with scenarios {
 }
 
 test "a mapping that would rewrite a leak twice is accepted with a warning" with scenarios {
-  with_build(() => {
+  with_empty_disk(() => {
     write_file("app", "\0/build/b.c\0/build/a.c\0")
     inside = run_command("app", input: "map /build /build/pkg\n")
     expect inside.exit_code == 0 and inside.stdout == "-ffile-prefix-map=/build=/build/pkg\n"
@@ -492,7 +494,7 @@ test "an ignored prefix is checked as a mapped one is" with scenarios {
 }
 
 test "ignoring a prefix doesn't make it known" with scenarios {
-  with_build(() => {
+  with_empty_disk(() => {
     write_file("joined", "text/srv/ci/a.rs")
     expect run_command("--list --ignore /srv/ci joined") == CommandResult {}
   })
@@ -534,7 +536,7 @@ test "a session says whether all the leaks are ignored, or there were none" with
 }
 
 test "an ignored path still gets a lookalike's flag, and a warning" with scenarios {
-  with_build(() => {
+  with_empty_disk(() => {
     write_file("app", "/srv/app/a.c\n/srv/app/b.c\n/srv/app-data/x.h\n")
     lookalike = run_command("--ignore /srv/app-data app", input: "map 1 .\ndone\n")
     expect lookalike.exit_code == 0 and lookalike.stderr.ends_with("match 2 of 2 leaks.\n")
@@ -667,7 +669,7 @@ test "--check succeeds if every leak is ignored, and reads no commands" with sce
 const disk_warning = "pathtriage: new/disk wasn't fully searched: SquashFS can't be unpacked\n"
 
 test "--check shows each group that's left, and exits with 1 even if there's a gap" with scenarios {
-  with_build(() => {
+  with_empty_disk(() => {
     write_file("new/disk", "hsqs0000")
     write_file(
       "new/app",
@@ -703,7 +705,7 @@ test "--check shows each group that's left, and exits with 1 even if there's a g
 }
 
 test "--check exits with 3 if no leak is left, but something wasn't searched" with scenarios {
-  with_build(() => {
+  with_empty_disk(() => {
     write_file("new/app", "/srv/sdk/api.h\n")
     write_file("new/disk", "hsqs0000")
     expect run_command("--check --known /srv/sdk --ignore /srv/sdk new")
@@ -747,7 +749,7 @@ fn triage_rust(leaked: [Str], commands: Str, options: Str = "--rustc") -> Comman
 
 test "--rustc prints a flag for each mapping in byte order, at done or at the end of input"
     with scenarios {
-  with_build(() => {
+  with_empty_disk(() => {
     result = triage_rust(
       [
         "/home/ann/app/src/main.rs",
@@ -763,7 +765,7 @@ test "--rustc prints a flag for each mapping in byte order, at done or at the en
 }
 
 test "rustc gets no flag for a lookalike, unless it's mapped too" with scenarios {
-  with_build(() => {
+  with_empty_disk(() => {
     leaked = ["/home/ann/a.rs", "/home/ann/b.rs", "/home/anna/c.rs"]
     one = triage_rust(leaked, "map 1 src\n")
     expect one.exit_code == 0 and one.stdout == "--remap-path-prefix=/home/ann=src\n"
@@ -777,7 +779,7 @@ test "rustc gets no flag for a lookalike, unless it's mapped too" with scenarios
 }
 
 test "a set with a conflict is rejected for rustc too" with scenarios {
-  with_build(() => {
+  with_empty_disk(() => {
     leaked = ["/home/ann/app/a.rs", "/srv/sdk/b.rs"]
     commands = "map /srv/sdk sdk\nmap /home/ann/app /srv\ndone\n"
     result = triage_rust(leaked, commands)
@@ -788,7 +790,7 @@ test "a set with a conflict is rejected for rustc too" with scenarios {
 }
 
 test "two spellings of one folder conflict for rustc alone, and no count changes" with scenarios {
-  with_build(() => {
+  with_empty_disk(() => {
     other = each("/srv/./sdk", "/srv//sdk")
     commands = "map {other} one\nmap /srv/sdk two\n"
     result = triage_rust(["/srv/sdk/a.rs"], commands)
@@ -804,7 +806,7 @@ test "two spellings of one folder conflict for rustc alone, and no count changes
 }
 
 test "each side of rustc's flag is quoted, and an empty replacement is a slash" with scenarios {
-  with_build(() => {
+  with_empty_disk(() => {
     quoted = triage_rust(
       ["/srv/my build/src/a.rs"],
       "map '/srv/my build' 'my $src'\n",
@@ -819,7 +821,7 @@ test "each side of rustc's flag is quoted, and an empty replacement is a slash" 
 }
 
 test "--rustc gives no warning of a second rewrite, but still tells of a gap" with scenarios {
-  with_build(() => {
+  with_empty_disk(() => {
     write_file("rust/image", "hsqs0000")
     result = triage_rust(["/build/src/a.rs"], "map /build /build/pkg\n")
     expect result.exit_code == 3 and result.stdout == "--remap-path-prefix=/build=/build/pkg\n"
@@ -833,7 +835,7 @@ test "--rustc gives no warning of a second rewrite, but still tells of a gap" wi
 }
 
 test "--rustc changes nothing with --list or --check, and the help lists it" with scenarios {
-  with_build(() => {
+  with_empty_disk(() => {
     leaked = ["/proc/self/exe", "/home/ann/app/a.rs"]
     expect triage_rust(leaked, "", options: "--rustc --check --ignore /proc") == CommandResult {
       exit_code: 1,
@@ -862,7 +864,7 @@ fn checked_group(number: Int, prefix: Str, file: Str, paths: [(Int, Str)]) -> Te
 }
 
 test "a known prefix of two folders is found with text joined to its end" with scenarios {
-  with_build(() => {
+  with_empty_disk(() => {
     write_file(
       "app",
       "\0no name/srv/ci/appassets\0errors/srv/ci/appsrc/main.rs\0no name/builder\0no name/srv/ci/ap\0",
@@ -874,7 +876,7 @@ test "a known prefix of two folders is found with text joined to its end" with s
 }
 
 test "such a leak isn't ignored with what it's in, but can be by its own name" with scenarios {
-  with_build(() => {
+  with_empty_disk(() => {
     (alone, inner) = ("/usr/src/appN", "/usr/share/data/usr/src/appassets")
     write_file("app", "\0{alone}\0{inner}\0/usr/src/apple/z.c\0/usr/include/stdio.h\0")
     expect run_command("--check --known /usr/src/app --ignore /usr --ignore /usr/src/apple app")
@@ -888,7 +890,7 @@ test "such a leak isn't ignored with what it's in, but can be by its own name" w
 }
 
 test "such a leak isn't matched by mapping the known prefix" with scenarios {
-  with_build(() => {
+  with_empty_disk(() => {
     write_file("app", "\0/srv/ci/app/a.c\0no name/srv/ci/apple/b.c\0")
     result = run_command("--known /srv/ci/app app", input: "map /srv/ci/app .\n")
     expect result.exit_code == 0 and result.stderr.ends_with("These flags match 1 of 2 leaks.\n")
@@ -898,7 +900,7 @@ test "such a leak isn't matched by mapping the known prefix" with scenarios {
 }
 
 test "a known prefix further into a path is kept whole, unless it has a space" with scenarios {
-  with_build(() => {
+  with_empty_disk(() => {
     folder = each("/usr/src/app(1)", "/usr/src/app.", "/srv/ann.lee/tmp/app")
     path = "/usr/lib/debug{folder}"
     write_file("app", "\0{path}\0")
@@ -912,7 +914,7 @@ test "a known prefix further into a path is kept whole, unless it has a space" w
 }
 
 test "a known folder is found before a full stop" with scenarios {
-  with_build(() => {
+  with_empty_disk(() => {
     write_file(
       "log",
       "Built in /build.\nCompiling in /build...\nBuilt in /root.\nKept /build.old and ./build.\n",
@@ -926,7 +928,7 @@ test "a known folder is found before a full stop" with scenarios {
 }
 
 test "a lone folder is found if it's short, or has a final slash" with scenarios {
-  with_build(() => {
+  with_empty_disk(() => {
     write_file("app", "\0/io\0/workspace/\0/workspace/.\0/w\0/w/\0in /ws/ now\0")
     expect run_command("--check app") == CommandResult {
       exit_code: 1,
@@ -937,7 +939,7 @@ test "a lone folder is found if it's short, or has a final slash" with scenarios
 }
 
 test "a damaged zip is reported after a jmod's mark, a split zip's or a launcher" with scenarios {
-  with_build(() => {
+  with_empty_disk(() => {
     start = each("JM\u{1}\0", "PK\u{7}\u{8}", "@echo off\r\njava -jar \"%~f0\" %*\r\nexit\r\n")
     packed = gzip.compress("/home/ann/app/a.c\0".repeat(4), format: :raw)
     whole = concat([start, zip_of(packed, 8)])
@@ -953,7 +955,7 @@ test "a damaged zip is reported after a jmod's mark, a split zip's or a launcher
 }
 
 test "a relative path that's joined to an option isn't a leak of one known folder" with scenarios {
-  with_build(() => {
+  with_empty_disk(() => {
     write_file(
       "config",
       "cc -I./src/inc -I../tmp/gen -I/src/gen -I../../srv/ci/app/inc\n\0mark PK\u{3}\u{4}\0",
