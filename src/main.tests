@@ -17,6 +17,19 @@ fn with_build(scene: fn()) {
   scenarios.run(main, autostart: false, files: files, scene)
 }
 
+// Returns what's printed for a group. Each file and path comes with its count, and only `show` and
+// --check give the paths.
+fn group_text(number: Int, prefix: Str, files: [(Int, Str)], paths: [(Int, Str)] = []) -> Text {
+  leaks = files.sum(((count, _)) => count).with_noun("leak")
+  heading = "  {number}. {prefix}  ({leaks} in {files.size.with_noun("file")})\n"
+  heading + rows(files) + if paths.is_empty() { "" } else { "     Paths:\n" + rows(paths) }
+}
+
+fn rows(counted: [(Int, Str)]) -> Text {
+  counted.map(((count, name)) => "          {count}  {name}\n").join("")
+}
+
+// The groups of `with_build`. They're spelled out, so that the layout doesn't rest on `group_text`.
 const all_groups = """
     1. /home/ann/app  (4 leaks in 2 files)
             3  out/app
@@ -64,7 +77,7 @@ test "a known prefix of two folders is found in a URL, and after ./ or ../" with
     command =
       each("--list --known /home/ann/app --known /src a.map", "PWD=/home/ann/app --list a.map")
     expect run_command(command)
-      == CommandResult { stdout: "  1. /home/ann  (4 leaks in 1 file)\n          4  a.map\n" }
+      == CommandResult { stdout: group_text(1, "/home/ann", [(4, "a.map")]) }
   })
 }
 
@@ -101,10 +114,6 @@ fn lto_warning(file: Str) -> Text {
     + "so search the linked result or build without -flto\n"
 }
 
-fn one_leak_in(file: Str) -> Text {
-  "  1. /home/ann/app  (1 leak in 1 file)\n          1  {file}\n"
-}
-
 test "an object built with -flto is named once, and its paths are still listed" with scenarios {
   with_empty_disk(() => {
     write_file("a.o", elf_of(lto_sections()))
@@ -112,8 +121,11 @@ test "an object built with -flto is named once, and its paths are still listed" 
     expect run_command("a.o").exit_code == 3
 
     write_file("a.o", elf_of([leaky_section()] + lto_sections()))
-    expect run_command("--list a.o")
-      == CommandResult { exit_code: 3, stdout: one_leak_in("a.o"), stderr: lto_warning("a.o") }
+    expect run_command("--list a.o") == CommandResult {
+      exit_code: 3,
+      stdout: group_text(1, "/home/ann/app", [(1, "a.o")]),
+      stderr: lto_warning("a.o"),
+    }
   })
 }
 
@@ -124,7 +136,7 @@ test "in an archive, just the member that was built with -flto is named" with sc
     write_file("liba.a", concat(["!<arch>\n", members]))
     expect run_command("--list liba.a") == CommandResult {
       exit_code: 3,
-      stdout: one_leak_in("liba.a(b.o)"),
+      stdout: group_text(1, "/home/ann/app", [(1, "liba.a(b.o)")]),
       stderr: lto_warning("\"liba.a(a.o)\""),
     }
   })
@@ -149,7 +161,8 @@ test "a linker, which has those sections' names among its data, isn't reported" 
     write_file("ld", elf_of([
       section(".rodata", "\0.gnu.lto_\0.gnu.lto_.decls\0/home/ann/app/a.c\0"),
     ]))
-    expect run_command("--list ld") == CommandResult { stdout: one_leak_in("ld") }
+    expect run_command("--list ld")
+      == CommandResult { stdout: group_text(1, "/home/ann/app", [(1, "ld")]) }
   })
 }
 
@@ -157,21 +170,19 @@ test "a path in the second header of two joined gzip files is listed" with scena
   with_empty_disk(() => {
     write_file("a.gz", gzip_of("a", name: "a") + gzip_of("b", name: "/home/ann/app/b"))
     expect run_command("--list a.gz")
-      == CommandResult { stdout: "  1. /home/ann/app/b  (1 leak in 1 file)\n          1  a.gz\n" }
+      == CommandResult { stdout: group_text(1, "/home/ann/app/b", [(1, "a.gz")]) }
   })
 }
 
 const installer_script = "#!/bin/sh\ntail -n +4 \"$0\" | tar x\nexit 0\n"
-
-fn shell_in(file: Str) -> Text { "/bin/sh  (1 leak in 1 file)\n          1  {file}\n" }
 
 test "the members of an installer's payload are listed" with scenarios {
   with_empty_disk(() => {
     tar = concat([tar_member("app", "0", "\0/home/ann/app/a.c\0/home/ann/app/b.c\0"), tar_end])
     write_file("setup.sh", concat([installer_script, each(tar, gzip_of(tar))]))
     expect run_command("--list setup.sh") == CommandResult {
-      stdout: "  1. /home/ann/app  (2 leaks in 1 file)\n          2  setup.sh(app)\n"
-        + "  2. {shell_in("setup.sh")}",
+      stdout: group_text(1, "/home/ann/app", [(2, "setup.sh(app)")])
+        + group_text(2, "/bin/sh", [(1, "setup.sh")]),
     }
   })
 }
@@ -181,14 +192,14 @@ test "a script or a program whose payload can't be unpacked is reported" with sc
     write_file("setup.sh", installer_script + "BZh91AY&SY\0\u{1}\u{2}")
     expect run_command("--list setup.sh") == CommandResult {
       exit_code: 3,
-      stdout: "  1. {shell_in("setup.sh")}",
+      stdout: group_text(1, "/bin/sh", [(1, "setup.sh")]),
       stderr: "pathtriage: setup.sh wasn't fully searched: bzip2 can't be unpacked\n",
     }
 
     write_file("app", concat([elf_of([leaky_section()]), [u8(0); 8], "hsqs\u{1}\0\0\0"]))
     expect run_command("--list app") == CommandResult {
       exit_code: 3,
-      stdout: one_leak_in("app"),
+      stdout: group_text(1, "/home/ann/app", [(1, "app")]),
       stderr: "pathtriage: app wasn't fully searched: SquashFS can't be unpacked\n",
     }
   })
@@ -200,12 +211,13 @@ test "a script or a program that only spells a format's mark isn't reported" wit
       "check.sh",
       "#!/bin/sh\ncat <<END\nhsqs marks SquashFS\nBZh91AY&SY marks bzip2\nEND\n",
     )
-    expect run_command("--list check.sh") == CommandResult { stdout: "  1. {shell_in("check.sh")}" }
+    expect run_command("--list check.sh")
+      == CommandResult { stdout: group_text(1, "/bin/sh", [(1, "check.sh")]) }
 
     program = elf_of([section(".rodata", "/home/ann/app/run.c\0\nBZh91AY&SY\0")])
     write_file("app", concat([program, "built in /home/ann/app/out.d\n"]))
     expect run_command("--list app")
-      == CommandResult { stdout: "  1. /home/ann/app  (2 leaks in 1 file)\n          2  app\n" }
+      == CommandResult { stdout: group_text(1, "/home/ann/app", [(2, "app")]) }
   })
 }
 
@@ -473,8 +485,8 @@ test "--list leaves out the leaks that are ignored, and counts them" with scenar
       "/home/ann/app/a.c\n/home/ann/app/b.c\n/usr/include/stdio.h\n/usr/includes/x.h\n",
     )
     expect run_command("--list --ignore /usr/include/ app") == CommandResult {
-      stdout: "  1. /home/ann/app  (2 leaks in 1 file)\n          2  app\n"
-        + "  2. /usr/includes  (1 leak in 1 file)\n          1  app\n",
+      stdout: group_text(1, "/home/ann/app", [(2, "app")])
+        + group_text(2, "/usr/includes", [(1, "app")]),
       stderr: "Ignored 1 leak.\n",
     }
 
@@ -505,7 +517,7 @@ test "a folder that's known from the environment isn't ignored with what it's in
     setting = each("HOME", "TMPDIR", "PWD")
     expect run_command("{setting}=/home/ann --list --ignore /home --ignore /usr out/app")
       == CommandResult {
-        stdout: "  1. /home/ann/app  (3 leaks in 1 file)\n          3  out/app\n",
+        stdout: group_text(1, "/home/ann/app", [(3, "out/app")]),
         stderr: "Ignored 1 leak.\n",
       }
   })
@@ -513,7 +525,7 @@ test "a folder that's known from the environment isn't ignored with what it's in
 
 test "each listing in a session ends with how many leaks are ignored" with scenarios {
   with_build(() => {
-    left = "  1. /usr/include  (1 leak in 1 file)\n          1  out/app\nIgnored 6 leaks.\n"
+    left = group_text(1, "/usr/include", [(1, "out/app")]) + "Ignored 6 leaks.\n"
     (command, reply) = each(
       ("list", left),
       ("filter usr", left),
@@ -587,16 +599,13 @@ test "ignore takes the numbers from before the command, and then renumbers" with
   with_noisy_build(() => {
     result = run_command("out", input: "ignore 1 2\nmap 1 .\ndone\n")
     expect result.exit_code == 0 and result.stdout == "-ffile-prefix-map=/home/ann/app=.\n"
-    expect result.stderr.ends_with("""
-        1. /home/ann/app  (2 leaks in 1 file)
-                2  out/app
-        2. /opt/sdk  (1 leak in 1 file)
-                1  out/app
-      Ignored 7 leaks.
-      /home/ann/app -> .  (matches 2 leaks)
-      These flags match 2 of 3 leaks.
-
-      """)
+    expect result.stderr.ends_with(
+      group_text(1, "/home/ann/app", [(2, "out/app")])
+        + group_text(2, "/opt/sdk", [(1, "out/app")])
+        + "Ignored 7 leaks.\n"
+        + "/home/ann/app -> .  (matches 2 leaks)\n"
+        + "These flags match 2 of 3 leaks.\n"
+    )
   })
 }
 
@@ -682,25 +691,15 @@ test "--check shows each group that's left, and exits with 1 even if there's a g
         /usr/include/stdio.h
         """,
     )
-    expect run_command(
-      "--check --known /usr/src/app --ignore /usr --ignore /usr/src/app/vendor new"
-    )
-      == CommandResult {
-        exit_code: 1,
-        stdout: """
-            1. /usr/src  (3 leaks in 1 file)
-                    3  new/app
-               Paths:
-                    2  /usr/src/app/a.c
-                    1  /usr/src/apple/z.c
-            2. /usr/lib/debug/usr/src/app  (1 leak in 1 file)
-                    1  new/app
-               Paths:
-                    1  /usr/lib/debug/usr/src/app/a.dbg
-
-          """,
-        stderr: disk_warning + "Ignored 2 leaks.\n",
-      }
+    options = "--known /usr/src/app --ignore /usr --ignore /usr/src/app/vendor"
+    sources = [(2, "/usr/src/app/a.c"), (1, "/usr/src/apple/z.c")]
+    debug = "/usr/lib/debug/usr/src/app"
+    expect run_command("--check {options} new") == CommandResult {
+      exit_code: 1,
+      stdout: group_text(1, "/usr/src", [(3, "new/app")], sources)
+        + group_text(2, debug, [(1, "new/app")], [(1, "{debug}/a.dbg")]),
+      stderr: disk_warning + "Ignored 2 leaks.\n",
+    }
   })
 }
 
@@ -839,13 +838,7 @@ test "--rustc changes nothing with --list or --check, and the help lists it" wit
     leaked = ["/proc/self/exe", "/home/ann/app/a.rs"]
     expect triage_rust(leaked, "", options: "--rustc --check --ignore /proc") == CommandResult {
       exit_code: 1,
-      stdout: """
-          1. /home/ann/app  (1 leak in 1 file)
-                  1  rust/app
-             Paths:
-                  1  /home/ann/app/a.rs
-
-        """,
+      stdout: group_text(1, "/home/ann/app", [(1, "rust/app")], [(1, "/home/ann/app/a.rs")]),
       stderr: "Ignored 1 leak.\n",
     }
 
@@ -853,14 +846,6 @@ test "--rustc changes nothing with --list or --check, and the help lists it" wit
     expect run_command("--rustc {options} rust") == run_command("{options} rust")
     expect run_command("--help").stdout.contains("--rustc")
   })
-}
-
-// Returns what --check prints for a group whose leaks are all in one file.
-fn checked_group(number: Int, prefix: Str, file: Str, paths: [(Int, Str)]) -> Text {
-  total = paths.sum(((count, _)) => count)
-  "  {number}. {prefix}  ({total.with_noun("leak")} in 1 file)\n          {total}  {file}\n"
-    + "     Paths:\n"
-    + paths.map(((count, path)) => "          {count}  {path}\n").join("")
 }
 
 test "a known prefix of two folders is found with text joined to its end" with scenarios {
@@ -871,7 +856,7 @@ test "a known prefix of two folders is found with text joined to its end" with s
     )
     paths = [(1, "/srv/ci/appassets"), (1, "/srv/ci/appsrc/main.rs")]
     expect run_command("--check --known /srv/ci/app --known /build app")
-      == CommandResult { exit_code: 1, stdout: checked_group(1, "/srv/ci", "app", paths) }
+      == CommandResult { exit_code: 1, stdout: group_text(1, "/srv/ci", [(2, "app")], paths) }
   })
 }
 
@@ -882,8 +867,8 @@ test "such a leak isn't ignored with what it's in, but can be by its own name" w
     expect run_command("--check --known /usr/src/app --ignore /usr --ignore /usr/src/apple app")
       == CommandResult {
         exit_code: 1,
-        stdout: checked_group(1, inner, "app", [(1, inner)])
-          + checked_group(2, alone, "app", [(1, alone)]),
+        stdout: group_text(1, inner, [(1, "app")], [(1, inner)])
+          + group_text(2, alone, [(1, "app")], [(1, alone)]),
         stderr: "Ignored 2 leaks.\n",
       }
   })
@@ -921,8 +906,8 @@ test "a known folder is found before a full stop" with scenarios {
     )
     expect run_command("--check --known /build log") == CommandResult {
       exit_code: 1,
-      stdout: checked_group(1, "/build", "log", [(2, "/build")])
-        + checked_group(2, "/root", "log", [(1, "/root")]),
+      stdout: group_text(1, "/build", [(2, "log")], [(2, "/build")])
+        + group_text(2, "/root", [(1, "log")], [(1, "/root")]),
     }
   })
 }
@@ -932,8 +917,8 @@ test "a lone folder is found if it's short, or has a final slash" with scenarios
     write_file("app", "\0/io\0/workspace/\0/workspace/.\0/w\0/w/\0in /ws/ now\0")
     expect run_command("--check app") == CommandResult {
       exit_code: 1,
-      stdout: checked_group(1, "/workspace", "app", [(2, "/workspace")])
-        + checked_group(2, "/io", "app", [(1, "/io")]),
+      stdout: group_text(1, "/workspace", [(2, "app")], [(2, "/workspace")])
+        + group_text(2, "/io", [(1, "app")], [(1, "/io")]),
     }
   })
 }
@@ -961,8 +946,8 @@ test "a relative path that's joined to an option isn't a leak of one known folde
       "cc -I./src/inc -I../tmp/gen -I/src/gen -I../../srv/ci/app/inc\n\0mark PK\u{3}\u{4}\0",
     )
     expect run_command("--list --known /src --known /srv/ci/app config") == CommandResult {
-      stdout: "  1. /src/gen  (1 leak in 1 file)\n          1  config\n"
-        + "  2. /srv/ci/app/inc  (1 leak in 1 file)\n          1  config\n",
+      stdout: group_text(1, "/src/gen", [(1, "config")])
+        + group_text(2, "/srv/ci/app/inc", [(1, "config")]),
     }
   })
 }
