@@ -1,25 +1,29 @@
-// These tests run the real main on a simulated machine.
-import gzip
+// Runs the real main on a simulated machine. The tests in scenarios/, which has a file for each
+// subject, share these helpers.
 import extra/tui
 import server/scenarios {
-  CommandResult, HostProcess, becomes_true, main_host, run_command, start_command, write_file,
+  CommandResult, HostProcess, becomes_true, run_command, start_command, write_file,
 }
-import ./samples { Section, ar_member, elf_of, gzip_of, section, tar_end, tar_member, zip_of }
+import ./samples { ar_member }
 
-fn with_empty_disk(scene: fn()) { scenarios.run(main, autostart: false, scene) }
+pub fn with_files(files: [(Str, [u8])], scene: fn()) {
+  scenarios.run(main, autostart: false, files: files, scene)
+}
 
-fn with_build(scene: fn()) {
+pub fn with_empty_disk(scene: fn()) { with_files([], scene) }
+
+pub fn with_build(scene: fn()) {
   files: List<(Str, [u8])> = [
     ("out/app", "\0/home/ann/app\0/home/ann/app/main.c\0/home/ann/app/main.c\0/usr/include/a.h\0"),
     ("out/lib/util.o", "\0/home/ann/app/lib/util.c\0/tmp/build-7/gen.c\0/tmp/build-7/gen.h\0"),
     ("out/notes", "nothing here"),
   ]
-  scenarios.run(main, autostart: false, files: files, scene)
+  with_files(files, scene)
 }
 
 // Returns what's printed for a group. Each file and path comes with its count, and only `show` and
 // --check give the paths.
-fn group_text(number: Int, prefix: Str, files: [(Int, Str)], paths: [(Int, Str)] = []) -> Text {
+pub fn group_text(number: Int, prefix: Str, files: [(Int, Str)], paths: [(Int, Str)] = []) -> Text {
   leaks = files.sum(((count, _)) => count).with_noun("leak")
   heading = "  {number}. {prefix}  ({leaks} in {files.size.with_noun("file")})\n"
   heading + rows(files) + if paths.is_empty() { "" } else { "     Paths:\n" + rows(paths) }
@@ -30,7 +34,7 @@ fn rows(counted: [(Int, Str)]) -> Text {
 }
 
 // The groups of `with_build`. They're spelled out, so that the layout doesn't rest on `group_text`.
-const all_groups = """
+pub const all_groups = """
     1. /home/ann/app  (4 leaks in 2 files)
             3  out/app
             1  out/lib/util.o
@@ -40,6 +44,23 @@ const all_groups = """
             1  out/app
 
   """
+
+// Runs these commands on the build, and leaves out the list that every session begins with.
+pub fn triage(commands: [Str]) -> CommandResult {
+  result = run_command("out", input: commands.join("\n"))
+  replies = result.stderr.strip_prefix(all_groups) else panic("the groups aren't listed first")
+  CommandResult { ..result, stderr: replies }
+}
+
+// Returns the number and the prefix of each group that these commands list.
+pub fn listed(commands: [Str]) -> List<Text> {
+  triage(commands).stderr.lines().filter_map(line => {
+    (heading, some(_)) = line.cut_text("  (") else return none
+    "{heading.trim()}"
+  })
+}
+
+pub const installer_script = "#!/bin/sh\ntail -n +4 \"$0\" | tar x\nexit 0\n"
 
 test "each group is listed with its count and its files" with scenarios {
   with_build(() => {
@@ -52,172 +73,11 @@ test "each group is listed with its count and its files" with scenarios {
   })
 }
 
-test "known prefixes come from options and from the environment" with scenarios {
-  with_empty_disk(() => {
-    write_file("joined", "text/srv/ci/a.rs text/src/b.rs")
-    expect run_command("--list joined").stdout == ""
-    expect run_command("--list joined --known /src/").stdout.starts_with("  1. /src  (1 leak")
-    expect run_command("{each("HOME", "TMPDIR", "PWD")}=/srv/ci --list joined").stdout
-      .contains("/srv/ci")
-    expect run_command("PWD=/src --list joined").stdout == ""
-  })
-}
-
-test "a known prefix of two folders is found in a URL, and after ./ or ../" with scenarios {
-  with_empty_disk(() => {
-    sources = [
-      "../../home/ann/app/a.js",
-      "https://example.org/help/home/ann/app/b.js",
-      "./lib/home/ann/app/c.js",
-      "../../home/ann/apple/d.js",
-      "./src/e.js",
-      "../tmp/work/f.js",
-    ]
-    write_file("a.map", "[\"{sources.join("\",\"")}\"]\n")
-    command =
-      each("--list --known /home/ann/app --known /src a.map", "PWD=/home/ann/app --list a.map")
-    expect run_command(command)
-      == CommandResult { stdout: group_text(1, "/home/ann", [(4, "a.map")]) }
-  })
-}
-
 test "a wrong command line exits with 2" with scenarios {
   with_build(() => {
     expect run_command("--list out gone")
       == CommandResult { exit_code: 2, stderr: "pathtriage: \"gone\": no such file or folder\n" }
     expect run_command(each("", "out --depth 0", "out --known src")).exit_code == 2
-  })
-}
-
-test "what can't be read is reported, and the rest is still searched" with scenarios {
-  with_build(() => {
-    denied = each("out/lib", "out/lib/util.o")
-    main_host().edit_disk(disk => { disk.denied = [denied] })
-    result = run_command("--list out")
-    expect result.exit_code == 3
-    expect result.stderr.contains(denied) and result.stderr.contains("wasn't fully searched")
-    expect result.stdout.contains("/home/ann/app  (3 leaks in 1 file)")
-
-    mapped = run_command("out", input: "map 1 .")
-    expect mapped.exit_code == 3 and mapped.stderr.contains("There may be more")
-  })
-}
-
-fn lto_sections() -> List<Section> {
-  [section(".gnu.lto_.decls.1f", "opaque"), section(".gnu.lto_name.0.1f", "opaque")]
-}
-
-fn leaky_section() -> Section { section(".rodata", "\0/home/ann/app/a.c\0") }
-
-fn lto_warning(file: Str) -> Text {
-  "pathtriage: {file} wasn't fully searched: it holds link-time optimization data, "
-    + "so search the linked result or build without -flto\n"
-}
-
-test "an object built with -flto is named once, and its paths are still listed" with scenarios {
-  with_empty_disk(() => {
-    write_file("a.o", elf_of(lto_sections()))
-    expect run_command("--list a.o") == CommandResult { exit_code: 3, stderr: lto_warning("a.o") }
-    expect run_command("a.o").exit_code == 3
-
-    write_file("a.o", elf_of([leaky_section()] + lto_sections()))
-    expect run_command("--list a.o") == CommandResult {
-      exit_code: 3,
-      stdout: group_text(1, "/home/ann/app", [(1, "a.o")]),
-      stderr: lto_warning("a.o"),
-    }
-  })
-}
-
-test "in an archive, just the member that was built with -flto is named" with scenarios {
-  with_empty_disk(() => {
-    members =
-      ar_member("a.o/", elf_of(lto_sections())) + ar_member("b.o/", elf_of([leaky_section()]))
-    write_file("liba.a", concat(["!<arch>\n", members]))
-    expect run_command("--list liba.a") == CommandResult {
-      exit_code: 3,
-      stdout: group_text(1, "/home/ann/app", [(1, "liba.a(b.o)")]),
-      stderr: lto_warning("\"liba.a(a.o)\""),
-    }
-  })
-}
-
-test "a session with an -flto object ends as it does for any other gap" with scenarios {
-  with_build(() => {
-    write_file("out/a.o", elf_of([leaky_section()] + lto_sections()))
-    mapped = run_command("out", input: "map 1 .\n")
-    expect mapped.exit_code == 3 and mapped.stdout == "-ffile-prefix-map=/home/ann/app=.\n"
-    expect mapped.stderr.starts_with(lto_warning("out/a.o"))
-    expect mapped.stderr.ends_with("There may be more in what wasn't fully searched.\n")
-
-    rejected = run_command("out/a.o", input: "map 1 .\nmap /home/ann x\n")
-    expect rejected.exit_code == 1 and rejected.stdout == ""
-    expect rejected.stderr.starts_with(lto_warning("out/a.o"))
-  })
-}
-
-test "a linker, which has those sections' names among its data, isn't reported" with scenarios {
-  with_empty_disk(() => {
-    write_file("ld", elf_of([
-      section(".rodata", "\0.gnu.lto_\0.gnu.lto_.decls\0/home/ann/app/a.c\0"),
-    ]))
-    expect run_command("--list ld")
-      == CommandResult { stdout: group_text(1, "/home/ann/app", [(1, "ld")]) }
-  })
-}
-
-test "a path in the second header of two joined gzip files is listed" with scenarios {
-  with_empty_disk(() => {
-    write_file("a.gz", gzip_of("a", name: "a") + gzip_of("b", name: "/home/ann/app/b"))
-    expect run_command("--list a.gz")
-      == CommandResult { stdout: group_text(1, "/home/ann/app/b", [(1, "a.gz")]) }
-  })
-}
-
-const installer_script = "#!/bin/sh\ntail -n +4 \"$0\" | tar x\nexit 0\n"
-
-test "the members of an installer's payload are listed" with scenarios {
-  with_empty_disk(() => {
-    tar = concat([tar_member("app", "0", "\0/home/ann/app/a.c\0/home/ann/app/b.c\0"), tar_end])
-    write_file("setup.sh", concat([installer_script, each(tar, gzip_of(tar))]))
-    expect run_command("--list setup.sh") == CommandResult {
-      stdout: group_text(1, "/home/ann/app", [(2, "setup.sh(app)")])
-        + group_text(2, "/bin/sh", [(1, "setup.sh")]),
-    }
-  })
-}
-
-test "a script or a program whose payload can't be unpacked is reported" with scenarios {
-  with_empty_disk(() => {
-    write_file("setup.sh", installer_script + "BZh91AY&SY\0\u{1}\u{2}")
-    expect run_command("--list setup.sh") == CommandResult {
-      exit_code: 3,
-      stdout: group_text(1, "/bin/sh", [(1, "setup.sh")]),
-      stderr: "pathtriage: setup.sh wasn't fully searched: bzip2 can't be unpacked\n",
-    }
-
-    write_file("app", concat([elf_of([leaky_section()]), [u8(0); 8], "hsqs\u{1}\0\0\0"]))
-    expect run_command("--list app") == CommandResult {
-      exit_code: 3,
-      stdout: group_text(1, "/home/ann/app", [(1, "app")]),
-      stderr: "pathtriage: app wasn't fully searched: SquashFS can't be unpacked\n",
-    }
-  })
-}
-
-test "a script or a program that only spells a format's mark isn't reported" with scenarios {
-  with_empty_disk(() => {
-    write_file(
-      "check.sh",
-      "#!/bin/sh\ncat <<END\nhsqs marks SquashFS\nBZh91AY&SY marks bzip2\nEND\n",
-    )
-    expect run_command("--list check.sh")
-      == CommandResult { stdout: group_text(1, "/bin/sh", [(1, "check.sh")]) }
-
-    program = elf_of([section(".rodata", "/home/ann/app/run.c\0\nBZh91AY&SY\0")])
-    write_file("app", concat([program, "built in /home/ann/app/out.d\n"]))
-    expect run_command("--list app")
-      == CommandResult { stdout: group_text(1, "/home/ann/app", [(2, "app")]) }
   })
 }
 
@@ -247,31 +107,6 @@ test "nor can a member's name or an output's text, in a warning or in any reply"
     expect mapped.stdout == "-ffile-prefix-map=/opt/app=. -ffile-prefix-map=/opt/apple=/opt/apple\n"
     expect is_safe_to_show(mapped)
   })
-}
-
-test "however a session ends, it isn't a success if something wasn't searched" with scenarios {
-  with_build(() => {
-    write_file("out/a.bz2", "BZh91AY&SY")
-    (input, exit_code) = each(
-      ("", 3),
-      ("quit", 3),
-      ("map 1 .\nquit", 3),
-      ("map 1 .\ndone", 3),
-      ("map 1 .\nmap /home .\ndone\nunmap 1", 3),
-      ("map 1 .\nmap /home .\ndone\nquit", 1),
-      ("mop", 2),
-    )
-    result = run_command("out", input: input)
-    expect result.exit_code == exit_code
-    expect result.stderr.starts_with("pathtriage: out/a.bz2 wasn't fully searched")
-  })
-}
-
-// Runs these commands on the build, and leaves out the list that every session begins with.
-fn triage(commands: [Str]) -> CommandResult {
-  result = run_command("out", input: commands.join("\n"))
-  replies = result.stderr.strip_prefix(all_groups) else panic("the groups aren't listed first")
-  CommandResult { ..result, stderr: replies }
 }
 
 test "a set with no conflict is printed as flags, at done or at the end of input" with scenarios {
@@ -374,14 +209,6 @@ test "a script with a line that's refused exits with 2" with scenarios {
 
         """,
     }
-  })
-}
-
-// Returns the number and the prefix of each group that these commands list.
-fn listed(commands: [Str]) -> List<Text> {
-  triage(commands).stderr.lines().filter_map(line => {
-    (heading, some(_)) = line.cut_text("  (") else return none
-    "{heading.trim()}"
   })
 }
 
@@ -592,7 +419,7 @@ fn with_noisy_build(scene: fn()) {
     + "/proc/self/exe\n".repeat(3)
     + "/home/ann/app/a.c\n/home/ann/app/b.c\n/opt/sdk/api.h\n"
   files: List<(Str, [u8])> = [("out/app", app)]
-  scenarios.run(main, autostart: false, files: files, scene)
+  with_files(files, scene)
 }
 
 test "ignore takes the numbers from before the command, and then renumbers" with scenarios {
@@ -848,18 +675,6 @@ test "--rustc changes nothing with --list or --check, and the help lists it" wit
   })
 }
 
-test "a known prefix of two folders is found with text joined to its end" with scenarios {
-  with_empty_disk(() => {
-    write_file(
-      "app",
-      "\0no name/srv/ci/appassets\0errors/srv/ci/appsrc/main.rs\0no name/builder\0no name/srv/ci/ap\0",
-    )
-    paths = [(1, "/srv/ci/appassets"), (1, "/srv/ci/appsrc/main.rs")]
-    expect run_command("--check --known /srv/ci/app --known /build app")
-      == CommandResult { exit_code: 1, stdout: group_text(1, "/srv/ci", [(2, "app")], paths) }
-  })
-}
-
 test "such a leak isn't ignored with what it's in, but can be by its own name" with scenarios {
   with_empty_disk(() => {
     (alone, inner) = ("/usr/src/appN", "/usr/share/data/usr/src/appassets")
@@ -895,59 +710,5 @@ test "a known prefix further into a path is kept whole, unless it has a space" w
     write_file("app", "\0/usr/lib/debug/usr/src/my app/a.dbg\0")
     expect run_command("--check --known '/usr/src/my app' --ignore /usr app")
       == CommandResult { stderr: "Ignored 1 leak.\n" }
-  })
-}
-
-test "a known folder is found before a full stop" with scenarios {
-  with_empty_disk(() => {
-    write_file(
-      "log",
-      "Built in /build.\nCompiling in /build...\nBuilt in /root.\nKept /build.old and ./build.\n",
-    )
-    expect run_command("--check --known /build log") == CommandResult {
-      exit_code: 1,
-      stdout: group_text(1, "/build", [(2, "log")], [(2, "/build")])
-        + group_text(2, "/root", [(1, "log")], [(1, "/root")]),
-    }
-  })
-}
-
-test "a lone folder is found if it's short, or has a final slash" with scenarios {
-  with_empty_disk(() => {
-    write_file("app", "\0/io\0/workspace/\0/workspace/.\0/w\0/w/\0in /ws/ now\0")
-    expect run_command("--check app") == CommandResult {
-      exit_code: 1,
-      stdout: group_text(1, "/workspace", [(2, "app")], [(2, "/workspace")])
-        + group_text(2, "/io", [(1, "app")], [(1, "/io")]),
-    }
-  })
-}
-
-test "a damaged zip is reported after a jmod's mark, a split zip's or a launcher" with scenarios {
-  with_empty_disk(() => {
-    start = each("JM\u{1}\0", "PK\u{7}\u{8}", "@echo off\r\njava -jar \"%~f0\" %*\r\nexit\r\n")
-    packed = gzip.compress("/home/ann/app/a.c\0".repeat(4), format: :raw)
-    whole = concat([start, zip_of(packed, 8)])
-    write_file("app", whole)
-    expect run_command("--check app").stdout.contains("4  app(a.o)\n")
-
-    write_file("app", each(copy whole[..whole.size - 10], concat([whole, "\n"])))
-    expect run_command("--check app") == CommandResult {
-      exit_code: 3,
-      stderr: "pathtriage: app wasn't fully searched: it can't be read as zip\n",
-    }
-  })
-}
-
-test "a relative path that's joined to an option isn't a leak of one known folder" with scenarios {
-  with_empty_disk(() => {
-    write_file(
-      "config",
-      "cc -I./src/inc -I../tmp/gen -I/src/gen -I../../srv/ci/app/inc\n\0mark PK\u{3}\u{4}\0",
-    )
-    expect run_command("--list --known /src --known /srv/ci/app config") == CommandResult {
-      stdout: group_text(1, "/src/gen", [(1, "config")])
-        + group_text(2, "/srv/ci/app/inc", [(1, "config")]),
-    }
   })
 }
