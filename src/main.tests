@@ -1,10 +1,6 @@
 // Runs the real main on a simulated machine. The tests in scenarios/, which has a file for each
 // subject, share these helpers.
-import extra/tui
-import server/scenarios {
-  CommandResult, HostProcess, becomes_true, run_command, start_command, write_file,
-}
-import ./samples { ar_member }
+import server/scenarios { CommandResult, run_command, write_file }
 
 pub fn with_files(files: [(Str, [u8])], scene: fn()) {
   scenarios.run(main, autostart: false, files: files, scene)
@@ -62,246 +58,11 @@ pub fn listed(commands: [Str]) -> List<Text> {
 
 pub const installer_script = "#!/bin/sh\ntail -n +4 \"$0\" | tar x\nexit 0\n"
 
-test "each group is listed with its count and its files" with scenarios {
-  with_build(() => {
-    expect run_command("--list out") == CommandResult { stdout: all_groups }
-    expect run_command("--list out/lib/ out/app") == CommandResult { stdout: all_groups }
-    expect run_command("--list out out/app") == CommandResult { stdout: all_groups }
-    expect run_command("--list out/notes") == CommandResult {}
-    expect run_command("--list --depth 1 out/notes out/lib").stdout
-      .contains("/tmp/build-7  (2 leaks")
-  })
-}
-
 test "a wrong command line exits with 2" with scenarios {
   with_build(() => {
     expect run_command("--list out gone")
       == CommandResult { exit_code: 2, stderr: "pathtriage: \"gone\": no such file or folder\n" }
     expect run_command(each("", "out --depth 0", "out --known src")).exit_code == 2
-  })
-}
-
-test "a file's name can't act on the terminal" with scenarios {
-  with_empty_disk(() => {
-    write_file("out/a\u{1b}[2J\nb", "/opt/app/a.c")
-    expect run_command("--list out").stdout.contains("1  out/a\u{fffd}[2J\u{fffd}b\n")
-  })
-}
-
-fn is_safe_to_show(result: CommandResult) -> Bool {
-  (result.stdout + result.stderr).chars.all(char => char == '\n' or not char.is_unsafe_to_print())
-}
-
-test "nor can a member's name or an output's text, in a warning or in any reply" with scenarios {
-  with_empty_disk(() => {
-    control = each("\u{1b}[2J", "\r", "\u{9b}", "\u{202e}")
-    members = ar_member("a{control}/", "/opt/app{control}/a.c /opt/apple{control}")
-      + ar_member("b{control}/", "BZh91AY&SY")
-    write_file("odd/lib{control}.a", concat(["!<arch>\n", members]))
-
-    listed = run_command("--list odd")
-    expect listed.stdout.contains("/opt/apple") and listed.stderr.contains("wasn't fully searched")
-    expect is_safe_to_show(listed) and is_safe_to_show(run_command("--check odd"))
-
-    mapped = run_command("odd", input: "show 1\nmap 1 .\nmaps\n")
-    expect mapped.stdout == "-ffile-prefix-map=/opt/app=. -ffile-prefix-map=/opt/apple=/opt/apple\n"
-    expect is_safe_to_show(mapped)
-  })
-}
-
-test "a set with no conflict is printed as flags, at done or at the end of input" with scenarios {
-  with_build(() => {
-    expect triage(["map 2 /build", "map /home/ann/ .", each("", "done\nignored")])
-      == CommandResult {
-        stdout: "-ffile-prefix-map=/home/ann=. -ffile-prefix-map=/tmp/build-7=/build\n",
-        stderr: """
-          /tmp/build-7 -> /build  (matches 2 leaks)
-          /home/ann -> .  (matches 4 leaks)
-          These flags match 6 of 7 leaks.
-
-          """,
-      }
-  })
-}
-
-test "a set with conflicts is rejected, and each pair is named" with scenarios {
-  with_build(() => {
-    result = triage(["map 1 /tmp", "map 2 .", "map /home ."])
-    expect result.exit_code == 1 and result.stdout == ""
-    expect result.stderr.lines().last_items(3) == [
-      "Conflict between /home/ann/app and /tmp/build-7: /home/ann/app/build-7 becomes /tmp/build-7, which /tmp/build-7 matches.",
-      "Conflict between /home/ann/app and /home: both match /home/ann/app.",
-      "The mappings are rejected.",
-    ]
-  })
-}
-
-test "leaving after a rejection isn't a success" with scenarios {
-  with_build(() => {
-    expect triage(["map 1 .", "map /home .", "done", "quit"]).exit_code == 1
-  })
-}
-
-test "a conflict is shown at once, and can be mended after a rejection" with scenarios {
-  with_build(() => {
-    conflict = "Conflict between /home/ann/app and /usr/include"
-    expect triage(["map 1 /usr", "map 3 x", "quit"]).stderr.count(conflict) == 1
-    expect triage(["map 1 /usr", "map 3 x", "maps", "quit"]).stderr.count(conflict) == 2
-
-    changed = triage(["map 1 /usr", "map 3 x", "done", "map 1 y"])
-    expect changed.stdout == "-ffile-prefix-map=/home/ann/app=y -ffile-prefix-map=/usr/include=x\n"
-    dropped = triage(["map 1 /usr", "map 3 x", "done", "unmap 1"])
-    expect dropped.stdout == "-ffile-prefix-map=/usr/include=x\n" and dropped.exit_code == 0
-  })
-}
-
-test "a prefix that ends inside a name matches nothing" with scenarios {
-  with_build(() => {
-    result = triage(["map /tmp/build ."])
-    expect result.stderr.starts_with("/tmp/build -> .  (matches 0 leaks)\n/tmp/build-7 gets a flag")
-  })
-}
-
-test "a mapping that would rewrite a leak twice is accepted with a warning" with scenarios {
-  with_empty_disk(() => {
-    write_file("app", "\0/build/b.c\0/build/a.c\0")
-    inside = run_command("app", input: "map /build /build/pkg\n")
-    expect inside.exit_code == 0 and inside.stdout == "-ffile-prefix-map=/build=/build/pkg\n"
-    expect inside.stderr.lines().last_items(2) == [
-      "Warning: GCC may rewrite /build/a.c twice, to /build/pkg/pkg/a.c.",
-      "These flags match 2 of 2 leaks.",
-    ]
-
-    write_file("app", "\0/srv/app/a.c\0/srv/app/app/b.c\0")
-    above = run_command("app", input: "map /srv/app /srv\n")
-    expect above.exit_code == 0 and above.stdout == "-ffile-prefix-map=/srv/app=/srv\n"
-    expect above.stderr.contains("Warning: GCC may rewrite /srv/app/app/b.c twice, to /srv/b.c.\n")
-  })
-}
-
-test "the warning follows the lines on lookalikes, and only done gives it" with scenarios {
-  with_build(() => {
-    replies = triage(["map 3 /usr/include/x", "map /tmp/build .", "maps"]).stderr
-    expect replies.count("Warning") == 1
-    expect replies.lines().last_items(3) == [
-      "/tmp/build-7 gets a flag that keeps it as it is, since compilers ignore folder boundaries.",
-      "Warning: GCC may rewrite /usr/include/a.h twice, to /usr/include/x/x/a.h.",
-      "These flags match 1 of 7 leaks.",
-    ]
-  })
-}
-
-test "no flags are printed after quit, or if nothing is mapped" with scenarios {
-  with_build(() => {
-    expect triage(["map 1 .", "quit"]).stdout == ""
-    expect triage([]) == CommandResult { stderr: "Nothing is mapped.\n" }
-  })
-}
-
-test "a script with a line that's refused exits with 2" with scenarios {
-  with_build(() => {
-    expect triage(["map 4 .", "unmap 1", "\u{1b}[2J", "quit"]) == CommandResult {
-      exit_code: 2,
-      stderr: """
-        Error: there's no group 4.
-        Error: /home/ann/app isn't mapped.
-        Error: there's no command called \u{fffd}[2J; type help for a list.
-
-        """,
-    }
-  })
-}
-
-test "a filter matches a prefix loosely or a path exactly, and groups keep their numbers"
-    with scenarios {
-  with_build(() => {
-    expect listed(["filter tmpbld"]) == ["2. /tmp/build-7"]
-    expect listed(["filter lib/util"]) == ["1. /home/ann/app"]
-    expect listed(["filter in"]) == ["3. /usr/include", "1. /home/ann/app"]
-    expect triage(["filter zzz", "quit"]).stderr == "No group matches zzz.\n"
-    expect triage(["filter zzz", "list", "quit"]).stderr.ends_with(all_groups)
-    expect triage(["filter usr", "map 3 x"]).stdout == "-ffile-prefix-map=/usr/include=x\n"
-  })
-}
-
-test "show lists a group's files and paths" with scenarios {
-  with_build(() => {
-    expect triage(["show 1", "quit"]).stderr == """
-        1. /home/ann/app  (4 leaks in 2 files)
-                3  out/app
-                1  out/lib/util.o
-           Paths:
-                1  /home/ann/app
-                1  /home/ann/app/lib/util.c
-                2  /home/ann/app/main.c
-
-      """
-  })
-}
-
-test "a long list of files is cut short, except by show and --list" with scenarios {
-  with_build(() => {
-    for n in 1..=7 { write_file("out/lib/{n}.o", "/opt/app/a.c") }
-    expect run_command("out").stderr.contains("5.o\n             and 2 more, which show 1 lists\n")
-    expect run_command("out", input: "show 1").stderr.contains("out/lib/7.o")
-    expect run_command("--list out").stdout.contains("out/lib/7.o")
-  })
-}
-
-test "depth regroups, and keeps the filter and the mappings" with scenarios {
-  with_build(() => {
-    expect listed(["filter ann", "depth 4"])
-      == ["1. /home/ann/app", "1. /home/ann/app", "3. /home/ann/app/lib"]
-    expect triage(["map 3 x", "depth 4"]).stdout == "-ffile-prefix-map=/usr/include=x\n"
-  })
-}
-
-fn screen(app: HostProcess) -> Text {
-  var pane = tui.Pane.new(80, 24, 0)
-  _ = pane.push(app.terminal_output().replace("\n", "\r\n").bytes)
-  pane.frame(0).text()
-}
-
-// Types the keys, and waits for the screen to show the text.
-fn press(app: HostProcess, keys: Str, expected: Str) {
-  app.type_text(keys)
-  expect becomes_true(1s, () => screen(app).contains(expected))
-}
-
-fn open_menu() -> HostProcess {
-  app = start_command("out", has_piped_output: true, has_terminal: true)
-  press(app, "", "Type pick")
-  press(app, "pick\r", "/usr/include  (1)")
-  app
-}
-
-test "several prefixes are picked from a menu, each with a replacement" with scenarios {
-  with_build(() => {
-    app = open_menu()
-    press(app, "\tbuild\t\r", "Replace /home/ann/app with")
-    press(app, "\r", "Replace /tmp/build-7 with")
-    press(app, "a=b\r", "Error: a replacement can't hold =")
-    press(app, "/gen\r", "/tmp/build-7 -> /gen")
-    app.type_text("done\r")
-    expect app.wait_for_exit(1s) == 0
-    expect app.stdout() == "-ffile-prefix-map=/home/ann/app=. -ffile-prefix-map=/tmp/build-7=/gen\n"
-  })
-}
-
-test "backing out of the menu maps nothing, and a typing mistake isn't a failure" with scenarios {
-  with_build(() => {
-    app = open_menu()
-    press(app, each("\u{1b}", "\u{3}", "\t\r\u{3}"), "Nothing is mapped.")
-    press(app, "mop\r", "no command called mop")
-    app.type_text("done\r")
-    expect app.wait_for_exit(1s) == 0 and app.stdout() == ""
-  })
-}
-
-test "pick is refused without a terminal or without groups" with scenarios {
-  with_build(() => {
-    expect triage(["pick", "quit"]).stderr == "Error: pick needs a terminal, so use map.\n"
-    expect triage(["filter zzz", "pick"]).stderr.contains("Error: no groups are listed.")
   })
 }
 
@@ -478,19 +239,6 @@ test "ignores shows each prefix once and in byte order, as a file can hold them"
   })
 }
 
-test "the menu leaves out the groups that are ignored" with scenarios {
-  with_build(() => {
-    app = start_command("--ignore /home out", has_piped_output: true, has_terminal: true)
-    press(app, "", "Type pick")
-    press(app, "pick\r", "/usr/include  (1)")
-    expect not screen(app).contains("/home")
-    press(app, "\t\r", "Replace /tmp/build-7 with")
-    press(app, "\r", "/tmp/build-7 -> .")
-    app.type_text("done\r")
-    expect app.wait_for_exit(1s) == 0
-  })
-}
-
 test "--check succeeds if every leak is ignored, and reads no commands" with scenarios {
   with_build(() => {
     write_file("new/app", "./src/a.c\n/usr/include/stdio.h\n/usr/include/stdio.h\n/proc/self/exe\n")
@@ -556,14 +304,6 @@ test "--check can't be given with --list" with scenarios {
       exit_code: 2,
       stderr: "pathtriage: --check can't be given with --list (see --help)\n",
     }
-  })
-}
-
-test "a number that no group has is refused, however large" with scenarios {
-  with_build(() => {
-    number = each(0, 4, -1, Int.min_value(), Int.max_value())
-    expect triage(["{each("show", "ignore 1")} {number}", "quit"])
-      == CommandResult { exit_code: 2, stderr: "Error: there's no group {number}.\n" }
   })
 }
 
@@ -686,16 +426,6 @@ test "such a leak isn't ignored with what it's in, but can be by its own name" w
           + group_text(2, alone, [(1, "app")], [(1, alone)]),
         stderr: "Ignored 2 leaks.\n",
       }
-  })
-}
-
-test "such a leak isn't matched by mapping the known prefix" with scenarios {
-  with_empty_disk(() => {
-    write_file("app", "\0/srv/ci/app/a.c\0no name/srv/ci/apple/b.c\0")
-    result = run_command("--known /srv/ci/app app", input: "map /srv/ci/app .\n")
-    expect result.exit_code == 0 and result.stderr.ends_with("These flags match 1 of 2 leaks.\n")
-    expect result.stdout
-      == "-ffile-prefix-map=/srv/ci/app=. -ffile-prefix-map=/srv/ci/apple=/srv/ci/apple\n"
   })
 }
 
