@@ -17,6 +17,14 @@ pub fn with_build(scene: fn()) {
   with_files(files, scene)
 }
 
+// A build whose groups in /home/ann nest at depth 3.
+pub fn with_nested_build(scene: fn()) {
+  app = "\0/home/ann/app/main.c\0/home/ann/app/main.c\0/home/ann/.cargo/log.rs\0/srv/sdk/api.h\0"
+  object = "\0/home/ann/app/lib/util.c\0/home/ann/notes.txt\0/srv/sdk/api.h\0"
+  files: List<(Str, [u8])> = [("out/app", app), ("out/lib/util.o", object)]
+  with_files(files, scene)
+}
+
 // Returns what's printed for a group. Each file and path comes with its count, and only `show` and
 // --check give the paths.
 pub fn group_text(number: Int, prefix: Str, files: [(Int, Str)], paths: [(Int, Str)] = []) -> Text {

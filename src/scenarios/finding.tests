@@ -1,7 +1,7 @@
 // Which paths are found in an output, and which file each is put down to.
 import server/scenarios { CommandResult, run_command, write_file }
 import ../main { group_text, installer_script, with_empty_disk }
-import ../samples { gzip_of, tar_end, tar_member }
+import ../samples { ar_member, gzip_of, tar_end, tar_member, zip_of }
 
 with scenarios
 
@@ -84,6 +84,37 @@ test "a relative path that's joined to an option isn't a leak of one known folde
   })
 }
 
+test "a full stop or a slash that gives a path's length doesn't hide it, as in a Java class" {
+  with_empty_disk(() => {
+    folder = "/home/ann/projects/app/src/app/handlers"
+    (api, apis) = ("{folder}/api.py", "{folder}/apis.py")
+    write_file("A.class", "\u{1}\0.{api}\u{1}\0/{apis}\u{1}\0./home/ann/short.py\u{1}")
+    expect run_command("--check A.class") == CommandResult {
+      exit_code: 1,
+      stdout: group_text(1, folder, [(2, "A.class")], [(1, api), (1, apis)]),
+    }
+  })
+}
+
+test "a leak is put down to a link in a tar, or to a member by its long name" {
+  with_empty_disk(() => {
+    library = concat([
+      "!<arch>\n",
+      ar_member("//", "a_rather_long_name.o/\n"),
+      ar_member("/0", "\0/opt/app/a.c\0/opt/app/b.c\0"),
+    ])
+    write_file("sdk.tar", concat([
+      tar_member("latest", "2", "", link: "/opt/app/lib.so"),
+      tar_member("pax", "x", "20 path=lib/libap.a\n"),
+      tar_member("short", "0", library),
+      tar_end,
+    ]))
+    files = [(2, "sdk.tar(lib/libap.a)(a_rather_long_name.o)"), (1, "sdk.tar(latest)")]
+    expect run_command("--list sdk.tar")
+      == CommandResult { stdout: group_text(1, "/opt/app", files) }
+  })
+}
+
 test "a path in the second header of two joined gzip files is listed" {
   with_empty_disk(() => {
     write_file("a.gz", gzip_of("a", name: "a") + gzip_of("b", name: "/home/ann/app/b"))
@@ -98,6 +129,17 @@ test "the members of an installer's payload are listed" {
     write_file("setup.sh", concat([installer_script, each(tar, gzip_of(tar))]))
     expect run_command("--list setup.sh") == CommandResult {
       stdout: group_text(1, "/home/ann/app", [(2, "setup.sh(app)")])
+        + group_text(2, "/bin/sh", [(1, "setup.sh")]),
+    }
+  })
+}
+
+test "so are those of a payload and of a zip that follows it" {
+  with_empty_disk(() => {
+    payload = concat(["!<arch>\n", ar_member("b.o/", "\0/opt/app/b.c\0/opt/app/c.c\0")])
+    write_file("setup.sh", concat(["#!/bin/sh\nexit 0\n", payload, zip_of("\0/opt/app/a.c\0", 0)]))
+    expect run_command("--list setup.sh") == CommandResult {
+      stdout: group_text(1, "/opt/app", [(2, "setup.sh(b.o)"), (1, "setup.sh(a.o)")])
         + group_text(2, "/bin/sh", [(1, "setup.sh")]),
     }
   })

@@ -2,7 +2,7 @@
 import gzip
 import server/scenarios { CommandResult, main_host, run_command, write_file }
 import ../main { group_text, installer_script, with_build, with_empty_disk }
-import ../samples { Section, ar_member, elf_of, section, zip_of }
+import ../samples { Section, ar_member, elf_of, section, zip_member, zip_of }
 
 with scenarios
 
@@ -147,6 +147,19 @@ test "a damaged zip is reported after a jmod's mark, a split zip's or a launcher
     expect run_command("--check app") == CommandResult {
       exit_code: 3,
       stderr: "pathtriage: app wasn't fully searched: it can't be read as zip\n",
+    }
+  })
+}
+
+test "a zip with a member that its directory leaves out is reported, and the rest is listed" {
+  with_empty_disk(() => {
+    archive = zip_of("\0/opt/app/a.c\0", 0, after: zip_member("?"))
+    write_file("run.bat", concat(["@echo off\r\n", archive]))
+    expect run_command("--list run.bat") == CommandResult {
+      exit_code: 3,
+      stdout: group_text(1, "/opt/app", [(1, "run.bat(a.o)")]),
+      stderr: "pathtriage: run.bat wasn't fully searched: "
+        + "a member that isn't in the zip's directory can't be unpacked\n",
     }
   })
 }

@@ -108,6 +108,19 @@ test "a known prefix further into a path is kept whole, unless it has a space" {
   })
 }
 
+test "a known prefix after a file's name starts a leak that isn't ignored with that file" {
+  with_empty_disk(() => {
+    debug = "/usr/lib/debug/usr/src/app(1)"
+    write_file("app", "\0{debug}/a.dbg\0/usr/include/a.h/tmp/gen/b.c\0")
+    expect run_command("--check --known '/usr/src/app(1)' --ignore /usr app") == CommandResult {
+      exit_code: 1,
+      stdout: group_text(1, "/tmp/gen", [(1, "app")], [(1, "/tmp/gen/b.c")])
+        + group_text(2, debug, [(1, "app")], [(1, "{debug}/a.dbg")]),
+      stderr: "Ignored 1 leak.\n",
+    }
+  })
+}
+
 test "each listing in a session ends with how many leaks are ignored" {
   with_build(() => {
     left = group_text(1, "/usr/include", [(1, "out/app")]) + "Ignored 6 leaks.\n"

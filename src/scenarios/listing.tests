@@ -1,6 +1,8 @@
 // How the groups are listed, filtered and shown.
 import server/scenarios { CommandResult, run_command, write_file }
-import ../main { all_groups, listed, triage, with_build, with_empty_disk }
+import ../main {
+  all_groups, group_text, listed, triage, with_build, with_empty_disk, with_nested_build,
+}
 import ../samples { ar_member }
 
 with scenarios
@@ -17,6 +19,17 @@ test "each group is listed with its count and its files" {
     expect run_command("--list out/notes") == CommandResult {}
     expect run_command("--list --depth 1 out/notes out/lib").stdout
       .contains("/tmp/build-7  (2 leaks")
+  })
+}
+
+test "groups can nest, and ties are in order of their prefixes or names" {
+  with_nested_build(() => {
+    expect run_command("--list --depth 3 out") == CommandResult {
+      stdout: group_text(1, "/home/ann/app", [(2, "out/app"), (1, "out/lib/util.o")])
+        + group_text(2, "/srv/sdk", [(1, "out/app"), (1, "out/lib/util.o")])
+        + group_text(3, "/home/ann", [(1, "out/lib/util.o")])
+        + group_text(4, "/home/ann/.cargo", [(1, "out/app")]),
+    }
   })
 }
 

@@ -1,6 +1,6 @@
 // Mapping prefixes: GCC's flags, conflicts, warnings, and how a session ends.
 import server/scenarios { CommandResult, run_command, write_file }
-import ../main { triage, with_build, with_empty_disk }
+import ../main { triage, with_build, with_empty_disk, with_nested_build }
 
 with scenarios
 
@@ -16,6 +16,17 @@ test "a set with no conflict is printed as flags, at done or at the end of input
 
           """,
       }
+  })
+}
+
+test "a group is mapped by its number at the latest depth, whatever the filter" {
+  with_nested_build(() => {
+    result =
+      run_command("out", input: "filter sdk\nmap 2 sdk\ndepth 3\nmap 4 cargo\nmap 1 .\ndone\n")
+    expect result.exit_code == 0 and result.stderr.ends_with("These flags match 6 of 7 leaks.\n")
+    expect result.stdout
+      == "-ffile-prefix-map=/home/ann/.cargo=cargo -ffile-prefix-map=/home/ann/app=. "
+        + "-ffile-prefix-map=/srv/sdk=sdk\n"
   })
 }
 
@@ -85,6 +96,20 @@ test "a conflict is shown at once, and can be mended after a rejection" {
     expect changed.stdout == "-ffile-prefix-map=/home/ann/app=y -ffile-prefix-map=/usr/include=x\n"
     dropped = triage(["map 1 /usr", "map 3 x", "done", "unmap 1"])
     expect dropped.stdout == "-ffile-prefix-map=/usr/include=x\n" and dropped.exit_code == 0
+  })
+}
+
+test "a replacement that only looks like another prefix mends a conflict, and gets a flag" {
+  with_nested_build(() => {
+    commands = "map 1 /srv\nmap 2 sdk\ndone\nunmap 1\nmap /home/ann/app /srv/sdk-app\ndone\n"
+    result = run_command("out", input: commands)
+    expect result.exit_code == 0
+    expect result.stderr.contains(
+      "Conflict between /home/ann and /srv/sdk: /home/ann/sdk becomes /srv/sdk, which /srv/sdk matches."
+    )
+    expect result.stdout
+      == "-ffile-prefix-map=/home/ann/app=/srv/sdk-app -ffile-prefix-map=/srv/sdk=sdk "
+        + "-ffile-prefix-map=/srv/sdk-app=/srv/sdk-app\n"
   })
 }
 
