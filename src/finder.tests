@@ -1,3 +1,5 @@
+import ./sample_paths { short_paths }
+
 fn Finder.paths_in(self, bytes: [u8]) -> List<Text> {
   var paths = List<Text>()
   @each_path(bytes, path => paths.push(path))
@@ -116,21 +118,10 @@ test "one of two folders can hold other punctuation, further into a path too" {
   expect paths_in("/opt/srv/a,b/c.c,d", ["/srv/a,b"]) == ["/opt/srv/a,b/c.c"]
 }
 
-// Returns each path of up to four of these names.
-fn short_paths(names: [Str]) -> List<Text> {
-  var paths = List<Text>(), longest: List<Text> = [""]
-  for _ in 0..4 {
-    longest = longest.flat_map(path => names.map(name => "{path}/{name}"))
-    paths.extend(longest)
-  }
-
-  paths
-}
-
 test "a URL or a relative path leaks from its first known prefix of two folders, and only there" {
   lead = each(".", "..", "../..", "https://example.org", "webpack://app", "file://host", "ftp:/")
   known: List<Text> = ["/srv/ci", "/src", "//src"]
-  for folders in short_paths(["srv", "ci", "city", "src", "tmp", ".."]) {
+  for folders in short_paths(["/srv", "/ci", "/city", "/src", "/tmp", "/.."], 4) {
     path = folders + "/a.c"
     leaks: List<Text> = if path.cut_text("/srv/ci").1 is some(rest) {
       ["/srv/ci{rest}"]
@@ -150,7 +141,7 @@ test "such a prefix can end the path, hold a space, or follow a URL that's joine
 }
 
 test "a known prefix in the middle of an absolute path doesn't divide it" {
-  for folders in short_paths(["srv", "ci", "src", ".."]) {
+  for folders in short_paths(["/srv", "/ci", "/src", "/.."], 4) {
     path = "/mnt{folders}/a.c"
     expect paths_in(path, ["/srv/ci", "/src"]) == [path]
   }
@@ -321,7 +312,7 @@ test "a path that's joined to an option is judged as it is after a space" (piece
 
 test "that holds for each short path, and for one of any length" {
   (finder, before) = (Finder.new(some_known), each("", "\0", "-Wl,", "CFLAGS=\""))
-  for path in short_paths(["srv", "ci", "build", "a.c", ".."]) {
+  for path in short_paths(["/srv", "/ci", "/build", "/a.c", "/.."], 4) {
     finder.expect_as_with_a_space(before, path[1..])
   }
 

@@ -1,3 +1,5 @@
+import ./sample_paths { path_of }
+
 fn line_for(pairs: [(Str, Str)], leaked_paths: [Text]) -> Text {
   set = mappings.check(:gcc, pairs.map(((prefix, replacement)) => Mapping { prefix, replacement }))
   Flags.for_gcc(set, leaked_paths).line()
@@ -68,16 +70,9 @@ fn as_gcc_would(flags: Str, path: Str) -> Text {
   path
 }
 
-table Name | text: Str {
-  short    | "/a"
-  longer   | "/ab"
-  longest  | "/ab-c"
-}
-
+type Name = sample_paths.Name where it is :short | :longer | :longest
 type Names = List<Name> where 1 <= it.size <= 3
 type Chosen = List<Names> where it.size <= 4
-
-fn path_of(names: [Name]) -> Text { names.map(name => name.text).join("") }
 
 test "a compiler rewrites leaked paths only at folder boundaries" (
   chosen: Chosen,

@@ -1,3 +1,5 @@
+import ./sample_paths { path_of }
+
 // Returns each group's prefix and size.
 fn grouped(paths: Str, depth: Depth = default_depth) -> List<Text> {
   group(paths.words().map(path => "{path}"), depth)
@@ -26,17 +28,11 @@ test "the depth says how many folders have to be the same" {
   expect grouped(paths, 3) == ["/home/ann/app 1", "/home/ann/.cargo 1", "/home/bob 1"]
 }
 
-table Name | text: Str {
-  short    | "/a"
-  longer   | "/ab"
-  file     | "/a.c"
-  doubled  | "//a"
-}
-
+type Name = sample_paths.Name where it is :short | :longer | :file | :doubled
 type Names = List<Name> where 1 <= it.size <= 4
 
 test "a path is in the group with the longest prefix that matches it" (samples: List<Names>) {
-  paths = Set.of(samples.map(names => names.map(name => name.text).join(""))).keys()
+  paths = Set.of(samples.map(names => path_of(names))).keys()
   found = group(paths, each(1, 2, 3))
   expect Set.of(found.map(one => one.prefix)).size == found.size
   expect found.all(one => prefixes.parse(one.prefix) == one.prefix)

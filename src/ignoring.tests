@@ -1,4 +1,5 @@
 import ./ignoring_model { should_hide }
+import ./sample_paths { path_of, short_paths, texts_of }
 
 fn ignores_of(ignored: [Text], known: [Text] = []) -> Ignores {
   var ignores = Ignores.new(known)
@@ -30,25 +31,10 @@ test "a known prefix counts where it overlaps itself, but not if it's one folder
   expect ignores_of(["/usr"], known: ["/src", "//src"]).hides("/usr//src/a.c")
 }
 
-table Name | text: Str {
-  short    | "/a"
-  longer   | "/ab"
-  doubled  | "//a"
-}
+const drawn_names: List<sample_paths.Name> = [:short, :longer, :doubled]
 
+type Name = sample_paths.Name where drawn_names.has(it)
 type Prefix = List<Name> where 1 <= it.size <= 3
-
-fn path_of(names: [Name]) -> Text { names.map(name => name.text).join("") }
-
-fn short_paths() -> List<Text> {
-  var paths = List<Text>(), longest: List<Text> = [""]
-  for _ in 0..5 {
-    longest = longest.flat_map(path => Name.all.map(name => path + name.text))
-    paths.extend(longest)
-  }
-
-  paths
-}
 
 test "each short path is hidden just when a plain model says so" (
   ignored_names: List<Prefix>,
@@ -57,7 +43,7 @@ test "each short path is hidden just when a plain model says so" (
   ignored = ignored_names.map(names => path_of(names))
   known = known_names.map(names => path_of(names))
   ignores = ignores_of(ignored, known)
-  for path in short_paths() {
+  for path in short_paths(texts_of(drawn_names), 5) {
     expect ignores.hides(path) == should_hide(path, ignored, known)
   }
 }

@@ -1,29 +1,17 @@
 // Compares a session with a plain model, which finds conflicts by trying every short path.
 import ./ignoring_model { should_hide }
+import ./sample_paths { path_of, short_paths, texts_of }
 
-table Name | text: Str {
-  short    | "/a"
-  longer   | "/ab"
-  other    | "/b"
-}
+const drawn_names: List<sample_paths.Name> = [:short, :longer, :other]
 
+type Name = sample_paths.Name where drawn_names.has(it)
 type Prefix = List<Name> where 1 <= it.size <= 2
 type Replacement = List<Name> where it.size <= 2
 type Step = map(Prefix, Replacement) | map_relative(Prefix) | unmap(Prefix)
 type Steps = List<Step> where it.size <= 6
 
-fn path_of(names: [Name]) -> Text { names.map(name => name.text).join("") }
-
 // A prefix followed by all of another is the longest path that a conflict can need.
-fn short_paths() -> List<Text> {
-  var paths = List<Text>(), longest: List<Text> = [""]
-  for _ in 0..4 {
-    longest = longest.flat_map(path => Name.all.map(name => path + name.text))
-    paths.extend(longest)
-  }
-
-  paths
-}
+fn tried_paths() -> List<Text> { short_paths(texts_of(drawn_names), 4) }
 
 fn is_inside(path: Str, folder: Str) -> Bool { "{path}/".starts_with("{folder}/") }
 
@@ -35,7 +23,7 @@ fn gets_in_the_way(first: Mapping, second: Mapping, path: Str) -> Bool {
 
 // Returns the two prefixes of each pair that conflicts. Both they and the pairs are sorted.
 fn conflicting_pairs(set: [Mapping]) -> List<List<Text>> {
-  paths = short_paths()
+  paths = tried_paths()
   var pairs = List<List<Text>>()
   for later, one in set {
     for other in set[..later] {
@@ -67,10 +55,22 @@ fn named_pairs(reply: Reply) -> List<List<Text>> {
     .sorted()
 }
 
+// Starts a session on an output that holds just these leaks. `known` only bears on ignoring.
+fn session_on(
+  leaked: [Text],
+  known: [Text] = [],
+  depth: Depth = 2,
+  compiler: Compiler = :gcc,
+) -> Session {
+  var findings = Findings.new(texts_of(drawn_names))
+  findings.search("out", leaked.join("\n"))
+  Session.new(compiler, findings, Ignores.new(known), depth)
+}
+
 fn Session.enter(edit self, line: Str) -> Reply { @run(commands.parse(line), _ => []) }
 
 test "a session names just the pairs that conflict, or gives the latest mappings" (steps: Steps) {
-  var session = Session.new(:gcc, Findings.new([]), Ignores.new([]), 2), model = Map<Text, Text>()
+  var session = session_on([]), model = Map<Text, Text>()
   for step in steps {
     (prefix, replacement) = match step {
       :map(from, to) => (path_of(from), path_of(to))
@@ -127,9 +127,7 @@ fn expected_warnings(set: [Mapping], leaked: [Text]) -> List<Text> {
 }
 
 fn expect_right_warnings(set: [Mapping], leaked: [Text]) {
-  var findings = Findings.new(Name.all.map(name => "{name.text}"))
-  findings.search("out", leaked.join("\n"))
-  var session = Session.new(:gcc, findings, Ignores.new([]), 2)
+  var session = session_on(leaked)
   for mapping in set {
     _ = session.enter("map {mapping.prefix} '{mapping.replacement}'")
   }
@@ -150,7 +148,7 @@ test "a mapping gets a warning exactly when it would rewrite a leak twice" (
   prefix: Prefix,
   leaked: List<Leak>,
 ) {
-  for replacement in short_paths().filter(path => path.count("/") <= 3) + ["", "."] {
+  for replacement in tried_paths().filter(path => path.count("/") <= 3) + ["", "."] {
     mapping = Mapping { prefix: path_of(prefix), replacement }
     expect_right_warnings([mapping], leaked.map(names => path_of(names)))
   }
@@ -165,7 +163,7 @@ test "several warnings are in the mappings' order, and a rejected set gets none"
         Mapping { prefix: first, replacement: one },
         Mapping { prefix: second, replacement: other },
       ]
-      expect_right_warnings(set, short_paths().reversed())
+      expect_right_warnings(set, tried_paths().reversed())
     }
   }
 }
@@ -180,13 +178,6 @@ type Choice =
 
 type Number = Int where 1 <= it <= 3
 
-// Starts a session on an output that holds just these leaks.
-fn session_on(leaked: [Text], known: [Text], depth: Depth) -> Session {
-  var findings = Findings.new(Name.all.map(name => "{name.text}"))
-  findings.search("out", leaked.join("\n"))
-  Session.new(:gcc, findings, Ignores.new(known), depth)
-}
-
 fn without_counts(reply: Reply) -> List<Text> {
   reply.lines.filter(line => not line.starts_with("These flags match"))
 }
@@ -194,7 +185,7 @@ fn without_counts(reply: Reply) -> List<Text> {
 fn counts(reply: Reply) -> List<Text> { reply.lines.filter(line => line.contains("leak")) }
 
 fn expect_as_if_never_found(leaked: List<Text>, known: [Text], choices: [Choice]) {
-  var session = session_on(leaked, known, 2), left = leaked
+  var session = session_on(leaked, known), left = leaked
   var ignored = Set<Text>(), depth: Depth = 2, filter = "list", maps = List<Text>()
   for choice in choices {
     numbered = session_on(left, known, depth).entries.map(entry => entry.prefix)
@@ -234,7 +225,7 @@ fn expect_as_if_never_found(leaked: List<Text>, known: [Text], choices: [Choice]
 
     reply = session.enter(line)
     left = leaked.filter(path => not should_hide(path, ignored.keys(), known))
-    var never_found = session_on(left, known, depth), never_ignored = session_on(leaked, known, 2)
+    var never_found = session_on(left, known, depth), never_ignored = session_on(leaked, known)
     for earlier in maps {
       _ = never_found.enter(earlier)
       _ = never_ignored.enter(earlier)
@@ -296,7 +287,7 @@ test "a conflict for rustc names the prefixes as they were typed" {
     ("/./a /b/.", "/b//c y", "/./a and /b//c: /a/c becomes /b/./c, which /b//c matches."),
     ("/. x", "//. y", "/. and //.: both match /."),
   )
-  var session = Session.new(:rustc, Findings.new([]), Ignores.new([]), 2)
+  var session = session_on([], compiler: :rustc)
   _ = session.enter("map {first}")
   conflict = "Conflict between {expected}"
   expect session.enter("map {second}").lines[1..] == [conflict]
@@ -323,10 +314,8 @@ fn Spelling.typed(self) -> Text {
 
 // Each mapping is given as it's typed, and then in its plain spelling.
 fn expect_right_for_rustc(given: [(Mapping, Mapping)]) {
-  var findings = Findings.new(Name.all.map(name => "{name.text}"))
-  findings.search("out", "/a/a/a\n/a//b\n/ab/a\n/b/./b\n/b/b/b")
-  var session = Session.new(:rustc, findings, Ignores.new([]), 2)
-  var for_gcc = Session.new(:gcc, findings, Ignores.new([]), 2)
+  leaked: List<Text> = ["/a/a/a", "/a//b", "/ab/a", "/b/./b", "/b/b/b"]
+  var session = session_on(leaked, compiler: :rustc), for_gcc = session_on(leaked)
   var latest = Map<Text, (Mapping, Mapping)>()
   for (typed, plain) in given {
     line = "map {typed.prefix} '{typed.replacement}'"
