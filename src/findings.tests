@@ -25,9 +25,7 @@ test "compressed files are unpacked, and nothing is counted twice" {
 }
 
 test "the name in a gzip header is searched" {
-  packed = gzip.compress("")
-  named = concat([packed[..3], [u8(8)], packed[4..10], "/opt/app/log\0", packed[10..]])
-  expect found_in(named) == ["/opt/app/log 1 out"]
+  expect found_in(gzip_of("", name: "/opt/app/log")) == ["/opt/app/log 1 out"]
 }
 
 test "so are its extra field and its comment" {
@@ -157,19 +155,13 @@ test "data after the end of a compressed stream is a gap" {
   expect found_in(elf_of([ElfForm {}.compressed_section(1, packed)])) == ["out: {gap}"]
 }
 
-// Returns a 32-bit, big-endian binary with one section. `method` is 1 for zlib and 2 for zstd.
-fn sample_elf(method: u32 = 1) -> List<u8> {
-  section = concat([method.be_bytes(), [u8(0); 8], gzip.compress(leaky, format: :zlib)])
-  var header = concat(["\u{7f}ELF\u{1}\u{2}", [u8(0); 46]])
-  header.store_be32(32, u32(header.size + section.size))
-  header.store_be16(46, 40)
-  header.store_be16(48, 2)
-
-  var entry = List.filled(40, u8(0))
-  entry.store_be32(8, 0x800)
-  entry.store_be32(16, u32(header.size))
-  entry.store_be32(20, u32(section.size))
-  concat([header, section, [u8(0); 40], entry])
+// Returns a 32-bit, big-endian binary with a compressed section, and no names for its sections.
+// `method` is 1 for zlib and 2 for zstd.
+fn sample_elf(method: Int = 1) -> List<u8> {
+  form = ElfForm { order: :big }
+  var binary = elf_of([form.compressed_section(method, gzip.compress(leaky, format: :zlib))], form)
+  binary.store_be16(50, 0)  // This is the number of the names' section.
+  binary
 }
 
 test "a binary's compressed sections are unpacked" {
