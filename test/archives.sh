@@ -1,6 +1,7 @@
 #!/bin/sh
 # Searches archives that real tools made.
 set -eu
+. "$(dirname "$0")/helpers.sh"
 
 # expect_found OUTPUT FILE: the one leak in OUTPUT is put down to FILE.
 expect_found() {
@@ -42,7 +43,7 @@ if [ "$(head -c 4 "$program" | tail -c 3)" = ELF ]; then
   grep -qF '1  setup(lib.a)(an_object_file.o)' listed
 fi
 
-command -v zip > /dev/null || { echo "zip isn't installed" > "$SKIP_FILE"; exit 0; }
+skip_without zip
 zip -q plain.zip $object
 zip -q -fz zip64.zip $object
 zip -q - $object | cat > streamed.zip
@@ -53,9 +54,7 @@ for zip in plain zip64 streamed appended adjusted; do expect_found $zip.zip "$zi
 
 # expect_reported OUTPUT: OUTPUT is named as not fully searched.
 expect_reported() {
-  code=0
-  "$PROGRAM" --list "$1" > listed 2> reported || code=$?
-  [ $code = 3 ] || { echo "$1 gave $code, not 3"; exit 1; }
+  expect_exit 3 "$PROGRAM" --list "$1" > listed 2> reported
   grep -qF "$1 wasn't fully searched" reported
 }
 

@@ -2,14 +2,14 @@
 # Packs many leaks with each real tool that's installed, in each of its forms. Either all of them
 # have to be listed, or the file has to be reported.
 set -eu
+. "$(dirname "$0")/helpers.sh"
 
 seq -f '/opt/app/%g.c' 100 > leaks
 
 expect_honest() {
-  code=0
-  "$PROGRAM" --list packed > listed 2> reported || code=$?
-  [ $code = 0 ] && grep -qF '/opt/app  (100 leaks' listed && return
-  [ $code = 3 ] && grep -qF "wasn't fully searched" reported && return
+  catch_exit "$PROGRAM" --list packed > listed 2> reported
+  [ $status = 0 ] && grep -qF '/opt/app  (100 leaks' listed && return
+  [ $status = 3 ] && grep -qF "wasn't fully searched" reported && return
   echo "what $1 packed was called clean, or lost some leaks"
   exit 1
 }

@@ -2,6 +2,7 @@
 # Gives the printed flags to a real shell and a real GCC, since the proofs only have a model of a
 # compiler, and stop before the flags are quoted.
 set -eu
+. "$(dirname "$0")/helpers.sh"
 
 top=$(pwd -P)
 
@@ -14,7 +15,7 @@ for odd in ' a  b' '$(touch ran)' '`touch ran`' ';touch ran' '>ran' '*' '~' '$HO
 done
 [ ! -e ran ]
 
-command -v gcc > /dev/null || { echo "gcc isn't installed" > "$SKIP_FILE"; exit 0; }
+skip_without gcc
 
 # Mapped folders and lookalikes alternate, so each flag has to outdo the one before it.
 for folder in a a/b ab ab/c ab/cd abc; do

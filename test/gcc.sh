@@ -1,8 +1,9 @@
 #!/bin/sh
 # Builds with GCC, maps what leaked, and builds again with the flags that were printed.
 set -eu
+. "$(dirname "$0")/helpers.sh"
 
-command -v gcc > /dev/null || { echo "gcc isn't installed" > "$SKIP_FILE"; exit 0; }
+skip_without gcc
 
 top=$(pwd -P)
 mkdir app apple out
@@ -41,9 +42,8 @@ grep -qF ./main.c out/main.o
 
 # A check fails until the build is clean, even if a folder above the build's is ignored.
 expect_check() {
-  status=0
-  "$PROGRAM" --check --known "$top/app" --ignore-from allowed out > left || status=$?
-  [ $status = "$1" ] || { echo "expected --check to exit with $1, but got $status"; cat left; exit 1; }
+  expect_exit "$1" "$PROGRAM" --check --known "$top/app" --ignore-from allowed out > left ||
+    { cat left; exit 1; }
 }
 
 printf '# Harmless\n%s\n/usr\n' "$top" > allowed

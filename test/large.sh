@@ -1,6 +1,7 @@
 #!/bin/sh
 # Tries many paths, many groups, and text that could make the search go back over itself.
 set -eu
+. "$(dirname "$0")/helpers.sh"
 
 awk 'BEGIN { for (i = 0; i < 500000; i++) printf "/home/u%d/app/f%d.c\n", i % 100000, i }' > many
 printf 'filter u9999\nmap /home/u7 .\n' | "$PROGRAM" many > flags 2> replies
@@ -10,17 +11,13 @@ grep -qx 'These flags match 5 of 500,000 leaks.' replies
 grep -qxe '--remap-path-prefix=/home/u7=.' flags
 
 # rustc passes over any number of extra slashes and full stops in a prefix.
-status=0
 printf 'map /a%s/b x\nmap /a/b y\n' "$(yes //. | head -n 1000000 | tr -d '\n')" |
-  timeout 60 "$PROGRAM" --rustc flags 2> replies || status=$?
-[ $status = 1 ]
+  expect_exit 1 timeout 60 "$PROGRAM" --rustc flags 2> replies
 grep -qF ' and /a/b: both match /a/b.' replies
 
 # Ignoring takes about as long with many prefixes, or many numbers, as with a few.
 awk 'BEGIN { for (i = 1; i < 100000; i++) printf "/home/u%d\n", i }' > allowed
-status=0
-timeout 60 "$PROGRAM" --check --ignore-from allowed many > listed 2> replies || status=$?
-[ $status = 1 ]
+expect_exit 1 timeout 60 "$PROGRAM" --check --ignore-from allowed many > listed 2> replies
 grep -qxF '  1. /home/u0/app  (5 leaks in 1 file)' listed
 grep -qx 'Ignored 499,995 leaks.' replies
 echo "ignore $(seq -s ' ' 100000)" | timeout 60 "$PROGRAM" many 2> replies
@@ -45,9 +42,7 @@ done
 
 # A damaged zip can follow any number of lines.
 { yes 'rem text' | head -n 2000000; printf 'PK\003\004\024\0'; } > launcher
-status=0
-timeout 60 "$PROGRAM" --check launcher 2> replies || status=$?
-[ $status = 3 ]
+expect_exit 3 timeout 60 "$PROGRAM" --check launcher 2> replies
 
 # Each line of a script that isn't all text is tried as the start of a payload.
 for line in '' 0000000; do

@@ -2,17 +2,17 @@
 # Builds a source that holds its own path, with and without link-time optimization. What's linked
 # from each object shows the leak, so the object itself must never be called clean.
 set -eu
+. "$(dirname "$0")/helpers.sh"
 
-command -v gcc > /dev/null || { echo "gcc isn't installed" > "$SKIP_FILE"; exit 0; }
+skip_without gcc
 
 top=$(pwd -P)
 echo 'const char *name(void) { return __FILE__; }' > a.c
 
 # expect_search OUTPUT EXIT_CODE [FILE]: FILE alone is reported, and just once.
 expect_search() {
-  code=0
-  "$PROGRAM" --list --known "$top" "$1" > listed 2> reported || code=$?
-  [ $code = "$2" ] || { echo "$1, built with $options, exited with $code"; exit 1; }
+  expect_exit "$2" "$PROGRAM" --list --known "$top" "$1" > listed 2> reported ||
+    { echo "$1 was built with $options"; exit 1; }
   [ "$(sed "s/^pathtriage: \(.*\) wasn't fully searched: .*-flto$/\1/" reported)" = "${3-}" ]
 }
 

@@ -2,8 +2,9 @@
 # Gives the printed flags to a real rustc, since the proofs only have a model of how it compares
 # paths, and stop before the flags are quoted.
 set -eu
+. "$(dirname "$0")/helpers.sh"
 
-rustc --version > /dev/null 2>&1 || { echo "rustc isn't installed" > "$SKIP_FILE"; exit 0; }
+skip_without rustc
 
 top=$(pwd -P)
 mkdir app out
@@ -48,15 +49,12 @@ for spelling in //app /./app /app/. /apple/../app /app. /ap; do
   flags=$(flags_for $spelling new)
   build "$flags"
   if out/app | grep -qx new/name.rs; then expected=1; else expected=0; fi
-  status=0
-  flags_for $spelling new /app other > /dev/null || status=$?
-  [ $status = $expected ] || { echo "$spelling and /app gave $status, not $expected"; exit 1; }
+  expect_exit $expected flags_for $spelling new /app other > /dev/null
 done
 
 # A check finds the build folder until it's mapped. Rust's own library leaks other paths.
 leaks_top() {
-  status=0
-  "$PROGRAM" --check --known "$top" out > left || status=$?
+  catch_exit "$PROGRAM" --check --known "$top" out > left
   [ $status -le 1 ] || { echo "--check exited with $status"; exit 1; }
   grep -qF "$top" left
 }
