@@ -118,6 +118,12 @@ test "one of two folders can hold other punctuation, further into a path too" {
   expect paths_in("/opt/srv/a,b/c.c,d", ["/srv/a,b"]) == ["/opt/srv/a,b/c.c"]
 }
 
+test "of several that start at one place in a path, the longest says where the path goes on" {
+  known: List<Text> = ["/srv/a,b", "/srv/a,b/c.d"]
+  expect paths_in("/opt/srv/a,b/c.d/tmp/e", known) == ["/opt/srv/a,b/c.d/tmp/e"]
+  expect paths_in("/opt/srv/a,b/c.d/tmp/e", known[..1]) == ["/opt/srv/a,b/c.d", "/tmp/e"]
+}
+
 test "a URL or a relative path leaks from its first known prefix of two folders, and only there" {
   lead = each(".", "..", "../..", "https://example.org", "webpack://app", "file://host", "ftp:/")
   known: List<Text> = ["/srv/ci", "/src", "//src"]
