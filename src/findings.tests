@@ -139,6 +139,14 @@ test "so is a member that the directory leaves out" {
   expect found_in(zip_of("", 0, after: sizes)) == []
 }
 
+test "such a member has no gap of its own if the limit or damage keeps the zip from being unpacked" {
+  archive = zip_of("?", 0, after: zip_member("?"))
+  var packed = archive
+  for _ in 0..32 { packed = gzip.compress(packed) }
+  expect found_in(packed) == ["out: it's packed more than 32 levels deep"]
+  expect found_in(concat([sample_elf()[..60], archive])) == ["out: it can't be read as ELF"]
+}
+
 test "a launcher that only spells a member's mark isn't a gap" {
   launcher = "looks for PK\u{3}\u{4}"
   expect found_in(concat([launcher, zip_of("", 0)])) == []
@@ -348,7 +356,15 @@ test "a program with no table of sections can have a payload" {
   expect found_in(program + gzip_of(leaky)) == ["/opt/app/a.c 4 out"]
 }
 
-test "so can one whose first section has the count of its segments" {
+test "such a program isn't a gap if the rest of its header is missing" {
+  var program = elf_of([])
+  program.store_le32(32, 0)
+  expect found_in(program[..each(36..=52)]) == []
+  expect found_in(program[..35]) == ["out: it can't be read as ELF"]
+  expect found_in(concat([program[..36], "\0", "hsqs"])) == []
+}
+
+test "a program whose first section has the count of its segments can have a payload" {
   var program = segmented_elf()
   program.store_le16(44, 0xffff)
   program.store_le32(63 + 28, 1)
