@@ -4,6 +4,7 @@
 import cursor
 import ../packing { Damaged, Packing, Part, boundary }
 
+const identity_bytes = 16    // EI_NIDENT
 const takes_no_space = 8     // SHT_NOBITS
 const is_loaded = 2          // SHF_ALLOC
 const is_compressed = 0x800  // SHF_COMPRESSED
@@ -23,12 +24,23 @@ table Opaque | name_start: Str     | reason: Str {
 }
 
 type Layout { order: cursor.ByteOrder, is_64_bit: Bool }
+
+// Where the table of sections or of segments is, as the binary's header gives it.
+data TablePlace { offset: u64 = 0, entry_size: u16 = 0, count: u16 = 0 }
+
+type Header {
+  layout: Layout,
+  segments: TablePlace = TablePlace {},
+  sections: TablePlace = TablePlace {},
+  names_number: u16 = 0,
+}
+
 data Section { name_at: u32, kind: u32, flags: u64, offset: u64, size: u64, link: u32, info: u32 }
 data Segment { kind: u32, offset: u64, size: u64 }
 
 // Sections are numbered from 1. `names_number` is that of the one with their names, or 0 for none.
 type SectionTable {
-  layout: Layout,
+  header: Header,
   sections: List<Section> = [],
   names_number: Int = 0,
   // The table's first entry, which has the numbers that are too large for the header.
@@ -75,43 +87,61 @@ fn section_parts(bytes: [u8]) -> List<Part> {
     if contents.is_empty() { continue }
     start = to_size(section.offset)
     found.extend([boundary(start), boundary(start + contents.size)])
-    if table.layout.compressed_part(section, contents) is some(part) { found.push(part) }
+    if table.header.layout.compressed_part(section, contents) is some(part) { found.push(part) }
   }
 
   found
 }
 
-fn section_table(bytes: [u8]) -> SectionTable {
-  var header = cursor.new(bytes)
-  identity = header.bytes(24)
+fn read_header(bytes: [u8]) -> Header {
+  var fields = cursor.new(bytes)
+  identity = fields.bytes(identity_bytes)
   layout = Layout {
     order: if identity[5] == 2 { :big } else { :little },
     is_64_bit: identity[4] == 2,
   }
 
-  _entry_point = layout.word(edit header)
-  _segments_at = layout.word(edit header)
-  sections_at = layout.word(edit header)
-  if sections_at == 0 { return SectionTable { layout } }
-  _ = header.bytes(10)
-  entry_size = header.u16(layout.order)
-  short_count = header.u16(layout.order)
-  short_names_number = header.u16(layout.order)
+  order = layout.order
+  _kind = fields.u16(order)
+  _machine = fields.u16(order)
+  _version = fields.u32(order)
+  _entry_point = layout.word(edit fields)
+  segments_at = layout.word(edit fields)
+  sections_at = layout.word(edit fields)
 
-  var table = cursor.new(bytes), sections = List<Section>()
-  _ = table.bytes(to_size(sections_at))
+  // With no sections there's nothing to miss, so it isn't damage if the header stops here.
+  if sections_at == 0 and bytes.size < layout.header_size() { return Header { layout } }
+  _flags = fields.u32(order)
+  _header_size = fields.u16(order)
+  segments = layout.table_place(segments_at, edit fields)
+  sections = layout.table_place(sections_at, edit fields)
+  Header { layout, segments, sections, names_number: fields.u16(order) }
+}
+
+fn section_table(bytes: [u8]) -> SectionTable {
+  header = read_header(bytes)
+  (layout, place) = (header.layout, header.sections)
+  if place.offset == 0 { return SectionTable { header } }
+  var table = place.entries(bytes), sections = List<Section>()
 
   // The first section is never a real one.
-  first = layout.section(table.bytes(entry_size))
-  count = if short_count == 0 { to_size(first.size) } else { Int(short_count) }
-  names_number = if short_names_number == see_first {
+  first = layout.section(table.bytes(place.entry_size))
+  count = if place.count == 0 { to_size(first.size) } else { Int(place.count) }
+  names_number = if header.names_number == see_first {
     Int(first.link)
   } else {
-    Int(short_names_number)
+    Int(header.names_number)
   }
 
-  for _ in 1..count { sections.push(layout.section(table.bytes(entry_size))) }
-  SectionTable { layout, sections, names_number, first, end: table.position() }
+  for _ in 1..count { sections.push(layout.section(table.bytes(place.entry_size))) }
+  SectionTable { header, sections, names_number, first, end: table.position() }
+}
+
+// Returns a cursor that's at the table's first entry.
+fn TablePlace.entries(self, bytes: [u8]) -> cursor.Cursor {
+  var table = cursor.new(bytes)
+  _before = table.bytes(to_size(@offset))
+  table
 }
 
 // Returns where the table of sections ends, and where each of them does.
@@ -123,24 +153,15 @@ fn SectionTable.ends(self, bytes: [u8]) -> List<Size> {
 
 // Returns where the binary's header ends, and where the table of segments and each of them do.
 fn segment_ends(bytes: [u8], sections: SectionTable) -> List<Size> {
-  layout = sections.layout
-  var header = cursor.new(bytes)
-  _ = header.bytes(24)
-  _entry_point = layout.word(edit header)
-  segments_at = layout.word(edit header)
-  _sections_at = layout.word(edit header)
-  _ = header.bytes(6)
-  entry_size = header.u16(layout.order)
-  var count = Int(header.u16(layout.order))
+  (layout, place) = (sections.header.layout, sections.header.segments)
+  var count = Int(place.count)
   if count == see_first and sections.first is some(first) { count = Int(first.info) }
-  _ = header.bytes(6)
 
-  var ends: List<Size> = [header.position()]
-  if segments_at == 0 or count == 0 { return ends }
-  var table = cursor.new(bytes)
-  _ = table.bytes(to_size(segments_at))
+  var ends: List<Size> = [end_within(bytes, 0, u64(layout.header_size()))]
+  if place.offset == 0 or count == 0 { return ends }
+  var table = place.entries(bytes)
   for _ in 0..count {
-    Segment { kind, offset, size } = layout.segment(table.bytes(entry_size))
+    Segment { kind, offset, size } = layout.segment(table.bytes(place.entry_size))
     if kind != unused_segment and size > 0 { ends.push(end_within(bytes, offset, size)) }
   }
 
@@ -164,8 +185,17 @@ fn Section.contents(self, bytes: [u8]) -> [u8]? {
   bytes.slice(offset, offset + (try Size.of(@size)))
 }
 
+fn Layout.header_size(self) -> Size {
+  if @is_64_bit { 64 } else { 52 }
+}
+
 fn Layout.word(self, edit from: cursor.Cursor) -> u64 {
   if @is_64_bit { from.u64(@order) } else { u64(from.u32(@order)) }
+}
+
+fn Layout.table_place(self, offset: u64, edit from: cursor.Cursor) -> TablePlace {
+  entry_size = from.u16(@order)
+  TablePlace { offset, entry_size, count: from.u16(@order) }
 }
 
 fn Layout.section(self, entry: [u8]) -> Section {
@@ -200,10 +230,13 @@ fn Layout.compressed_part(self, section: Section, section_bytes: [u8]) -> Part? 
       method => :unsupported("ELF's compression {method}")
     }
 
-    _ = contents.bytes(if @is_64_bit { 20 } else { 8 })
+    if @is_64_bit { _reserved = contents.u32(@order) }
+    _unpacked_size = @word(edit contents)
+    _alignment = @word(edit contents)
   } else if (section.flags & is_loaded) == 0 and contents.rest.starts_with("ZLIB\0\0") {
     // This is the older form, in .zdebug sections. What a program loads could begin with any text.
-    _ = contents.bytes(12)
+    _magic = contents.be32()
+    _unpacked_size = contents.be64()
   } else {
     return none
   }
