@@ -59,7 +59,7 @@ fn Findings.search_nested(edit self, file: Str, bytes: [u8], nesting: Int) {
 fn Findings.search_part(edit self, holder: Str, bytes: [u8], part: Part, nesting: Int) {
   file = if part.name is some(name) { "{holder}({name})" } else { "{holder}" }
   packed = bytes[part.start..part.start + part.size]
-  match packing.unpack(packed, part.packing) {
+  match formats.unpack(packed, part.packing) {
     :as_is => @search_nested(file, packed, nesting)
     :decompressed(found) => {
       if not found.is_whole {
@@ -67,11 +67,7 @@ fn Findings.search_part(edit self, holder: Str, bytes: [u8], part: Part, nesting
       }
 
       @search_nested(file, found.bytes, nesting)
-      for at in found.later_headers {
-        // A header that's cut short also stops the decompressor, which has just been reported.
-        fields = formats.gzip_fields(packed, at) catch _ { [] }
-        for field in fields { @search_part(file, packed, field, nesting) }
-      }
+      for plain in found.plain_parts { @search_part(file, packed, plain, nesting) }
     }
     :unsupported(format) => {
       @add_gap(file, "{format} can't be unpacked")

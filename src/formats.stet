@@ -1,9 +1,10 @@
 // Recognizes the files that hold other data, by their contents and not their names.
 import ./formats/ar
 import ./formats/elf
+import ./formats/gz
 import ./formats/tar
 import ./formats/zip
-import ./packing { Damaged, Packing, Part }
+import ./packing { Damaged, Decompressed, Packing, Part, whole }
 
 // Formats that hide what's in them, and that this program has no decoder for.
 table Opaque | title: Str     | magic: [u8] {
@@ -23,7 +24,7 @@ table Opaque | title: Str     | magic: [u8] {
 pub fn parts(bytes: [u8]) -> List<Part> fails Damaged {
   if tar.is_tar(bytes) { return tar.parts(bytes) }
   if ar.is_ar(bytes) { return ar.parts(bytes) }
-  if bytes.starts_with(packing.gzip_magic) { return [whole(bytes, :gzip)] + gzip_fields(bytes, 0) }
+  if gz.is_gzip(bytes) { return gz.parts(bytes) }
   if opaque_format(bytes) is some(title) { return [whole(bytes, :unsupported(title))] }
 
   // This follows the other archives because any of them can end with a zip that it holds.
@@ -78,7 +79,7 @@ fn is_text(bytes: [u8]) -> Bool { not bytes.has(0) and bytes.utf8() is not none 
 fn begins_payload(bytes: [u8]) -> Bool {
   tar.is_tar(bytes)
     or ar.is_ar(bytes)
-    or bytes.starts_with(packing.gzip_magic)
+    or gz.is_gzip(bytes)
     or opaque_format(bytes) is not none
     or zip.begins_with_member(bytes)
     or zip.member_after_mark(bytes) is not none
@@ -90,10 +91,6 @@ pub fn unsearchable(bytes: [u8]) -> List<Text> {
   if elf.is_elf(bytes) { elf.unsearchable(bytes) } else { [] }
 }
 
-fn whole(bytes: [u8], packing: Packing) -> Part {
-  Part { name: none, start: 0, size: bytes.size, packing }
-}
-
 fn opaque_format(bytes: [u8]) -> Str? {
   if bytes.starts_with("BZh") and bytes.slice(4, 10) == "1AY&SY".bytes { return "bzip2" }
 
@@ -102,25 +99,17 @@ fn opaque_format(bytes: [u8]) -> Str? {
   Opaque.all.first_where(format => bytes.starts_with(format.magic))?.title
 }
 
-// Returns the extra field, the original file's name and the comment, if the gzip header at this
-// offset has them.
-pub fn gzip_fields(bytes: [u8], at: Size) -> List<Part> {
-  damaged = Damaged { format: "gzip" }
-  flags = bytes.get(at + 3) else fail damaged
-  var fields = List<Part>(), texts_at = at + 10
-  if (flags & 4) != 0 {
-    size = Int(bytes.le16(at + 10) else fail damaged)
-    fields.push(Part { name: none, start: at + 12, size })
-    texts_at = at + 12 + size
-  }
+pub type Unpacked =
+  | as_is  // It wasn't compressed, so there's no need for a copy.
+  | decompressed(Decompressed)
+  | unsupported(Text)
 
-  var rest = bytes.slice(texts_at, bytes.size) else fail damaged
-  for flag in [u8(8), 16] {
-    if (flags & flag) == 0 { continue }
-    (text, after) = rest.cut(0)
-    fields.push(Part { name: none, start: bytes.size - rest.size, size: text.size })
-    rest = after else break
+pub fn unpack(packed: [u8], method: Packing) -> Unpacked {
+  match method {
+    :stored => :as_is
+    :deflate => :decompressed(packing.decompress(:raw, packed))
+    :zlib => :decompressed(packing.decompress(:zlib, packed))
+    :gzip => :decompressed(gz.decompress(packed))
+    :unsupported(format) => :unsupported(format)
   }
-
-  fields
 }

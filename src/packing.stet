@@ -7,63 +7,66 @@ pub type Packing = stored | deflate | zlib | gzip | unsupported(Text)
 // A stretch of a file that holds other data. `name` is none if it isn't a member of an archive.
 pub data Part { name: Text?, start: Size, size: Size, packing: Packing = :stored }
 
+pub fn whole(bytes: [u8], packing: Packing) -> Part {
+  Part { name: none, start: 0, size: bytes.size, packing }
+}
+
 // Returns an empty part. No path runs across it, since the bytes on each side are searched apart.
 pub fn boundary(at: Size) -> Part { Part { name: none, start: at, size: 0 } }
 
 // The bytes begin like the format, but don't keep to it.
 pub data Damaged { format: Text }
 
-pub const gzip_magic: [u8] = [0x1f, 0x8b, 8]
-
 pub data Decompressed {
-  bytes: List<u8> = [],
+  bytes: List<u8>,
   // If this is false, the data is damaged, and `bytes` is what came before the damage.
-  is_whole: Bool = false,
-  // Gzip files can be joined into one. This has the offset of each header but the first.
-  later_headers: List<Size> = [],
+  is_whole: Bool,
+  // Stretches of the packed data that weren't compressed, and so aren't in `bytes`.
+  plain_parts: List<Part>,
 }
 
-pub type Unpacked =
-  | as_is  // It wasn't compressed, so there's no need for a copy.
-  | decompressed(Decompressed)
-  | unsupported(Text)
+// Decompresses data a stretch at a time, and keeps what came before any damage.
+pub type Decompressor {
+  stream: gzip.Decompressor,
+  bytes: List<u8> = [],
+  // How much of the packed data has been read.
+  pub readonly at: Size = 0,
+  pub readonly is_damaged: Bool = false,
+}
 
-pub fn unpack(packed: [u8], packing: Packing) -> Unpacked {
-  match packing {
-    :stored => :as_is
-    :deflate => :decompressed(decompress(:raw, packed))
-    :zlib => :decompressed(decompress(:zlib, packed))
-    :gzip => :decompressed(decompress(:gzip, packed))
-    :unsupported(format) => :unsupported(format)
+pub fn Decompressor.new(format: gzip.Format) -> Decompressor {
+  Decompressor { stream: gzip.Decompressor.new(format) }
+}
+
+// Reads on from `at`, to the end of these bytes or to damage.
+pub fn Decompressor.read(edit self, packed: [u8]) {
+  while not @is_damaged and streams.next_from(packed, edit @at) is some(chunk) {
+    @feed(chunk) catch _ { @is_damaged = true }
   }
 }
 
-fn decompress(format: gzip.Format, packed: [u8]) -> Decompressed {
-  var decompressor = gzip.Decompressor.new(format), found = Decompressed {}, at: Size = 0
-
-  // Compressed data can spell the magic too. It's a header only where the file could have ended.
-  possible_headers = if format is :gzip { packed.find_all_bytes(gzip_magic) } else { [] }
-  for end in possible_headers + [packed.size] {
-    if is_complete(decompressor) { found.later_headers.push(at) }
-    while streams.next_from(packed[..end], edit at) is some(chunk) {
-      feed(edit decompressor, chunk, edit found.bytes) catch _ { return found }
-    }
-  }
-
-  found.is_whole = is_complete(decompressor)
-  found
-}
-
-fn feed(edit decompressor: gzip.Decompressor, chunk: [u8], edit bytes: List<u8>) {
-  decompressor.push(chunk)
+fn Decompressor.feed(edit self, chunk: [u8]) {
+  @stream.push(chunk)
   loop {
-    piece = decompressor.read(1 << 16)
+    piece = @stream.read(1 << 16)
     if piece.is_empty() { return }
-    bytes.extend(piece)
+    @bytes.extend(piece)
   }
 }
 
-fn is_complete(decompressor: gzip.Decompressor) -> Bool {
-  decompressor.finish() catch _ { return false }
-  true
+// Whether the data could end with what has been read.
+pub fn Decompressor.is_complete(self) -> Bool {
+  @stream.finish() catch _ { return false }
+  not @is_damaged
+}
+
+pub fn Decompressor.finish(take self, take plain_parts: List<Part> = []) -> Decompressed {
+  is_whole = @is_complete()
+  Decompressed { bytes: take @bytes, is_whole, plain_parts }
+}
+
+pub fn decompress(format: gzip.Format, packed: [u8]) -> Decompressed {
+  var decompressor = Decompressor.new(format)
+  decompressor.read(packed)
+  decompressor.finish()
 }
