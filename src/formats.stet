@@ -20,75 +20,17 @@ table Opaque | title: Str     | magic: [u8] {
   wrapped    | "LLVM bitcode" | [0xde, 0xc0, 0x17, 0x0b]
 }
 
-// Returns the parts of a file that have to be searched on their own. Most files have none.
-pub fn parts(bytes: [u8]) -> List<Part> fails Damaged {
-  if tar.is_tar(bytes) { return tar.parts(bytes) }
-  if ar.is_ar(bytes) { return ar.parts(bytes) }
-  if gz.is_gzip(bytes) { return gz.parts(bytes) }
-  if opaque_format(bytes) is some(title) { return [whole(bytes, :unsupported(title))] }
+type Format = tar | ar | gzip | opaque(title: Str) | elf | zip
 
-  // This follows the other archives because any of them can end with a zip that it holds.
-  appended = appended_parts(bytes)
-  if elf.is_elf(bytes) { elf.parts(bytes) + appended } else { appended }
-}
-
-// Returns the payload, and the members of a zip at the end. Such a zip is read as part of the whole
-// file, since its offsets may count from the file's start.
-fn appended_parts(bytes: [u8]) -> List<Part> fails Damaged {
-  start = payload_start(bytes)
-
-  // A zip at the end of a whole ar archive is just its last member.
-  if not zip.is_zip(bytes) or (start is some(at) and ar.is_whole(bytes[at..])) {
-    return payload(start, bytes.size)
-  }
-
-  archive = zip.read(bytes)
-  payload(payload_start(bytes[..archive.start]), archive.start) + archive.parts
-}
-
-fn payload(start: Size?, end: Size) -> List<Part> {
-  if start is some(at) { [Part { name: none, start: at, size: end - at }] } else { [] }
-}
-
-// A payload is data in a known format that follows a script or a program, as in an installer. So
-// is a zip that follows a mark or any launcher, which is how one with a damaged end is noticed.
-fn payload_start(bytes: [u8]) -> Size? {
-  if elf.is_elf(bytes) {
-    end = try elf.end(bytes)
-    start = end + (try bytes[end..].find_where(byte => byte != 0))
-    return if begins_payload(bytes[start..]) { start } else { none }
-  }
-
-  if not bytes.starts_with("#!") {
-    return zip.member_after_mark(bytes) else zip.member_after_lines(bytes)
-  }
-
-  if is_text(bytes) { return none }
-  var start: Size = 0
-  while bytes[start..].find('\n') is some(line_size) {
-    start += line_size + 1
-    if begins_payload(bytes[start..]) { return start }
-  }
-
+// Returns the format that the bytes begin with. Data in any of these can be a payload.
+fn format_of(bytes: [u8]) -> Format? {
+  if tar.is_tar(bytes) { return :tar }
+  if ar.is_ar(bytes) { return :ar }
+  if gz.is_gzip(bytes) { return :gzip }
+  if opaque_format(bytes) is some(title) { return :opaque(title) }
+  if elf.is_elf(bytes) { return :elf }
+  if zip.begins_with_member(bytes) or zip.member_after_mark(bytes) is not none { return :zip }
   none
-}
-
-fn is_text(bytes: [u8]) -> Bool { not bytes.has(0) and bytes.utf8() is not none }
-
-// This has to know each format that `parts` does.
-fn begins_payload(bytes: [u8]) -> Bool {
-  tar.is_tar(bytes)
-    or ar.is_ar(bytes)
-    or gz.is_gzip(bytes)
-    or opaque_format(bytes) is not none
-    or zip.begins_with_member(bytes)
-    or zip.member_after_mark(bytes) is not none
-    or elf.is_elf(bytes)
-}
-
-// Returns a reason for each kind of data in a file that can't be searched, apart from its parts.
-pub fn unsearchable(bytes: [u8]) -> List<Text> {
-  if elf.is_elf(bytes) { elf.unsearchable(bytes) } else { [] }
 }
 
 fn opaque_format(bytes: [u8]) -> Str? {
@@ -97,6 +39,74 @@ fn opaque_format(bytes: [u8]) -> Str? {
   // Either can begin with a frame that decoders skip, as what pzstd writes does.
   if bytes.le32(0) is some(0x184d_2a50..=0x184d_2a5f) { return "zstd or LZ4" }
   Opaque.all.first_where(format => bytes.starts_with(format.magic))?.title
+}
+
+// Returns the parts of a file that have to be searched on their own. Most files have none.
+pub fn parts(bytes: [u8]) -> List<Part> fails Damaged {
+  // Only the last two arms look for a zip at the end, since an archive can end with one it holds.
+  match format_of(bytes) {
+    some(:tar) => tar.parts(bytes)
+    some(:ar) => ar.parts(bytes)
+    some(:gzip) => gz.parts(bytes)
+    some(:opaque(title)) => [whole(bytes, :unsupported(title))]
+    some(:elf) => {
+      appended = appended_parts(bytes)
+      elf.parts(bytes) + appended
+    }
+    some(:zip) | none => appended_parts(bytes)
+  }
+}
+
+// Returns the payload, and the members of a zip at the end. Such a zip is read as part of the whole
+// file, since its offsets may count from the file's start.
+fn appended_parts(bytes: [u8]) -> List<Part> fails Damaged {
+  // A zip at the end of a payload that's a whole ar archive is just its last member.
+  to_end = payload(bytes)
+  if not zip.is_zip(bytes) or to_end.any(part => ar.is_whole(bytes[part.start..])) { return to_end }
+
+  // What was taken for a payload may be the zip itself, and only the zip may have kept a script
+  // from being all text. So what comes before the zip is judged again, by itself.
+  archive = zip.read(bytes)
+  payload(bytes[..archive.start]) + archive.parts
+}
+
+// Returns the payload, if there is one. That's data in a known format that follows a program or a
+// script, as in an installer, and runs to the end of the bytes.
+fn payload(bytes: [u8]) -> List<Part> {
+  found = if elf.is_elf(bytes) {
+    start_after_program(bytes)
+  } else if bytes.starts_with("#!") {
+    start_after_script(bytes)
+  } else {
+    // A zip after a mark or any launcher counts too, which is how a damaged one is noticed.
+    zip.member_after_mark(bytes) else zip.member_after_lines(bytes)
+  }
+
+  if found is some(start) { [Part { name: none, start, size: bytes.size - start }] } else { [] }
+}
+
+fn start_after_program(bytes: [u8]) -> Size? {
+  end = try elf.end(bytes)
+  start = end + (try bytes[end..].find_where(byte => byte != 0))
+  if format_of(bytes[start..]) is none { none } else { start }
+}
+
+fn start_after_script(bytes: [u8]) -> Size? {
+  if is_text(bytes) { return none }
+  var start: Size = 0
+  while bytes[start..].find('\n') is some(line_size) {
+    start += line_size + 1
+    if format_of(bytes[start..]) is not none { return start }
+  }
+
+  none
+}
+
+fn is_text(bytes: [u8]) -> Bool { not bytes.has(0) and bytes.utf8() is not none }
+
+// Returns a reason for each kind of data in a file that can't be searched, apart from its parts.
+pub fn unsearchable(bytes: [u8]) -> List<Text> {
+  if elf.is_elf(bytes) { elf.unsearchable(bytes) } else { [] }
 }
 
 pub type Unpacked =
