@@ -1,6 +1,6 @@
 // What has been found in the outputs so far.
 import ./finder { Finder }
-import ./formats
+import ./formats { Contents }
 import ./packing { Part }
 
 // An archive can be made to contain itself, so unpacking has to stop somewhere.
@@ -34,16 +34,16 @@ pub fn Findings.search_link(edit self, link: Str, target: [u8]) {
 }
 
 fn Findings.search_nested(edit self, file: Str, bytes: [u8], nesting: Int) {
-  parts = formats.parts(bytes) catch damaged {
-    @add_gap(file, "it can't be read as {damaged.format}")
-    []
-  }
+  Contents { parts, unsearchable, unsearchable_members } = formats.contents(bytes)
+  for reason in unsearchable { @add_gap(file, reason) }
 
-  for reason in formats.unsearchable(bytes) { @add_gap(file, reason) }
+  // This one gap stands for all of the members.
   if nesting == max_nesting and parts.any(part => part.size > 0) {
     @add_gap(file, "it's packed more than {max_nesting} levels deep")
     return
   }
+
+  for reason in unsearchable_members { @add_gap(file, reason) }
 
   // What's between the parts, such as an archive's headers, belongs to the file itself.
   var searched_to = 0

@@ -1,4 +1,4 @@
-// Recognizes the files that hold other data, by their contents and not their names.
+// Recognizes the files that hold other data, by their contents and not their names, and unpacks it.
 import ./formats/ar
 import ./formats/elf
 import ./formats/gz
@@ -41,33 +41,58 @@ fn opaque_format(bytes: [u8]) -> Str? {
   Opaque.all.first_where(format => bytes.starts_with(format.magic))?.title
 }
 
-// Returns the parts of a file that have to be searched on their own. Most files have none.
-pub fn parts(bytes: [u8]) -> List<Part> fails Damaged {
+// What a file holds besides plain bytes. For most files, it's all empty.
+pub data Contents {
+  // These have to be searched on their own.
+  parts: List<Part> = [],
+  // A reason for each kind of the file's own data that can't be searched.
+  unsearchable: List<Text> = [],
+  // A reason for each kind of member that's missing from `parts`.
+  unsearchable_members: List<Text> = [],
+}
+
+pub fn contents(bytes: [u8]) -> Contents {
+  var found = read_contents(bytes) catch damaged {
+    Contents { unsearchable: ["it can't be read as {damaged.format}"] }
+  }
+
+  // A binary's sections can hide data whether or not the rest of it is damaged.
+  if elf.is_elf(bytes) { found.unsearchable.append(elf.unsearchable(bytes)) }
+  found
+}
+
+fn read_contents(bytes: [u8]) -> Contents fails Damaged {
   // Only the last two arms look for a zip at the end, since an archive can end with one it holds.
   match format_of(bytes) {
-    some(:tar) => tar.parts(bytes)
-    some(:ar) => ar.parts(bytes)
-    some(:gzip) => gz.parts(bytes)
-    some(:opaque(title)) => [whole(bytes, :unsupported(title))]
+    some(:tar) => Contents { parts: tar.parts(bytes) }
+    some(:ar) => Contents { parts: ar.parts(bytes) }
+    some(:gzip) => Contents { parts: gz.parts(bytes) }
+    some(:opaque(title)) => Contents { parts: [whole(bytes, :unsupported(title))] }
     some(:elf) => {
-      appended = appended_parts(bytes)
-      elf.parts(bytes) + appended
+      var found = appended(bytes)
+      found.parts = elf.parts(bytes) + found.parts
+      found
     }
-    some(:zip) | none => appended_parts(bytes)
+    some(:zip) | none => appended(bytes)
   }
 }
 
 // Returns the payload, and the members of a zip at the end. Such a zip is read as part of the whole
 // file, since its offsets may count from the file's start.
-fn appended_parts(bytes: [u8]) -> List<Part> fails Damaged {
+fn appended(bytes: [u8]) -> Contents fails Damaged {
   // A zip at the end of a payload that's a whole ar archive is just its last member.
   to_end = payload(bytes)
-  if not zip.is_zip(bytes) or to_end.any(part => ar.is_whole(bytes[part.start..])) { return to_end }
+  if not zip.is_zip(bytes) or to_end.any(part => ar.is_whole(bytes[part.start..])) {
+    return Contents { parts: to_end }
+  }
 
   // What was taken for a payload may be the zip itself, and only the zip may have kept a script
   // from being all text. So what comes before the zip is judged again, by itself.
   archive = zip.read(bytes)
-  payload(bytes[..archive.start]) + archive.parts
+  Contents {
+    parts: payload(bytes[..archive.start]) + archive.parts,
+    unsearchable_members: archive.unsearchable,
+  }
 }
 
 // Returns the payload, if there is one. That's data in a known format that follows a program or a
@@ -103,11 +128,6 @@ fn start_after_script(bytes: [u8]) -> Size? {
 }
 
 fn is_text(bytes: [u8]) -> Bool { not bytes.has(0) and bytes.utf8() is not none }
-
-// Returns a reason for each kind of data in a file that can't be searched, apart from its parts.
-pub fn unsearchable(bytes: [u8]) -> List<Text> {
-  if elf.is_elf(bytes) { elf.unsearchable(bytes) } else { [] }
-}
 
 pub type Unpacked =
   | as_is  // It wasn't compressed, so there's no need for a copy.

@@ -19,9 +19,14 @@ const lead_marks: List<Text> = ["JM\u{1}\0", "PK\u{7}\u{8}", "PK00"]
 
 data Member { header_at: Int, contents: Part }
 
-// What comes before `start` is other data, such as a launcher. It's 0 if a member is unlisted,
-// since it's then unclear where the zip begins.
-pub data Archive { start: Size, parts: List<Part> }
+pub data Archive {
+  // What comes before this is other data, such as a launcher. It's 0 if a member is unlisted,
+  // since it's then unclear where the zip begins.
+  start: Size,
+  parts: List<Part>,
+  // A reason for each kind of member that's missing from `parts`.
+  unsearchable: List<Text> = [],
+}
 
 pub fn begins_with_member(bytes: [u8]) -> Bool { bytes.starts_with(local_magic) }
 
@@ -76,15 +81,14 @@ fn read_directory(bytes: [u8]) -> Archive {
   var directory = cursor.new(bytes[directory_start..directory_end]), listed = List<Member>()
   while not directory.is_at_end() { listed.push(read_member(edit directory, bytes, origin)) }
 
-  var found = listed.map(member => member.contents)
+  parts = listed.map(member => member.contents)
   if has_unlisted_member(bytes[..directory_start], origin, listed) {
-    packing = Packing.unsupported("a member that isn't in the zip's directory")
-    found.push(Part { name: none, start: 0, size: 0, packing })
-    return Archive { start: 0, parts: found }
+    reason = "a member that isn't in the zip's directory can't be unpacked"
+    return Archive { start: 0, parts, unsearchable: [reason] }
   }
 
   start = listed.map(member => member.header_at).min() else directory_start
-  Archive { start, parts: found }
+  Archive { start, parts }
 }
 
 // Whether the bytes before the directory hold another zip, or a member that it leaves out. This
