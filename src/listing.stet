@@ -1,14 +1,9 @@
-// The numbered list of groups that the user sees.
-import printf
-import extra/fuzzy
+// Counts the leaks in each group and in each of its files, and numbers the groups.
 import ./findings { Findings }
 import ./groups { Depth, Group }
 import ./ignoring { Ignores, is_ignored }
 
 part proofs/listing
-
-// A list that the user is reading through names only this many files for each group.
-const max_brief_files = 5
 
 pub data Entry {
   number: Int,
@@ -106,18 +101,12 @@ pub fn entries(findings: Findings, ignores: Ignores, depth: Depth) -> List<Entry
   all
 }
 
-fn count_ignored(findings: Findings, ignores: Ignores) -> Int {
+pub fn count_ignored(findings: Findings, ignores: Ignores) -> Int {
   claim result == findings.counts.entry_list().sum(leak => {
     if is_ignored(leak.key.bytes, ignores) { leak.value.values().sum() } else { 0 }
   })
 
   findings.count_where(path => ignores.hides(path))
-}
-
-// Returns the line that ends a listing, if any leaks are ignored.
-pub fn ignored_line(findings: Findings, ignores: Ignores) -> Text? {
-  count = count_ignored(findings, ignores)
-  if count == 0 { none } else { "Ignored {count.with_noun("leak")}." }
 }
 
 fn entry_for(group: Group, findings: Findings) -> Entry {
@@ -161,46 +150,4 @@ fn add_counts(edit totals: Map<Text, Int>, more: Map<Text, Int>) {
   }
 
   for file, count in more { totals.get_or_insert(file, 0) += count }
-}
-
-pub fn Entry.heading(self) -> Text {
-  "{@prefix}  ({@count.with_noun("leak")} in {@files.size.with_noun("file")})"
-}
-
-// Returns the heading, and a line for each file.
-pub fn Entry.lines(self) -> List<Text> { @lines_with(@files) }
-
-pub fn Entry.brief_lines(self) -> List<Text> {
-  left_out = @files.size - max_brief_files
-  if left_out <= 0 { return @lines() }
-  more = "             and {left_out.with_commas()} more, which show {@number} lists"
-  @lines_with(@files[..max_brief_files]) + [more]
-}
-
-pub fn Entry.detailed_lines(self, findings: Findings) -> List<Text> {
-  @lines()
-    + ["     Paths:"]
-    + @paths.map(path => counted(findings.files_with(path).values().sum(), path))
-}
-
-fn Entry.lines_with(self, files: [(Text, Int)]) -> List<Text> {
-  number = "{@number}".pad_start(3)
-  ["{number}. {@heading()}"] + files.map(((file, count)) => counted(count, file))
-}
-
-fn counted(count: Int, name: Str) -> Text {
-  "     {count.with_commas().pad_start(6)}  {printf.replace_control_chars(name)}"
-}
-
-// Returns the indexes of the entries that match what was typed. Those whose prefix matches loosely
-// come first, best first, and then those with a path that holds the exact text. A loose match
-// against every path would let nearly any large group through.
-pub fn matching(all: [Entry], typed: Str) -> List<Size> {
-  var found =
-    Set.of(fuzzy.query(typed).best_match_indexes(all.map(entry => entry.prefix), all.size))
-  for index, entry in all {
-    if entry.paths.any(path => path.contains(typed)) { found.add(index) }
-  }
-
-  found.keys()
 }

@@ -1,5 +1,6 @@
 // The claims start at the counts that were found and stop at the entries. This goes from the
 // outputs' bytes to the lines that are shown.
+import ./layout
 
 table Leak | path: Str         | group: Str {
   main     | "/opt/app/main.c" | "/opt/app"
@@ -37,6 +38,7 @@ test "the list agrees with a tally of the leaks that were planted" (planted: Lis
     for (name, times) in paths { expected.push("{times} {name}") }
   }
 
-  shown = entries(findings, Ignores.new([]), 2).flat_map(entry => entry.detailed_lines(findings))
+  shown =
+    entries(findings, Ignores.new([]), 2).flat_map(entry => layout.detailed_lines(entry, findings))
   expect shown.map(line => line.words().list().join(" ")) == expected
 }

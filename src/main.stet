@@ -11,6 +11,7 @@ import ./findings { Findings }
 import ./groups
 import ./ignore_file
 import ./ignoring { Ignores, is_ignored }
+import ./layout
 import ./listing
 import ./outputs
 import ./prefixes
@@ -73,7 +74,7 @@ fn exit_finished(findings: Findings) -> u8 {
 fn print_lines(lines: [Text]) { io.write_stdout(lines.join("\n") + "\n") }
 
 fn report_ignored(findings: Findings, ignores: Ignores) {
-  if listing.ignored_line(findings, ignores) is some(line) { io.print_error(line) }
+  if layout.ignored_line(findings, ignores) is some(line) { io.print_error(line) }
 }
 
 fn check(findings: Findings, ignores: Ignores, depth: groups.Depth) -> u8 {
@@ -83,7 +84,7 @@ fn check(findings: Findings, ignores: Ignores, depth: groups.Depth) -> u8 {
   }
 
   left = listing.entries(findings, ignores, depth)
-  for entry in left { print_lines(entry.detailed_lines(findings)) }
+  for entry in left { print_lines(layout.detailed_lines(entry, findings)) }
   report_ignored(findings, ignores)
   if left.is_empty() { exit_finished(findings) } else { exit_leaked }
 }
@@ -114,7 +115,10 @@ fn run(options: Options) -> u8 {
 
   finished = exit_finished(findings)
   if options.list {
-    for entry in listing.entries(findings, ignores, options.depth) { print_lines(entry.lines()) }
+    for entry in listing.entries(findings, ignores, options.depth) {
+      print_lines(layout.lines(entry))
+    }
+
     report_ignored(findings, ignores)
     return finished
   }

@@ -2,12 +2,14 @@
 import shlex
 import ./commands { Command, Refused, Target }
 import ./compilers { Compiler }
+import ./filtering
 import ./findings { Findings }
 import ./flags {
   Flags, is_compiled_as_mapped, is_compiled_twice, is_one_for_each, is_rewritten_once,
 }
 import ./groups { Depth }
 import ./ignoring { Ignores }
+import ./layout
 import ./listing { Entry }
 import ./mappings { Conflict, Mapping, are_independent, is_free_of_conflicts, rewrites_twice }
 import ./prefixes
@@ -121,13 +123,13 @@ pub fn Session.run<E>(
     :help => Reply { lines: commands.help.lines().map(line => "{line}") }
     :list => @set_filter("")
     :filter(typed) => @set_filter(typed)
-    :show(number) => Reply { lines: @entry(number).detailed_lines(@findings) }
+    :show(number) => Reply { lines: layout.detailed_lines(@entry(number), @findings) }
     :depth(depth) => @regroup(@ignores, depth)
     :ignore(targets) => @ignore(targets)
     :unignore(prefix) => @unignore(prefix)
     :ignores => Reply { lines: @ignored_prefixes() }
     :pick => {
-      shown = listing.matching(@entries, @filter).map(index => @entries[index])
+      shown = filtering.matching(@entries, @filter).map(index => @entries[index])
       if shown.is_empty() { fail Refused { reason: "no groups are listed" } }
       for mapping in pick(shown) { @choose(mapping) }
       Reply { lines: @maps() }
@@ -144,16 +146,16 @@ pub fn Session.run<E>(
 
 pub fn Session.list(self) -> List<Text> {
   var lines = @group_lines()
-  if listing.ignored_line(@findings, @ignores) is some(line) { lines.push(line) }
+  if layout.ignored_line(@findings, @ignores) is some(line) { lines.push(line) }
   lines
 }
 
 fn Session.group_lines(self) -> List<Text> {
   if @findings.counts.is_empty() { return ["No absolute paths were found."] }
   if @entries.is_empty() { return ["No leaks are left."] }
-  shown = listing.matching(@entries, @filter)
+  shown = filtering.matching(@entries, @filter)
   if shown.is_empty() { return ["No group matches {@filter}."] }
-  shown.flat_map(index => @entries[index].brief_lines())
+  shown.flat_map(index => layout.brief_lines(@entries[index]))
 }
 
 fn Session.set_filter(edit self, typed: Str) -> Reply {
