@@ -11,8 +11,9 @@ import ./groups { Depth }
 import ./ignoring { Ignores }
 import ./layout
 import ./listing { Entry }
-import ./mappings { Conflict, Mapping, are_independent, is_free_of_conflicts, rewrites_twice }
+import ./mappings { CheckedSet, Mapping, is_free_of_conflicts }
 import ./prefixes
+import ./wording { has_warning, names_each_conflict }
 
 pub type Session {
   compiler: Compiler,
@@ -39,31 +40,6 @@ pub fn Session.new(
 ) -> Session {
   entries = listing.entries(findings, ignores, depth)
   Session { compiler, findings, ignores, depth, entries }
-}
-
-spec fn names_conflict(line: Text, first: Mapping, second: Mapping) -> Bool {
-  line.bytes.starts_with(
-    "Conflict between ".bytes
-      + first.prefix.bytes
-      + " and ".bytes
-      + second.prefix.bytes
-      + ": ".bytes
-  )
-}
-
-spec fn names_each_conflict(compiler: Compiler, lines: [Text], set: [Mapping]) -> Bool {
-  every later in 0..set.size {
-    every earlier in 0..later {
-      are_independent(compiler, set[earlier], set[later]) or any line in lines {
-        names_conflict(line, set[earlier], set[later])
-          or names_conflict(line, set[later], set[earlier])
-      }
-    }
-  }
-}
-
-spec fn has_warning(lines: [Text]) -> Bool {
-  any line in lines { line.bytes.starts_with("Warning: ".bytes) }
 }
 
 // `pick` asks the user for mappings for some of the entries that it's given.
@@ -210,7 +186,7 @@ fn Session.map(edit self, mapping: Mapping) -> List<Text> {
   @choose(mapping)
   involved = mappings.conflicts(@compiler, @chosen)
     .filter(conflict => conflict.first == mapping or conflict.second == mapping)
-  [@describe(mapping)] + involved.map(conflict => describe_conflict(@compiler, conflict))
+  [@describe(mapping)] + wording.conflict_lines(@compiler, involved)
 }
 
 fn Session.unmap(edit self, prefix: Text) -> Text {
@@ -223,43 +199,41 @@ fn Session.unmap(edit self, prefix: Text) -> Text {
 fn Session.maps(self) -> List<Text> {
   if @chosen.is_empty() { return ["Nothing is mapped."] }
   @chosen.map(mapping => @describe(mapping))
-    + mappings.conflicts(@compiler, @chosen).map(conflict => describe_conflict(@compiler, conflict))
+    + wording.conflict_lines(@compiler, mappings.conflicts(@compiler, @chosen))
 }
 
 fn Session.finish(self) -> Reply {
   if @chosen.is_empty() { return Reply { lines: ["Nothing is mapped."], next: :leave } }
   set = mappings.check(@compiler, @chosen) catch rejected {
-    conflicts = rejected.conflicts.map(conflict => describe_conflict(@compiler, conflict))
-    return Reply { lines: conflicts + ["The mappings are rejected."], next: :rejected }
+    return Reply { lines: wording.rejection(@compiler, rejected.conflicts), next: :rejected }
   }
 
   // Ignored paths are among these, since a compiler would rewrite them all the same.
-  leaked_paths = @findings.counts.keys()
-  printed = match @compiler {
-    :gcc => Flags.for_gcc(set, leaked_paths)
-    :rustc => Flags.for_rustc(set)
+  (printed, notes) = flags_and_notes(set, @findings.counts.keys())
+  Reply { lines: notes + @summary(), next: :print_flags(printed) }
+}
+
+// Returns the flags for the set's compiler, and what the user has to be told about them.
+fn flags_and_notes(set: CheckedSet, leaked_paths: [Text]) -> (Flags, List<Text>) {
+  claim if set.compiler is :gcc {
+    has_warning(result.1)
+      or every path in leaked_paths { not is_compiled_twice(result.0.in_order, path.bytes) }
   }
 
-  var lines = printed.lookalikes.map(
-    folder => "{folder} gets a flag that keeps it as it is, since compilers ignore folder boundaries."
-  )
-  if @compiler is :gcc {
-    lines.extend(@chosen.filter_map(mapping => warning(mapping, leaked_paths)))
+  match set.compiler {
+    :gcc => {
+      printed = Flags.for_gcc(set, leaked_paths)
+      notes = printed.lookalikes.map(folder => wording.lookalike_note(folder))
+        + set.mappings.filter_map(mapping => wording.warning(mapping, leaked_paths))
+      (printed, notes)
+    }
+    :rustc => (Flags.for_rustc(set), [])
   }
+}
 
-  prove @compiler is :rustc
-    or has_warning(lines)
-    or every path in leaked_paths { not is_compiled_twice(printed.in_order, path.bytes) }
-
+fn Session.summary(self) -> List<Text> {
   total = @findings.count_where(path => not @ignores.hides(path))
-  lines.push(
-    "These flags match {@count_matched(@chosen).with_commas()} of {total.with_noun("leak")}."
-  )
-  if not @findings.gaps.is_empty() {
-    lines.push("There may be more in what wasn't fully searched.")
-  }
-
-  Reply { lines, next: :print_flags(printed) }
+  wording.summary(@count_matched(@chosen), total, has_gaps: not @findings.gaps.is_empty())
 }
 
 // Whatever is ignored, the same mappings give the same flags, and the same lines but for the count.
@@ -273,14 +247,6 @@ pub proof fn ignoring_changes_no_flag(one: Session, other: Session) {
   }
 }
 
-// GCC's assembler applies the flags again, and no flag can keep a mapping from its own result.
-fn warning(mapping: Mapping, leaked_paths: [Text]) -> Text? {
-  claim (result is not none) == any path in leaked_paths { rewrites_twice(mapping, path.bytes) }
-
-  path = try mapping.first_rewritten_twice(leaked_paths)
-  "Warning: GCC may rewrite {path} twice, to {mapping.apply(mapping.apply(path))}."
-}
-
 fn Session.count_matched(self, set: [Mapping]) -> Int {
   @findings.count_where(path => {
     set.any(mapping => prefixes.matches(mapping.prefix, path)) and not @ignores.hides(path)
@@ -290,20 +256,4 @@ fn Session.count_matched(self, set: [Mapping]) -> Int {
 fn Session.describe(self, mapping: Mapping) -> Text {
   count = @count_matched([mapping])
   "{mapping.prefix} -> {shlex.quote(mapping.replacement)}  (matches {count.with_noun("leak")})"
-}
-
-fn describe_conflict(compiler: Compiler, conflict: Conflict) -> Text {
-  claim names_conflict(result, conflict.first, conflict.second)
-
-  Conflict { first, second, example } = conflict
-  reason = if example.is_empty() {
-    "both match /"  // To rustc, a prefix such as /. is the root.
-  } else if prefixes.matches(compiler.compared(second.prefix), example) {
-    "both match {example}"
-  } else {
-    made = Mapping { ..first, prefix: compiler.compared(first.prefix) }.apply(example)
-    "{example} becomes {made}, which {second.prefix} matches"
-  }
-
-  "Conflict between {first.prefix} and {second.prefix}: {reason}."
 }
