@@ -1,5 +1,5 @@
 // Which leaks the user has said are harmless.
-import ./prefixes { ends_at_boundary, has_later_folder }
+import ./prefixes { ends_at_boundary, has_two_folders_spec }
 
 pub type Ignores {
   // The known prefixes, which keep a build folder from being ignored along with what it's in.
@@ -10,11 +10,11 @@ pub type Ignores {
 }
   claim every prefix in @ignored { @sizes.has(prefix.size) }
 
-// Whether the path spells a known prefix of two or more folders, which ends beyond its first `size`
-// bytes.
-pub spec fn holds_known_beyond(path: [u8], size: Int, known: [Text]) -> Bool {
+// What `Ignores.protects` has to give: whether the path spells a known prefix of two or more
+// folders, which ends beyond its first `size` bytes.
+pub spec fn protects_spec(path: [u8], size: Int, known: [Text]) -> Bool {
   any folder in known {
-    has_later_folder(folder.bytes) and any start in 0..path.size {
+    has_two_folders_spec(folder.bytes) and any start in 0..path.size {
       path[start..].starts_with(folder.bytes) and start + folder.size > size
     }
   }
@@ -29,8 +29,7 @@ pub spec fn is_longest_match(size: Int, ignored: Set<Text>, path: [u8]) -> Bool 
 
 pub spec fn is_ignored(path: [u8], ignores: Ignores) -> Bool {
   any size in 0..=path.size {
-    is_longest_match(size, ignores.ignored, path)
-      and not holds_known_beyond(path, size, ignores.known)
+    is_longest_match(size, ignores.ignored, path) and not protects_spec(path, size, ignores.known)
   }
 }
 
@@ -53,19 +52,12 @@ pub fn Ignores.in_order(self) -> List<Text> { @ignored.keys().sorted() }
 pub fn Ignores.hides(self, path: Str) -> Bool {
   claim result == is_ignored(path.bytes, self)
 
-  // A leak in a build folder is only hidden by ignoring that folder, or something inside it.
-  claim every folder in @known {
-    if result and has_later_folder(folder.bytes) and ends_at_boundary(folder.bytes, path.bytes) {
-      any prefix in @ignored { ends_at_boundary(folder.bytes, prefix.bytes) }
-    }
-  }
-
   // Wherever a path spells a build folder, and whatever follows, only a prefix that reaches as far
   // can hide it.
   claim every folder in @known {
     every start in 0..path.size {
       if result
-          and has_later_folder(folder.bytes)
+          and has_two_folders_spec(folder.bytes)
           and path.bytes[start..].starts_with(folder.bytes) {
         any prefix in @ignored {
           ends_at_boundary(prefix.bytes, path.bytes) and prefix.size >= start + folder.size
@@ -74,7 +66,7 @@ pub fn Ignores.hides(self, path: Str) -> Bool {
     }
   }
 
-  @longest_match(path) is some(size) and not @has_known_beyond(path, size)
+  @longest_match(path) is some(size) and not @protects(path, size)
 }
 
 // Returns the size of the longest ignored prefix that matches the path.
@@ -92,8 +84,9 @@ fn Ignores.longest_match(self, path: Str) -> Size? {
   none
 }
 
-fn Ignores.has_known_beyond(self, path: Str, size: Size) -> Bool {
-  claim result == holds_known_beyond(path.bytes, size, @known)
+// Whether a known prefix keeps the path from being hidden by an ignored one of this size.
+fn Ignores.protects(self, path: Str, size: Size) -> Bool {
+  claim result == protects_spec(path.bytes, size, @known)
 
   @known.any(folder => ends_beyond(folder, path, size) and prefixes.has_two_folders(folder.bytes))
 }

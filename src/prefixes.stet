@@ -94,8 +94,9 @@ pub spec fn name_count(path: [u8]) -> Int {
   name_count(path[..path.size - 1]) + if starts_name { 1 } else { 0 }
 }
 
-// Whether a slash comes after some name. A prefix has no final slash, so another name follows.
-pub spec fn has_later_folder(prefix: [u8]) -> Bool {
+// What `has_two_folders` has to give: whether a slash comes after some name. A prefix has no final
+// slash, so another name follows.
+pub spec fn has_two_folders_spec(prefix: [u8]) -> Bool {
   any slash in 0..prefix.size {
     prefix[slash] == '/' and any at in 0..slash { prefix[at] != '/' }
   }
@@ -103,7 +104,7 @@ pub spec fn has_later_folder(prefix: [u8]) -> Bool {
 
 // Whether a prefix has two folders or more.
 pub fn has_two_folders(prefix: [u8]) -> Bool {
-  claim result == has_later_folder(prefix)
+  claim result == has_two_folders_spec(prefix)
 
   prefix.trim_start_chars("/").has('/')
 }
