@@ -79,7 +79,7 @@ fn Scan.starts_known(self, at: Int) -> Bool { @known_end(at) is not none }
 
 // What a slash is, judging by the text around it.
 type Slash =
-  | root      // It starts a word, or follows an option such as -I, or a byte that gives its length.
+  | root      // It starts a word, or follows an option such as -I or its path's length.
   | relative  // It follows . or .., as in a path that has been mapped already, or -I../inc.
   | url_host  // It's the first of the two in https://.
   | length    // It's the byte 47, which gives the length of the path that follows.

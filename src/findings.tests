@@ -139,7 +139,7 @@ test "so is a member that the directory leaves out" {
   expect found_in(zip_of("", 0, after: sizes)) == []
 }
 
-test "such a member has no gap of its own if the limit or damage keeps the zip from being unpacked" {
+test "such a member has no gap of its own if the limit or damage stops the unpacking" {
   archive = zip_of("?", 0, after: zip_member("?"))
   var packed = archive
   for _ in 0..32 { packed = gzip.compress(packed) }

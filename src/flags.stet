@@ -14,8 +14,8 @@ import ./prefixes { ends_at_boundary }
 
 part proofs/flags
 
-// What GCC makes of a path. It uses the last flag whose prefix the path starts with,
-// wherever that ends.
+// What GCC makes of a path. It uses the last flag whose prefix the path starts with, wherever that
+// ends.
 pub spec fn compiled(flags: [Mapping], path: [u8]) -> [u8] {
   at = flags.find_last_where(flag => path.starts_with(flag.prefix.bytes)) else return path
   flags[at].replacement.bytes + path[flags[at].prefix.size..]

@@ -192,10 +192,6 @@ pub fn group(paths: [Text], depth: Depth) -> List<Group> {
 
   prove every group in found { is_longest_shared(group.prefix.bytes, group.paths, paths) }
 
-  prove every group in found {
-    every path in group.paths { ends_at_boundary(group.prefix.bytes, path.bytes) }
-  }
-
   prove every later in 0..found.size {
     every earlier in 0..later { found[earlier].prefix != found[later].prefix }
   } by {

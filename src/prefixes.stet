@@ -1,5 +1,5 @@
-// What it means for a prefix to match a path. Paths are compared as they're spelled, which is how
-// compilers compare them.
+// What it means for a prefix to match a path. Paths are compared as they're spelled, and
+// compilers.stet has what rustc passes over.
 
 part proofs/prefixes
 

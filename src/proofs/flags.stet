@@ -89,8 +89,8 @@ proof fn prefix_ends_in_replacement(set: CheckedSet, mapping: Mapping, other: Ma
   beyond = other.prefix.size - mapping.replacement.size
   if rewritten(mapping, path).starts_with(other.prefix.bytes) and beyond > 0 {
     start = path[..mapping.prefix.size + beyond]
-    prove rewritten(mapping, start) == other.prefix.bytes
-    prove disturbs_for(:gcc, mapping, other, start)  // A checked set rules this out.
+    prove rewritten(mapping, start) == other.prefix.bytes  // That's why this start was chosen.
+    prove disturbs_for(:gcc, mapping, other, start)        // A checked set rules this out.
   }
 }
 

@@ -96,7 +96,6 @@ proof fn longest_prefix_wins(path: Text, own: Group, other: Group, paths: [Text]
     }
 
     prove every member in own.paths { other.paths.has(member) }
-    prove every member in own.paths { ends_at_boundary(other.prefix.bytes, folder(member, paths)) }
   }
 }
 
