@@ -29,53 +29,49 @@ None.
 11. Slashes and full stops at the end of a path never keep it from being found.
 
 ## Other rules
-- A prefix matches only from a path's start. So `/home/ann` conflicts with `/home/ann/build`, but
-  `/build` doesn't.
+### Finding paths
 - Paths are Unix paths in UTF-8, compared as they're spelled. `..` and links aren't resolved.
-- With `--rustc`, conflicts alone are judged as rustc compares paths, passing over extra slashes and
-  lone `.` names, since rule 1 would fail otherwise. So `/a//b` and `/a/./b` are two mappings that
-  conflict, and `/.` conflicts with any other. A flag still has each side as it was typed.
 - A name is made of letters, digits, `. _ - + @ ~ %` and printable characters outside ASCII. Slashes
   and full stops at a path's end are dropped. But a path isn't cut or divided inside a known prefix
   that starts it, or inside one of two or more folders that has no space.
-- The known prefixes are `/home`, `/Users`, `/root`, `/tmp`, each `--known`, and `$HOME`, `$TMPDIR`
-  and `$PWD` if they're at least two folders deep. One of a single folder doesn't count in a URL or
-  after `./` or `../`, unless a file's name comes just before it, or a byte that gives the path's
-  length. A longer one counts there, and after `lib/../` too.
+- A known prefix of one folder does count in a URL, or after `./` or `../`, if a file's name comes
+  just before it, or a byte that gives the path's length. A longer one counts after `lib/../` too.
 - A path that begins `./` or `../` just after an option, which is `-` and any letters, is judged as
   it is after a space.
-- Any other path has to start a word or follow an option such as `-I`, begin with an ASCII letter or
-  `_`, and have two names and six bytes. A lone folder such as `/src` counts if its name has two
-  bytes or more, and it has a zero byte or the data's edge on each side. Slashes and full stops may
-  come before the second. Each ELF section and each link's text is data of its own.
-- A count is of occurrences, and groups are numbered from the highest count. A filter keeps the
-  numbers, and `depth` changes them.
-- A group's prefix is the longest folder that its paths share. If groups nest, as `/src` and
-  `/src/lib` do, a path is in the one with the longer prefix.
-- A filter matches prefixes loosely, and the paths in a group exactly. It lasts until `list`.
-- A session lists five files for each group. `show` and `--list` give them all.
-- The `Ignored` line counts every ignored leak, whatever the filter, and follows `No group matches`
-  too. `show` and the menu don't have it.
-- `unignore` takes one prefix, and no number. `ignores` goes to standard error, as every reply does.
-- In a file of prefixes, white space is Unicode's, and a byte-order mark at the start is dropped. A
-  line that isn't UTF-8 is wrong, unless it's a comment. Only the first wrong line is named.
-- A prefix that ends in a space can be ignored by an option or a command, but not from a file.
-- A member of an archive is named as in `lib.a(main.o)`. Unpacking stops 32 levels deep, and says so.
-- A payload counts as a level. It can be an ELF file, but not another script.
+- A path with no known prefix has to start a word or follow an option such as `-I`, begin with an
+  ASCII letter or `_`, and have two names and six bytes, unless it's a lone folder.
+- A lone folder is a whole string if it has a zero byte or the data's edge on each side. Slashes and
+  full stops may come before the second. Each ELF section is data of its own.
+
+### Files and archives
+- The text of a link below an output is searched, and pipes and devices there are passed over. A
+  link that's named as an output is followed.
+- Unpacking stops 32 levels deep, and says so. A payload counts as a level. It can be an ELF file,
+  but not another script.
 - The lines before a damaged zip count as text if they have no zero byte, so they needn't be UTF-8.
   What follows them is a member's header if it has the mark, and a zero byte in its first 30 bytes.
 - A split zip begins with `PK` and the bytes 7 and 8, or with `PK00`. It or a jmod can be a payload.
 - An ELF file whose segments run past its end has no payload, and isn't reported for that.
 - An ELF file is reported once for all of its `.gnu.lto_` sections, and again for any other reason.
   If its sections' names are damaged, it's reported if such a name is anywhere in its bytes.
-- A link below an output isn't followed, but its target's text is searched. Pipes and devices there
-  are passed over. A link that's named as an output is followed.
+
+### Listing and ignoring
+- A count is of occurrences. A filter keeps the groups' numbers, and `depth` changes them.
+- A filter matches prefixes loosely, and the paths in a group exactly. It lasts until `list`.
+- A session lists five files for each group, and `--list` gives them all.
+- The `Ignored` line counts every ignored leak, whatever the filter, and follows `No group matches`
+  too. `show` and the menu don't have it.
+- `unignore` takes one prefix, and no number.
+- In a file of prefixes, white space is Unicode's, and a byte-order mark at the start is dropped. A
+  line that isn't UTF-8 is wrong, unless it's a comment. Only the first wrong line is named.
+- A prefix that ends in a space can be ignored by an option or a command, but not from a file.
+
+### Mapping
+- A prefix matches only from a path's start. So `/home/ann` conflicts with `/home/ann/build`, but
+  `/build` doesn't.
 - Mapping a prefix again replaces its mapping. One that conflicts is reported at once, but kept.
 - A mapping can't conflict with itself, and two can have the same replacement.
+- With `--rustc`, `/a//b` and `/a/./b` are still two mappings, and `/.` conflicts with any other. A
+  flag has each side as it was typed.
 - Slashes at the end of a prefix or a replacement are dropped. Neither can hold `=` or a control
   character, and `/` can't be a prefix.
-- GCC and Clang ignore folder boundaries. So without `--rustc`, if `/home/ann` is mapped and
-  `/home/anna` leaked, a later flag maps `/home/anna` to itself. The flags' order matters, and a
-  folder that didn't leak into the searched outputs gets no such flag.
-- GCC's assembler applies the flags a second time. So a lookalike folder in a replacement, or in
-  what a leaked path becomes, gets such a flag too.
